@@ -1,0 +1,103 @@
+// Decides how much of the host's memory each guest should have.
+//
+// Every guest gets a budget in proportion to its shares, and spends it on pages. A page that it
+// uses costs 1, and an idle page costs 1 / (1 - tax). The budgets are raised together, as far as
+// the host's memory allows.
+import ./pages { Pages, max_pages }
+
+pub const max_shares = 1_000_000
+
+pub type Shares = Int where 1 <= it <= max_shares
+
+// The tax on idle memory, in percent. At 100, no budget could pay for an idle page.
+pub type Tax = Int where 0 <= it <= 99
+
+// What a guest was promised. It can't run with no memory at all, so the minimum is at least a page.
+pub data Contract { memory: Pages, minimum: Pages, shares: Shares } where 1 <= minimum <= memory
+
+// A guest's contract, and how many pages it seems to be using.
+pub data Demand { contract: Contract, active: Pages }
+
+// A level is the budget of a guest with the most shares possible, so raising it by one adds at most
+// a page to any target. At the top level, a single share pays for the largest guest, all idle.
+const top_level = max_pages * 100 * max_shares
+
+type Level = Int where 0 <= it <= top_level
+
+fn budget(shares: Shares, level: Level) -> Int { Int(i128(level) * shares / max_shares) }
+
+fn affordable_pages(budget: Int, active: Pages, tax: Tax) -> Int {
+  if budget <= active { budget } else { active + Int(i128(budget - active) * (100 - tax) / 100) }
+}
+
+fn Demand.target_at(self, level: Level, tax: Tax) -> Pages {
+  affordable_pages(budget(@contract.shares, level), @active, tax)
+    .clamp(@contract.minimum, @contract.memory)
+}
+
+spec fn total_at(demands: [Demand], level: Level, tax: Tax) -> Int {
+  demands.sum(demand => demand.target_at(level, tax))
+}
+
+fn fits_at(host: Pages, demands: [Demand], level: Level, tax: Tax) -> Bool {
+  claim result == (total_at(demands, level, tax) <= host)
+
+  demands.sum(demand => demand.target_at(level, tax)) <= host
+}
+
+// Returns a target for each guest, in the same order.
+pub fn divide(host: Pages, demands: [Demand], tax: Tax) -> List<Pages> {
+  proved require demands.sum(demand => demand.contract.minimum) <= host
+  claim result.size == demands.size
+  claim result.sum() <= host
+  claim every i, demand in demands {
+    demand.contract.minimum <= result[i] <= demand.contract.memory
+  }
+
+  // Of two guests with the same contract, the idler never gets the larger target.
+  claim every i, idler in demands {
+    every j, busier in demands {
+      if idler.contract == busier.contract and idler.active <= busier.active {
+        result[i] <= result[j]
+      }
+    }
+  }
+
+  // Nobody goes short while memory is left over, apart from less than a page for each guest.
+  claim host - result.sum() < demands.size
+    or every i, demand in demands { result[i] == demand.contract.memory }
+
+  level = highest_level(host, demands, tax)
+  proof if level < top_level { next_level_adds_a_page_each(demands, level, tax) }
+  demands.map(demand => demand.target_at(level, tax))
+}
+
+// Finds the highest level whose targets fit in the host, by bisection.
+fn highest_level(host: Pages, demands: [Demand], tax: Tax) -> Level {
+  proved require total_at(demands, 0, tax) <= host
+  claim total_at(demands, result, tax) <= host
+  claim result == top_level or total_at(demands, result + 1, tax) > host
+
+  if fits_at(host, demands, top_level, tax) { return top_level }
+  var fits: Level = 0, too_high: Level = top_level
+  while too_high - fits > 1 {
+    invariant fits < too_high
+    invariant total_at(demands, fits, tax) <= host < total_at(demands, too_high, tax)
+
+    middle = (fits + too_high) / 2
+    if fits_at(host, demands, middle, tax) { fits = middle } else { too_high = middle }
+  }
+
+  fits
+}
+
+proof fn next_level_adds_a_page_each(demands: [Demand], level: Level, tax: Tax) {
+  require level < top_level
+  claim total_at(demands, level + 1, tax) <= total_at(demands, level, tax) + demands.size
+
+  if demands.last() is some(last) {
+    next_level_adds_a_page_each(demands[..demands.size - 1], level, tax)
+    prove budget(last.contract.shares, level + 1) <= budget(last.contract.shares, level) + 1
+    prove last.target_at(level + 1, tax) <= last.target_at(level, tax) + 1
+  }
+}

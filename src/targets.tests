@@ -1,0 +1,77 @@
+fn demand(memory: Pages, active: Pages, minimum: Pages = 1, shares: Shares = 1000) -> Demand {
+  Demand { contract: Contract { memory, minimum, shares }, active }
+}
+
+test "everyone gets all of their memory if the host has enough" {
+  expect divide(300, [demand(100, 0), demand(200, 200)], 99) == [100, 200]
+  expect divide(300, [], 75) == []
+}
+
+test "busy guests divide the host by their shares" {
+  expect divide(900, [demand(1000, 1000, shares: 2000), demand(1000, 1000)], 75) == [600, 300]
+}
+
+test "at a tax of 75%, an idle page costs as much as four that are in use" {
+  expect divide(1000, [demand(1000, 0), demand(1000, 1000)], 75) == [200, 800]
+  expect divide(1000, [demand(1000, 100), demand(1000, 1000)], 75) == [260, 740]
+}
+
+test "with no tax, idleness makes no difference" {
+  expect divide(1000, [demand(1000, 0), demand(1000, 1000)], 0) == [500, 500]
+}
+
+test "a minimum outranks both shares and the tax" {
+  idler = demand(1000, 0, minimum: 700, shares: 1)
+  expect divide(1000, [idler, demand(1000, 1000, shares: max_shares)], 99) == [700, 300]
+  expect divide(701, [idler, demand(1000, 1000)], 99) == [700, 1]
+}
+
+test "a page that equal guests can't split goes to neither" {
+  expect divide(101, [demand(100, 100), demand(100, 100)], 75) == [50, 50]
+}
+
+test "the largest guests and the most uneven shares don't overflow" {
+  demands = [demand(max_pages, 0, shares: 1), demand(max_pages, max_pages, shares: max_shares)]
+
+  // The first has a millionth of the budget, and pays a hundred times as much for a page.
+  expect divide(max_pages, demands, 99) == [42, max_pages - 42]
+  expect divide(max_pages, demands[..1], 99) == [max_pages]
+}
+
+type Few = Int where 0 <= it <= 12
+type FewShares = Int where 1 <= it <= 4
+data SmallGuest { minimum: Few, extra: Few, active: Few, shares: FewShares }
+type SmallGuests = List<SmallGuest> where it.size <= 5
+
+// Buys a page at a time until the money runs out. Amounts are in units of 1 / (100 - tax).
+fn plain_target(guest: Demand, whole_budget: Int, tax: Int) -> Int {
+  var money = whole_budget * (100 - tax), bought = 0
+  while bought < guest.contract.memory {
+    money -= if bought < guest.active { 100 - tax } else { 100 }
+    if money < 0 { break }
+    bought += 1
+  }
+
+  max(bought, guest.contract.minimum)
+}
+
+// Raises the budget of a share by a twelfth at a time, which misses no step for up to four shares.
+fn plain_divide(host: Int, demands: [Demand], tax: Int) -> List<Int> {
+  var best = List<Int>(), twelfths = 0
+  loop {
+    next = demands.map(guest => plain_target(guest, twelfths * guest.contract.shares / 12, tax))
+    if next.sum() > host { return best }
+    if next.sum() == demands.sum(guest => guest.contract.memory) { return next }
+    best = next
+    twelfths += 1
+  }
+}
+
+test "it agrees with buying a page at a time" (guests: SmallGuests, spare: Few, tax: Tax) {
+  demands = guests.map(guest => {
+    demand(1 + guest.minimum + guest.extra, guest.active, 1 + guest.minimum, guest.shares)
+  })
+
+  host = demands.sum(guest => guest.contract.minimum) + 2 * spare
+  expect divide(host, demands, tax).map(target => Int(target)) == plain_divide(host, demands, tax)
+}
