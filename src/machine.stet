@@ -1,0 +1,88 @@
+// One virtual machine: a guest's kernel on top of the host's backing. Each layer pages without
+// knowing what the other has done, and this is where that waste is counted.
+import random
+import ./backing { Backing }
+import ./kernel { Kernel }
+import ./pages { Frame, Page, Pages, max_pages }
+import ./sampler { SampleSize, Sampler }
+import ./targets { Contract, Demand }
+
+// What a guest's balloon driver can do. A guest with no driver has a `max_size` of 0.
+pub data Driver { max_size: Pages = max_pages, pages_per_tick: Pages = max_pages }
+
+pub type Machine {
+  pub readonly contract: Contract,
+  pub readonly driver: Driver,
+  pub readonly kernel: Kernel,
+  pub readonly backing: Backing,
+  pub readonly sampler: Sampler,
+  pub readonly touches: Int = 0,
+  pub readonly swapped_twice: Int = 0,
+}
+
+// The workload may use the pages from 0 up to `page_count`. The target starts at the minimum.
+pub fn Machine.new(
+  contract: Contract,
+  driver: Driver,
+  page_count: Pages,
+  samples: SampleSize,
+  seed: u64,
+) -> Machine {
+  Machine {
+    contract,
+    driver,
+    kernel: Kernel.new(contract.memory, page_count),
+    backing: Backing.new(contract.memory, contract.minimum, random.stream(seed, 0)),
+    sampler: Sampler.new(contract.memory, samples, random.stream(seed, 1)),
+  }
+}
+
+pub fn Machine.target(self) -> Pages { @backing.limit }
+
+pub fn Machine.demand(self) -> Demand { Demand { contract: @contract, active: @sampler.estimate } }
+
+// Moves the balloon as far toward the target as its driver allows. The host swaps out the rest.
+pub fn Machine.set_target(edit self, target: Pages) {
+  require @contract.minimum <= target <= @contract.memory
+
+  wanted = min(@contract.memory - target, @driver.max_size)
+  if wanted < @kernel.balloon() {
+    @kernel.deflate(@kernel.balloon() - wanted)
+  } else {
+    for _ in 0..min(wanted - @kernel.balloon(), @driver.pages_per_tick) { @inflate() }
+  }
+
+  @backing.set_limit(target)
+}
+
+pub fn Machine.begin_period(edit self) { @sampler.begin_period() }
+
+pub fn Machine.end_period(edit self) { @sampler.end_period() }
+
+pub inline fn Machine.touch(edit self, page: Page) {
+  frame = @kernel.reference(page) else @page_in(page)
+  @backing.touch(frame)
+  @sampler.touch(frame)
+  @touches += 1
+}
+
+pub fn Machine.free(edit self, page: Page) { @kernel.free(page) }
+
+fn Machine.page_in(edit self, page: Page) -> Frame {
+  if not @kernel.is_full() { return @kernel.load(page) }
+  frame = @kernel.replace(page)
+  @write_to_guest_swap(frame)
+  frame
+}
+
+fn Machine.inflate(edit self) {
+  if @kernel.is_full() { @write_to_guest_swap(@kernel.evict()) }
+  @backing.discard(@kernel.inflate())
+}
+
+// The guest has to read a frame to write it out. If the host had swapped that frame, it now reads
+// it back only for the guest to put it on disk again. The sampler doesn't count this as use.
+fn Machine.write_to_guest_swap(edit self, frame: Frame) {
+  if @backing.is_swapped(frame) { @swapped_twice += 1 }
+  @backing.touch(frame)
+}
