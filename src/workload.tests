@@ -1,0 +1,57 @@
+import ./machine { Driver }
+import ./targets { Contract }
+
+fn machine_of(memory: Pages, page_count: Pages) -> Machine {
+  Machine.new(Contract { memory, minimum: memory, shares: 1 }, Driver {}, page_count, 1, 1)
+}
+
+test "random touches stay in their range, and reach all of it" {
+  step = Step {
+    ticks: Span { from: 0, to: 1 },
+    action: :random(500),
+    pages: Span { from: 5, to: 15 },
+  }
+
+  var workload = Workload.new([step], random.new(1))
+  var machine = machine_of(20, workload.page_count)
+  workload.play(0, edit machine)
+  expect (machine.touches, workload.used(), machine.kernel.in_use) == (500, 10, 10)
+}
+
+type Few = Int where 0 <= it < 5
+data SmallStep { tick: Few, more_ticks: Few, page: Few, more_pages: Few, is_free: Bool }
+
+fn SmallStep.step(self) -> Step {
+  Step {
+    ticks: Span { from: @tick, to: @tick + 1 + @more_ticks },
+    action: if @is_free { :free } else { :touch },
+    pages: Span { from: 3 * @page, to: 3 * @page + 1 + @more_pages },
+  }
+}
+
+test "it agrees with trying every step in every tick" (small_steps: List<SmallStep>) {
+  steps = small_steps.map(small => small.step())
+  var workload = Workload.new(steps, random.new(1))
+  var machine = machine_of(4, workload.page_count), plain = machine_of(4, 20)
+  for tick in 0..10 {
+    var touched = Set<Int>()
+    due = steps.filter(step => step.ticks.from <= tick < step.ticks.to)
+    for step in due {
+      for number in step.pages.from..step.pages.to {
+        if step.action is :free {
+          plain.free(Page(number))
+        } else {
+          plain.touch(Page(number))
+          touched.add(number)
+        }
+      }
+    }
+
+    workload.play(tick, edit machine)
+    expect due.is_empty() or tick < workload.end
+    expect (workload.used(), machine.touches) == (touched.size, plain.touches)
+    expect machine.kernel.in_use == plain.kernel.in_use
+    expect machine.kernel.faults == plain.kernel.faults
+    expect machine.kernel.swap_outs == plain.kernel.swap_outs
+  }
+}
