@@ -1,0 +1,95 @@
+const sample = """
+  # Comments and blank lines are skipped.
+
+  host 1G
+  guest web memory=512M minimum=8K shares=2000 balloon=1M speed=16  # 16 pages
+  guest db-1 memory=1T
+  0..10 web touch 0..1M
+  3 db-1 random 0..5 99
+  4 web free 7
+  """
+
+test "it reads every part of the format" {
+  scenario = parse(sample)
+  expect scenario.host == 262_144 and scenario.guests.size == 2
+  expect scenario.guests[0] == Guest {
+    name: "web",
+    contract: Contract { memory: 131_072, minimum: 2, shares: 2000 },
+    driver: Driver { max_size: 256, pages_per_tick: 16 },
+    steps: [step(0, 10, :touch, 0, 256), step(4, 5, :free, 7, 8)],
+  }
+
+  expect scenario.guests[1] == Guest {
+    name: "db-1",
+    contract: Contract { memory: 1 << 28, minimum: 1, shares: 1000 },
+    driver: Driver {},
+    steps: [step(3, 4, :random(99), 0, 5)],
+  }
+}
+
+fn step(start: Int, end: Int, action: Action, from: Int, to: Int) -> Step {
+  Step { ticks: Span { from: start, to: end }, action, pages: Span { from, to } }
+}
+
+fn refusal(text: Str) -> Invalid? {
+  _ = parse(text) catch e { return e }
+  none
+}
+
+test "minimums may fill the host, but not exceed it" {
+  guests = "guest a memory=9 minimum=6\nguest b memory=9 minimum=4"
+  expect refusal("host 10\n{guests}") is none
+  expect refusal("host 9\n{guests}")
+    == invalid("the minimums add up to 10 pages, but the host has only 9")
+}
+
+test "a scenario needs a host and a guest" {
+  expect refusal("guest a memory=1") == invalid("there's no `host` line")
+  expect refusal("host 1") == invalid("there's no `guest` line")
+}
+
+const bad_lines: List<(Text, Text)> = [
+  ("host 5", "already a `host`"),
+  ("host", "expected `host SIZE`"),
+  ("hots 5", "or `TICKS NAME ACTION PAGES`"),
+  ("guest a memory=1", "already a guest"),
+  ("guest a,b memory=1", "a name can have only"),
+  ("guest b", "needs `memory=SIZE`"),
+  ("guest b memory", "expected NAME=VALUE"),
+  ("guest b memory=1 color=red", "`color` isn't one of"),
+  ("guest b memory=1 memory=1", "given twice"),
+  ("guest b memory=0", "at least that much memory"),
+  ("guest b memory=4 minimum=5", "at least that much memory"),
+  ("guest b memory=4 minimum=0", "at least a page"),
+  ("guest b memory=6K", "whole number of 4K pages"),
+  ("guest b memory=1.5G", "expected a size"),
+  ("guest b memory=-1", "expected a size"),
+  ("guest b memory=16T", "too large"),
+  ("guest b memory=9223372036854775807T", "too large"),
+  ("guest b memory=1 shares=0", "shares go from"),
+  ("guest b memory=1 shares=1000001", "shares go from"),
+  ("0 b touch 0", "no guest named `b`"),
+  ("0 a poke 0", "expected `touch PAGES`"),
+  ("0 a touch 0 5", "expected `touch PAGES`"),
+  ("0 a random 0..5", "expected `touch PAGES`"),
+  ("0 a random 0..5 many", "expected a whole number"),
+  ("3..3 a touch 0", "is empty"),
+  ("0 a touch 5..2", "is empty"),
+  ("0 a touch 5..", "expected a size"),
+  ("1K a touch 0", "expected a whole number"),
+  ("9223372036854775807 a touch 0", "too large"),
+]
+
+test "a bad line is refused, with its number and the reason" {
+  (line, reason) = bad_lines[each(0..bad_lines.size)]
+  expect refusal("host 9\nguest a memory=9\n{line}") is some(refused)
+    and refused.line == 3
+    and refused.message.contains(reason)
+}
+
+test "a damaged scenario is read or refused, and never panics" (position: u16, new_byte: u8?) {
+  var bytes = copy sample.bytes
+  at = Int(position) % bytes.size
+  if new_byte is some(byte) { bytes[at] = byte } else { bytes.truncate(at) }
+  _ = refusal(bytes.utf8_lossy())
+}
