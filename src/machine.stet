@@ -55,7 +55,9 @@ pub fn Machine.set_target(edit self, target: Pages) {
   @backing.set_limit(target)
 }
 
-pub fn Machine.begin_period(edit self) { @sampler.begin_period() }
+pub fn Machine.begin_period(edit self) {
+  @sampler.begin_period(@kernel.lineup.frames[..@kernel.usable])
+}
 
 pub fn Machine.end_period(edit self) { @sampler.end_period() }
 

@@ -13,7 +13,8 @@ pub type Sampler {
   memory: Pages,
   size: SampleSize,
   rng: random.Rng,
-  sample: List<Size> = [],
+  usable: Pages = 0,  // How many frames the sample was drawn from.
+  sample: List<Frame> = [],
   armed: BitSet = BitSet.new(),  // The frames of the sample that haven't trapped yet.
   hits: Pages = 0,
   pub readonly estimate: Pages,
@@ -22,18 +23,18 @@ pub type Sampler {
 
 // A guest counts as fully busy until it has been sampled.
 pub fn Sampler.new(memory: Pages, size: SampleSize, take rng: random.Rng) -> Sampler {
-  require memory >= 1
-
-  Sampler { memory, size: min(size, memory), rng, estimate: memory }
+  Sampler { memory, size, rng, estimate: memory }
 }
 
-// Picks one frame from each of `size` equal stretches of memory. That never picks a frame twice,
-// and is more accurate than picking from all of it when the busy frames lie together.
-pub fn Sampler.begin_period(edit self) {
-  for stretch in 0..@size {
-    frame = @rng.between(@part_of_memory(stretch), @part_of_memory(stretch + 1) - 1)
-    @sample.push(frame)
-    @armed.add(frame)
+// Picks one frame from each of `size` equal stretches of the frames outside the balloon. That never
+// picks a frame twice, and is more accurate than free picks when the busy frames lie together.
+pub fn Sampler.begin_period(edit self, usable: [Frame]) {
+  @usable = usable.size
+  count = min(@size, @usable)
+  for stretch in 0..count {
+    at = @rng.between(part(@usable, stretch, count), part(@usable, stretch + 1, count) - 1)
+    @sample.push(usable[at])
+    @armed.add(Int(usable[at]))
   }
 }
 
@@ -45,16 +46,21 @@ pub inline fn Sampler.touch(edit self, frame: Frame) {
 }
 
 pub fn Sampler.end_period(edit self) {
-  @estimate = smoothed(@estimate, @part_of_memory(@hits))
+  @estimate = smoothed(@estimate, @observed())
   @traps += @hits
   @hits = 0
-  for frame in @sample { @armed.remove(frame) }
+  for frame in @sample { @armed.remove(Int(frame)) }
   @sample.clear()
 }
 
-// Returns how many frames `count` samples stand for.
-fn Sampler.part_of_memory(self, count: Pages) -> Pages {
-  Int(u64(count) * u64(@memory) / u64(@size))
+// A guest that used all that it had may have wanted more, which no sample can show. It's credited
+// with twice as much, or else the tax would treat the memory that it's starved of as idle.
+fn Sampler.observed(self) -> Pages {
+  if @hits == @sample.size { min(2 * @usable, @memory) } else { part(@usable, @hits, @sample.size) }
+}
+
+fn part(whole: Pages, numerator: Pages, denominator: Pages) -> Pages {
+  Int(u64(whole) * u64(numerator) / u64(denominator))
 }
 
 // The estimate rises at once and falls by a quarter of the gap, so a guest that wakes up gets its

@@ -1,6 +1,6 @@
 // Runs one period, in which the guest touches each frame that `is_busy` picks, twice.
-fn Sampler.run_period(edit self, is_busy: fn(Int) -> Bool) {
-  @begin_period()
+fn Sampler.run_period(edit self, is_busy: fn(Int) -> Bool, balloon: Pages = 0) {
+  @begin_period(List.filled_by(@memory - balloon, number => Frame(number)))
   for _ in 0..2 {
     for number in 0..@memory {
       if is_busy(number) { @touch(Frame(number)) }
@@ -50,4 +50,11 @@ test "a frame from an earlier sample no longer traps" {
   sampler.run_period(_ => false)
   sampler.run_period(_ => true)
   expect sampler.traps == 10
+}
+
+test "a guest that uses all that the balloon leaves it is credited with twice that" {
+  (busy, expected) = each((200, 400), (198, 198))
+  var sampler = Sampler.new(1000, 100, random.new(1))
+  for _ in 0..30 { sampler.run_period(number => number < busy, balloon: 800) }
+  expect sampler.estimate == expected
 }
