@@ -1,0 +1,57 @@
+// The balancer's loop. In each tick it sets the targets from the estimates so far, reclaims memory
+// down to them, and samples the guests while their workloads run.
+import random
+import ./machine { Driver, Machine }
+import ./pages { Pages }
+import ./sampler { SampleSize }
+import ./scenario { Scenario }
+import ./targets { Tax }
+import ./workload { Workload }
+
+pub data Policy { tax: Tax, samples: SampleSize, seed: u64, has_balloons: Bool }
+
+pub data Guest { name: Text, machine: Machine, workload: Workload }
+
+pub type Simulation {
+  pub readonly host: Pages,
+  pub readonly policy: Policy,
+  pub readonly guests: List<Guest>,
+  pub readonly ticks_done: Int = 0,
+}
+
+pub fn Simulation.new(scenario: Scenario, policy: Policy) -> Simulation {
+  var guests = List<Guest>()
+  for index, plan in scenario.guests {
+    guests.push(boot(plan, policy, random.stream(policy.seed, index)))
+  }
+
+  Simulation { host: scenario.host, policy, guests }
+}
+
+// The workload has a generator of its own, so it touches the same pages under every policy.
+fn boot(plan: scenario.Guest, policy: Policy, take seeds: random.Rng) -> Guest {
+  workload = Workload.new(plan.steps, random.new(seeds.next()))
+  driver = if policy.has_balloons { plan.driver } else { Driver { max_size: 0 } }
+  machine = Machine.new(plan.contract, driver, workload.page_count, policy.samples, seeds.next())
+  Guest { name: plan.name, machine, workload }
+}
+
+pub fn Simulation.is_finished(self) -> Bool {
+  @guests.all(guest => guest.workload.end <= @ticks_done)
+}
+
+pub fn Simulation.run_tick(edit self) {
+  new_targets = targets.divide(@host, @guests.map(guest => guest.machine.demand()), @policy.tax)
+
+  // A guest never holds more than its target, so within a tick they don't affect each other.
+  tick = @ticks_done
+  @guests.parallel_each((index, edit guest) => guest.run_tick(tick, new_targets[index]))
+  @ticks_done += 1
+}
+
+fn Guest.run_tick(edit self, tick: Int, target: Pages) {
+  @machine.set_target(target)
+  @machine.begin_period()
+  @workload.play(tick, edit @machine)
+  @machine.end_period()
+}
