@@ -15,6 +15,10 @@ pub type Scenario { pub readonly host: Pages, pub readonly guests: List<Guest> }
 // `line` is none if the fault is in the scenario as a whole.
 pub data Invalid { line: Int? = none, message: Text }
 
+pub fn Invalid.explanation(self) -> Text {
+  if @line is some(number) { "line {number}: {@message}" } else { @message }
+}
+
 fn invalid(message: Text) -> Invalid { Invalid { message } }
 
 // What the lines so far have said.
@@ -30,6 +34,7 @@ pub fn parse(text: Str) -> Scenario {
   host = draft.host else fail invalid("there's no `host` line")
   guests = draft.guests.values()
   if guests.is_empty() { fail invalid("there's no `guest` line") }
+  if guests.all(guest => guest.steps.is_empty()) { fail invalid("no guest has a workload") }
   guaranteed = guests.sum(guest => guest.contract.minimum)
   if guaranteed > host {
     fail invalid("the minimums add up to {guaranteed} pages, but the host has only {host}")

@@ -37,15 +37,16 @@ fn refusal(text: Str) -> Invalid? {
 }
 
 test "minimums may fill the host, but not exceed it" {
-  guests = "guest a memory=9 minimum=6\nguest b memory=9 minimum=4"
+  guests = "guest a memory=9 minimum=6\nguest b memory=9 minimum=4\n0 a touch 0"
   expect refusal("host 10\n{guests}") is none
   expect refusal("host 9\n{guests}")
     == invalid("the minimums add up to 10 pages, but the host has only 9")
 }
 
-test "a scenario needs a host and a guest" {
+test "a scenario needs a host, a guest and a workload" {
   expect refusal("guest a memory=1") == invalid("there's no `host` line")
   expect refusal("host 1") == invalid("there's no `guest` line")
+  expect refusal("host 1\nguest a memory=1") == invalid("no guest has a workload")
 }
 
 const bad_lines: List<(Text, Text)> = [

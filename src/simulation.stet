@@ -21,15 +21,14 @@ pub type Simulation {
 
 pub fn Simulation.new(scenario: Scenario, policy: Policy) -> Simulation {
   var guests = List<Guest>()
-  for index, plan in scenario.guests {
-    guests.push(boot(plan, policy, random.stream(policy.seed, index)))
-  }
+  for index, plan in scenario.guests { guests.push(boot(plan, index, policy)) }
 
   Simulation { host: scenario.host, policy, guests }
 }
 
 // The workload has a generator of its own, so it touches the same pages under every policy.
-fn boot(plan: scenario.Guest, policy: Policy, take seeds: random.Rng) -> Guest {
+fn boot(plan: scenario.Guest, index: Int, policy: Policy) -> Guest {
+  var seeds = random.stream(policy.seed, index)
   workload = Workload.new(plan.steps, random.new(seeds.next()))
   driver = if policy.has_balloons { plan.driver } else { Driver { max_size: 0 } }
   machine = Machine.new(plan.contract, driver, workload.page_count, policy.samples, seeds.next())

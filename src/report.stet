@@ -1,0 +1,130 @@
+// What the command prints about a run.
+import unicode { Align }
+import ./pages { page_bytes }
+import ./simulation { Guest, Simulation }
+
+// The amounts of memory that a guest has at the end of a tick, in pages.
+type Amount = used | estimate | target | resident | balloon | host_swap
+
+// The events that a guest has had so far.
+type Count =
+  | touches
+  | traps
+  | guest_faults
+  | guest_writes
+  | host_faults
+  | host_writes
+  | swapped_twice
+
+fn Amount.of(self, guest: Guest) -> Int {
+  machine = guest.machine
+  match self {
+    :used => guest.workload.used()
+    :estimate => machine.sampler.estimate
+    :target => machine.target()
+    :resident => machine.backing.resident
+    :balloon => machine.kernel.balloon()
+    :host_swap => machine.backing.swapped()
+  }
+}
+
+fn Count.of(self, guest: Guest) -> Int {
+  machine = guest.machine
+  match self {
+    :touches => machine.touches
+    :traps => machine.sampler.traps
+    :guest_faults => machine.kernel.faults
+    :guest_writes => machine.kernel.swap_outs
+    :host_faults => machine.backing.faults
+    :host_writes => machine.backing.swap_outs
+    :swapped_twice => machine.swapped_twice
+  }
+}
+
+fn Count.total(self, run: Simulation) -> Int { run.guests.sum(guest => @of(guest)) }
+
+// Runs the simulation to its end, and describes the whole run.
+pub fn summary(edit run: Simulation) -> Text {
+  var sums = List.filled(run.guests.size, List.filled(Amount.all.size, 0))
+  while not run.is_finished() {
+    run.run_tick()
+    for index, guest in run.guests {
+      for amount in Amount.all { sums[index][Int(amount)] += amount.of(guest) }
+    }
+  }
+
+  """
+    {overview(run)}
+
+    Memory in MiB, averaged over the ticks
+    {memory_table(run, sums)}
+    Paging, in pages
+    {paging_table(run)}
+    {costs(run)}
+
+    """
+}
+
+fn overview(run: Simulation) -> Text {
+  promised = mebibytes(run.guests.sum(guest => guest.machine.contract.memory))
+  guests = run.guests.size.with_noun("guest", "guests")
+  balloons = if run.policy.has_balloons { "on" } else { "off" }
+  """
+    A host of {mebibytes(run.host)} MiB, with {promised} MiB promised to {guests}
+    {run.ticks_done.with_noun("tick", "ticks")}, idle tax {run.policy.tax}%, balloons {balloons}
+    """
+}
+
+fn memory_table(run: Simulation, sums: [List<Int>]) -> Text {
+  var headings: List<Text> = ["guest", "memory", "minimum"], rows = List<List<Text>>()
+  for amount in Amount.all { headings.push(amount.name) }
+  for index, guest in run.guests {
+    contract = guest.machine.contract
+    var row: List<Text> = [guest.name, mebibytes(contract.memory), mebibytes(contract.minimum)]
+    for sum in sums[index] { row.push(mebibytes(sum, run.ticks_done)) }
+    rows.push(row)
+  }
+
+  aligned(headings, rows)
+}
+
+fn paging_table(run: Simulation) -> Text {
+  var headings: List<Text> = ["guest"], totals: List<Text> = ["(all)"]
+  var rows: List<List<Text>> = run.guests.map(guest => [guest.name])
+  for count in Count.all {
+    headings.push(count.name)
+    for index, guest in run.guests { rows[index].push(count.of(guest).with_commas()) }
+    totals.push(count.total(run).with_commas())
+  }
+
+  rows.push(totals)
+  aligned(headings, rows)
+}
+
+// A page that's swapped twice wastes the host's write and the read that undoes it.
+fn costs(run: Simulation) -> Text {
+  kinds: [Count; 4] = [:guest_faults, :guest_writes, :host_faults, :host_writes]
+  transfers = kinds.sum(count => count.total(run))
+  twice = Count.swapped_twice.total(run)
+  traps = percent(Count.traps.total(run), Count.touches.total(run))
+  """
+    Pages read from or written to swap: {transfers.with_commas()}
+    Pages needlessly swapped twice: {twice.with_commas()}, which wasted {percent(2 * twice, transfers)} of that traffic
+    Touches that trapped for sampling: {traps}
+    """
+}
+
+fn aligned(headings: [Text], take rows: List<List<Text>>) -> Text {
+  rows.insert(0, headings.map(heading => heading.replace("_", " ")))
+  alignments = List.filled_by(headings.size, at => if at == 0 { Align.left } else { Align.right })
+  unicode.format_table(rows, alignments)
+}
+
+fn mebibytes(page_count: Int, ticks: Int = 1) -> Text {
+  (F64(page_count) * F64(page_bytes) / F64(1 << 20) / F64(ticks)).to_fixed(1)
+}
+
+fn percent(part: Int, whole: Int) -> Text {
+  share = if whole == 0 { 0.0 } else { F64(part) / F64(whole) }
+  "{(100.0 * share).to_fixed(2)}%"
+}
