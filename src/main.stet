@@ -19,6 +19,7 @@ data Options {
   samples: SampleSize = 100,  // pages to sample in each guest in each tick
   seed: u64 = 1,              // seeds the workloads, the samples and the host's swapping
   no_balloons: Bool,          // reclaim only by host swapping
+  timeline: Bool,             // print every tick as CSV, in place of the summary
 }
 
 Options is cli.Cli { file as "SCENARIO", tax as "--tax PERCENT" }
@@ -40,7 +41,13 @@ fn main() -> u8 {
   text = input.utf8() else return report_error(1, "the scenario isn't UTF-8 text")
   plan = scenario.parse(text) catch e { return report_error(1, e.explanation()) }
   var run = Simulation.new(plan, options.policy())
-  io.with_stdout(print => print(report.summary(edit run))) catch e {
+  io.with_stdout(print => {
+    if options.timeline {
+      report.timeline(edit run, print)
+    } else {
+      print(report.summary(edit run))
+    }
+  }) catch e {
     return report_error(3, "the output is incomplete: {e}")
   }
 

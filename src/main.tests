@@ -64,6 +64,22 @@ test "it reports the pages that were swapped twice" with scenarios {
   })
 }
 
+test "the timeline has each tick's own counts" with scenarios {
+  amounts = "used,estimate,target,resident,balloon,host_swap"
+  counts = "touches,traps,guest_faults,guest_writes,host_faults,host_writes,swapped_twice"
+  with_tool(() => {
+    expect run_command("in --timeline --no-balloons").stdout == """
+      tick,guest,{amounts},{counts}
+      0,solo,4,4,1,1,0,3,4,4,0,0,0,3,0
+      1,solo,2,3,1,1,0,3,2,2,0,2,2,2,2
+
+      """
+
+    expect run_command("in --timeline").stdout.lines()[1..]
+      == ["0,solo,4,3,1,1,3,0,4,1,0,3,0,0,0", "1,solo,2,2,1,1,3,0,2,1,0,2,0,0,0"]
+  })
+}
+
 test "the same seed gives the same run, and another doesn't" with scenarios {
   input = "host 50\nguest a memory=100 balloon=20\n0..5 a random 0..120 1000"
   with_tool(() => {

@@ -43,6 +43,28 @@ fn Count.of(self, guest: Guest) -> Int {
 
 fn Count.total(self, run: Simulation) -> Int { run.guests.sum(guest => @of(guest)) }
 
+// Runs the simulation to its end, and prints a row of CSV for each guest in each tick. A guest's
+// name can't hold anything that would need quotes.
+pub fn timeline<E>(edit run: Simulation, print: fn([u8]) fails E) {
+  columns = Amount.all.map(amount => amount.name) + Count.all.map(count => count.name)
+  print("tick,guest,{columns.join(",")}\n")
+  var earlier = List.filled(run.guests.size, List.filled(Count.all.size, 0))
+  while not run.is_finished() {
+    tick = run.ticks_done
+    run.run_tick()
+    for index, guest in run.guests {
+      var row = "{tick},{guest.name}"
+      for amount in Amount.all { row.add(",{amount.of(guest)}") }
+      for count in Count.all {
+        so_far = count.of(guest)
+        row.add(",{so_far - replace(edit earlier[index][Int(count)], so_far)}")
+      }
+
+      print("{row}\n")
+    }
+  }
+}
+
 // Runs the simulation to its end, and describes the whole run.
 pub fn summary(edit run: Simulation) -> Text {
   var sums = List.filled(run.guests.size, List.filled(Amount.all.size, 0))
