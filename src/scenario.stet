@@ -1,5 +1,6 @@
 // Reads a scenario: the host, its guests and their workloads. README.md has the format.
 import ./machine { Driver }
+import ./packing
 import ./pages { Pages, max_pages, page_bytes }
 import ./targets { Contract, Shares }
 import ./workload { Action, Span, Step }
@@ -32,9 +33,15 @@ pub fn parse(text: Str) -> Scenario {
   }
 
   host = draft.host else fail invalid("there's no `host` line")
-  guests = draft.guests.values()
+  var guests = draft.guests.values()
   if guests.is_empty() { fail invalid("there's no `guest` line") }
   if guests.all(guest => guest.steps.is_empty()) { fail invalid("no guest has a workload") }
+  for edit guest in guests {
+    packing.pack(edit guest.steps) catch _ {
+      fail invalid("the workload of `{guest.name}` is too large: it has to cover less than 16T")
+    }
+  }
+
   guaranteed = guests.sum(guest => guest.contract.minimum)
   if guaranteed > host {
     fail invalid("the minimums add up to {guaranteed} pages, but the host has only {host}")
@@ -60,7 +67,7 @@ fn Draft.add_line(edit self, words: [Str]) {
       guest.steps.push(Step {
         ticks: parse_span(ticks, parse_number),
         action: parse_action(words[2..]),
-        pages: parse_span(pages, size => parse_size(size)),
+        pages: parse_span(pages, parse_pages),
       })
     }
     else =>

@@ -49,6 +49,13 @@ test "a scenario needs a host, a guest and a workload" {
   expect refusal("host 1\nguest a memory=1") == invalid("no guest has a workload")
 }
 
+test "a workload's pages may lie anywhere, but have to cover less than 16T" {
+  start = "host 9\nguest a memory=9\n0 a touch 127T..128T\n"
+  expect parse("{start}1 a touch 5").guests[0].steps.map(step => step.pages.from) == [1, 0]
+  expect refusal("{start}1 a touch 0..15T")
+    == invalid("the workload of `a` is too large: it has to cover less than 16T")
+}
+
 const bad_lines: List<(Text, Text)> = [
   ("host 5", "already a `host`"),
   ("host", "expected `host SIZE`"),

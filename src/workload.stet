@@ -25,6 +25,7 @@ pub type Workload {
   pub readonly end: Int,  // The first tick after the last step.
 }
 
+// The steps have to be packed, so that every page's number fits in a Page.
 pub fn Workload.new(take steps: List<Step>, take rng: random.Rng) -> Workload {
   var waiting = List.filled_by(steps.size, at => at)
   waiting.sort_by_int(at => steps[at].ticks.from)
