@@ -3,7 +3,7 @@
 import random
 import ./backing { Backing }
 import ./kernel { Kernel }
-import ./pages { Frame, Page, Pages, max_pages }
+import ./pages { Frame, Page, Pages, lookahead, max_pages }
 import ./sampler { SampleSize, Sampler }
 import ./targets { Contract, Demand }
 
@@ -66,6 +66,18 @@ pub inline fn Machine.touch(edit self, page: Page) {
   @backing.touch(frame)
   @sampler.touch(frame)
   @touches += 1
+}
+
+// Touches the pages in order. For scattered pages it's much faster than a loop over `touch`.
+pub fn Machine.touch_all(edit self, batch: [Page]) {
+  for at, page in batch {
+    if at + 2 * lookahead < batch.size {
+      @kernel.prefetch(batch[at + 2 * lookahead])
+      if @kernel.frame_of(batch[at + lookahead]) is some(frame) { @backing.prefetch(frame) }
+    }
+
+    @touch(page)
+  }
 }
 
 pub fn Machine.free(edit self, page: Page) { @kernel.free(page) }

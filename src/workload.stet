@@ -4,6 +4,9 @@ import random
 import ./machine { Machine }
 import ./pages { Page, Pages }
 
+// Random pages are drawn this many at a time, so that their table entries can be prefetched.
+const batch_size = 1024
+
 // A range of ticks or pages, which leaves out `to`.
 pub data Span { from: Int, to: Int } where 0 <= from < to
 
@@ -65,10 +68,15 @@ fn take_step(step: Step, edit rng: random.Rng, edit touched: BitSet, edit machin
       _ = touched.add_range(from, to)
       for number in from..to { machine.touch(Page(number)) }
     }
-    :random(count) => for _ in 0..count {
-      number = from + rng.below(to - from)
-      touched.add(number)
-      machine.touch(Page(number))
+    :random(count) => {
+      var batch = [Page(0); batch_size], left = count
+      while left > 0 {
+        size = min(left, batch_size)
+        for at in 0..size { batch[at] = Page(from + rng.below(to - from)) }
+        for page in batch[..size] { touched.add(Int(page)) }
+        machine.touch_all(batch[..size])
+        left -= size
+      }
     }
     :free => for number in from..to { machine.free(Page(number)) }
   }

@@ -1,0 +1,39 @@
+#!/bin/sh
+# Runs the built program on large guests, on many guests and on a long trace.
+set -eux
+
+# Every tick's targets have to fit in the host, and every guest has to stay within its bounds.
+check_timeline() {
+  "$PROGRAM" scenario --timeline > timeline
+  awk -F, -v host="$1" -v minimum="$2" -v rows="$3" '
+    NR == 1 { next }
+    { total[$1] += $5 }
+    total[$1] > host || $5 < minimum || $6 > $5 || ($6 < minimum && $8 > 0) { print; bad = 1 }
+    END { exit bad || NR != rows + 1 }' timeline
+}
+
+cat > scenario <<END
+host 32G
+guest a memory=16G minimum=6G
+guest b memory=16G minimum=6G speed=256M
+guest c memory=16G minimum=6G balloon=0
+0 a touch 0..16G
+0 b touch 0..16G
+0..12 c random 0..18G 2000000
+END
+check_timeline 8388608 1572864 36
+
+awk 'BEGIN {
+  print "host 1000000"
+  for (g = 0; g < 2000; g++) {
+    print "guest g" g " memory=2000 minimum=100 speed=" g % 50
+    print "0..20 g" g " random 0.." g + 1 " 1000"
+  }
+}' > scenario
+check_timeline 1000000 100 40000
+
+awk 'BEGIN {
+  print "host 1000\nguest a memory=5000 minimum=100 balloon=2000"
+  for (i = 0; i < 500000; i++) print int(i / 100) " a touch " (i * 7919) % 6007 "G"
+}' > scenario
+check_timeline 1000 100 5000
