@@ -28,6 +28,9 @@ pub fn Backing.new(memory: Pages, minimum: Pages, take rng: random.Rng) -> Backi
   Backing { lineup: Lineup.new(memory), minimum, limit: minimum, rng }
 }
 
+// Whether the frame is in the host's memory or in its swap.
+pub spec fn Backing.holds(self, frame: Frame) -> Bool { @lineup.is_before(frame, @backed) }
+
 pub fn Backing.is_resident(self, frame: Frame) -> Bool { @lineup.position_of(frame) < @resident }
 
 pub fn Backing.is_swapped(self, frame: Frame) -> Bool {
@@ -41,6 +44,7 @@ pub fn Backing.prefetch(self, frame: Frame) { @lineup.positions.prefetch(Int(fra
 // Makes a frame resident. At the limit, another of the guest's frames is swapped out for it.
 pub inline fn Backing.touch(edit self, frame: Frame) {
   claim @is_resident(frame)
+  claim every other: Frame { @holds(other) == (other == frame or (old self).holds(other)) }
 
   if not @is_resident(frame) { @bring_in(frame) }
 }
@@ -66,7 +70,10 @@ fn Backing.bring_in(edit self, frame: Frame) {
 
 // Drops a frame that the balloon has taken, from memory or from swap, without writing it anywhere.
 pub fn Backing.discard(edit self, frame: Frame) {
-  claim not @is_resident(frame) and not @is_swapped(frame)
+  claim every other: Frame {
+    @holds(other) == (other != frame and (old self).holds(other))
+  }
+
   claim @swap_outs == old @swap_outs
 
   if @lineup.position_of(frame) >= @backed { return }
@@ -91,6 +98,7 @@ pub fn Backing.set_limit(edit self, limit: Pages) {
   require limit >= @minimum
   claim @limit == limit and @resident == min(old @resident, limit)
   claim @swap_outs - old @swap_outs == old @resident - @resident
+  claim every frame: Frame { @holds(frame) == (old self).holds(frame) }
 
   while @resident > limit {
     victim = @lineup.frames[@rng.below(@resident)]

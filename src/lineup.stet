@@ -23,6 +23,12 @@ pub fn Lineup.new(count: Pages) -> Lineup {
   }
 }
 
+pub spec fn Lineup.has(self, frame: Frame) -> Bool { Int(frame) < @positions.size }
+
+pub spec fn Lineup.is_before(self, frame: Frame, end: Int) -> Bool {
+  @has(frame) and @positions[Int(frame)] < end
+}
+
 pub fn Lineup.position_of(self, frame: Frame) -> Int { @positions[Int(frame)] }
 
 // Moves a frame to a position. The frame that was there takes its place.

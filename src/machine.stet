@@ -19,6 +19,16 @@ pub type Machine {
   pub readonly touches: Int = 0,
   pub readonly swapped_twice: Int = 0,
 }
+  claim @kernel.lineup.frames.size == @contract.memory
+  claim @backing.lineup.frames.size == @contract.memory
+
+  // The balloon leaves the guest its minimum, and that's the minimum which the host keeps for it.
+  claim @kernel.usable >= @contract.minimum and @backing.minimum == @contract.minimum
+
+  // A ballooned frame is neither in the host's swap nor in the memory that the host swaps from.
+  claim every frame: Frame {
+    if @kernel.is_ballooned(frame) { not @backing.holds(frame) }
+  }
 
 // The workload may use the pages from 0 up to `page_count`. The target starts at the minimum.
 pub fn Machine.new(
@@ -44,6 +54,7 @@ pub fn Machine.demand(self) -> Demand { Demand { contract: @contract, active: @s
 // Moves the balloon as far toward the target as its driver allows. The host swaps out the rest.
 pub fn Machine.set_target(edit self, target: Pages) {
   require @contract.minimum <= target <= @contract.memory
+  claim @target() == target and @kernel.usable >= target
 
   wanted = min(@contract.memory - target, @driver.max_size)
   if wanted < @kernel.balloon() {
@@ -83,6 +94,8 @@ pub fn Machine.touch_all(edit self, batch: [Page]) {
 pub fn Machine.free(edit self, page: Page) { @kernel.free(page) }
 
 fn Machine.page_in(edit self, page: Page) -> Frame {
+  claim not @kernel.is_ballooned(result)
+
   if not @kernel.is_full() { return @kernel.load(page) }
   frame = @kernel.replace(page)
   @write_to_guest_swap(frame)
@@ -90,6 +103,9 @@ fn Machine.page_in(edit self, page: Page) -> Frame {
 }
 
 fn Machine.inflate(edit self) {
+  proved require @kernel.usable > @contract.minimum
+  claim @kernel.usable == old @kernel.usable - 1
+
   if @kernel.is_full() { @write_to_guest_swap(@kernel.evict()) }
   @backing.discard(@kernel.inflate())
 }
@@ -97,6 +113,8 @@ fn Machine.inflate(edit self) {
 // The guest has to read a frame to write it out. If the host had swapped that frame, it now reads
 // it back only for the guest to put it on disk again. The sampler doesn't count this as use.
 fn Machine.write_to_guest_swap(edit self, frame: Frame) {
+  proved require not @kernel.is_ballooned(frame)
+
   if @backing.is_swapped(frame) { @swapped_twice += 1 }
   @backing.touch(frame)
 }

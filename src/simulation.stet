@@ -18,8 +18,15 @@ pub type Simulation {
   pub readonly guests: List<Guest>,
   pub readonly ticks_done: Int = 0,
 }
+  claim @guests.sum(guest => guest.machine.contract.minimum) <= @host
+
+  // The targets never add up to more than the host has.
+  claim @guests.sum(guest => guest.machine.target()) <= @host
 
 pub fn Simulation.new(scenario: Scenario, policy: Policy) -> Simulation {
+  claim result.host == scenario.host and result.guests.size == scenario.guests.size
+  claim every at, plan in scenario.guests { result.guests[at].machine.contract == plan.contract }
+
   var guests = List<Guest>()
   for index, plan in scenario.guests { guests.push(boot(plan, index, policy)) }
 
@@ -28,6 +35,9 @@ pub fn Simulation.new(scenario: Scenario, policy: Policy) -> Simulation {
 
 // The workload has a generator of its own, so it touches the same pages under every policy.
 fn boot(plan: scenario.Guest, index: Int, policy: Policy) -> Guest {
+  claim result.machine.contract == plan.contract
+    and result.machine.target() == plan.contract.minimum
+
   var seeds = random.stream(policy.seed, index)
   workload = Workload.new(plan.steps, random.new(seeds.next()))
   driver = if policy.has_balloons { plan.driver } else { Driver { max_size: 0 } }
@@ -40,6 +50,19 @@ pub fn Simulation.is_finished(self) -> Bool {
 }
 
 pub fn Simulation.run_tick(edit self) {
+  claim @host == old @host and @guests.size == old @guests.size
+  claim every at, guest in old @guests { @guests[at].machine.contract == guest.machine.contract }
+
+  // Of two guests with the same contract, the one that seemed idler never gets the larger target.
+  claim every i, idler in old @guests {
+    every j, busier in old @guests {
+      if idler.machine.contract == busier.machine.contract
+          and idler.machine.sampler.estimate <= busier.machine.sampler.estimate {
+        @guests[i].machine.target() <= @guests[j].machine.target()
+      }
+    }
+  }
+
   new_targets = targets.divide(@host, @guests.map(guest => guest.machine.demand()), @policy.tax)
 
   // A guest never holds more than its target, so within a tick they don't affect each other.
@@ -49,6 +72,8 @@ pub fn Simulation.run_tick(edit self) {
 }
 
 fn Guest.run_tick(edit self, tick: Int, target: Pages) {
+  claim @machine.contract == old @machine.contract and @machine.target() == target
+
   @machine.set_target(target)
   @machine.begin_period()
   @workload.play(tick, edit @machine)
