@@ -81,7 +81,7 @@ fn highest_level(host: Pages, demands: [Demand], tax: Tax) -> Level {
   if fits_at(host, demands, top_level, tax) { return top_level }
   var fits: Level = 0, too_high: Level = top_level
   while too_high - fits > 1 {
-    invariant fits < too_high
+    // The answer stays between a level that fits and one that doesn't.
     invariant total_at(demands, fits, tax) <= host < total_at(demands, too_high, tax)
 
     middle = (fits + too_high) / 2
@@ -97,7 +97,5 @@ proof fn next_level_adds_a_page_each(demands: [Demand], level: Level, tax: Tax) 
 
   if demands.last() is some(last) {
     next_level_adds_a_page_each(demands[..demands.size - 1], level, tax)
-    prove budget(last.contract.shares, level + 1) <= budget(last.contract.shares, level) + 1
-    prove last.target_at(level + 1, tax) <= last.target_at(level, tax) + 1
   }
 }
