@@ -63,6 +63,10 @@ pub fn Simulation.run_tick(edit self) {
     }
   }
 
+  // Nobody goes short while memory is left over, apart from less than a page for each guest.
+  claim @host - @guests.sum(guest => guest.machine.target()) < @guests.size
+    or every guest in @guests { guest.machine.target() == guest.machine.contract.memory }
+
   new_targets = targets.divide(@host, @guests.map(guest => guest.machine.demand()), @policy.tax)
 
   // A guest never holds more than its target, so within a tick they don't affect each other.
