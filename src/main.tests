@@ -80,6 +80,14 @@ test "the timeline has each tick's own counts" with scenarios {
   })
 }
 
+test "the tax and the sample's size can be set" with scenarios {
+  with_tool(() => {
+    // In the last tick the busy guest still has half of the host, and 7 of its touches trap.
+    rows = run_command("--timeline --tax 0 --samples 7", input: idle_and_busy).stdout.lines()
+    expect rows[8].starts_with("3,busy,512,512,384,384,128,0,512,7,")
+  })
+}
+
 test "the same seed gives the same run, and another doesn't" with scenarios {
   input = "host 50\nguest a memory=100 balloon=20\n0..5 a random 0..120 1000"
   with_tool(() => {
