@@ -13,3 +13,15 @@
 5. The host swaps only when the balloon couldn't do the job.
 6. Sampling is cheap: it costs a fixed number of traps, however large or busy the guest is.
 7. Every fault, and every page that's swapped twice, is counted once.
+
+## Other rules
+- A target is a hard cap. Memory that one guest hasn't touched isn't lent to another, except as the tax lowers its target.
+- A guest counts as fully busy until it's sampled. Its estimate rises at once, and falls by a quarter of the gap in each tick.
+- Only pages outside the balloon are sampled. If all of the samples were used, the guest is credited with twice what the balloon leaves it, up to its memory, since it may be starved.
+- A balloon takes the guest's free pages first, and then those that the guest's clock evicts. It deflates at once, whatever its `speed`.
+- If a balloon takes a resident page from a guest that the host has already swapped down to its minimum, the host reads another back to make up for it. That counts as a host fault.
+- The first touch of a page isn't a fault, and every eviction is a write, since pages aren't tracked as clean or dirty.
+- The host can't see that a guest has freed a page, and keeps it until the balloon takes it.
+- A page that's swapped twice wastes two transfers, the host's write and its read. It's counted each time that it happens.
+- With the same seed, a workload touches the same pages whatever the other options are.
+- A guest's name has only ASCII letters, digits, `-`, `_` and `.`, and is declared before its workload. A scenario with no workload at all is refused.
