@@ -79,7 +79,7 @@ A size or an address is a number of 4 KiB pages, or of bytes if it ends in `K`, 
 | `balloon` | no limit | The most that its balloon can hold. 0 means that it has no driver. |
 | `speed` | no limit | The most that its balloon can grow in a tick. |
 
-The host, each guest and the pages that each workload covers have to be below 16T. The simulator needs about 7 MB for each GiB of guest memory. On four cores, the example takes 0.1 s, and 470 million touches in 1 TiB of guests take 25 s.
+The host, each guest and the pages that each workload covers have to be below 16T. The simulator needs about 5 MB for each GiB of guest memory and 2 MB for each GiB that a workload covers, which it allocates at the start. On four cores, the example takes 0.1 s, and 470 million touches in 1 TiB of guests take 25 s.
 
 ## What's proved
 
