@@ -1,11 +1,9 @@
 // Replays what a guest's programs do with their pages, a tick at a time.
 import bitset { BitSet }
 import random
+import ./draws
 import ./machine { Machine }
 import ./pages { Page, Pages }
-
-// Random pages are drawn this many at a time, so that their table entries can be prefetched.
-const batch_size = 1024
 
 // A range of ticks or pages, which leaves out `to`.
 pub data Span { from: Int, to: Int } where 0 <= from < to
@@ -69,10 +67,10 @@ fn take_step(step: Step, edit rng: random.Rng, edit touched: BitSet, edit machin
       for number in from..to { machine.touch(Page(number)) }
     }
     :random(count) => {
-      var batch = [Page(0); batch_size], left = count
+      var batch = List.filled(min(count, draws.block_size), Page(0)), left = count
       while left > 0 {
-        size = min(left, batch_size)
-        for at in 0..size { batch[at] = Page(from + rng.below(to - from)) }
+        size = min(left, batch.size)
+        draws.fill(edit batch[..size], from, to - from, edit rng)
         for page in batch[..size] { touched.add(Int(page)) }
         machine.touch_all(batch[..size])
         left -= size

@@ -8,14 +8,15 @@ fn machine_of(memory: Pages, page_count: Pages) -> Machine {
 test "random touches stay in their range, and reach all of it" {
   step = Step {
     ticks: Span { from: 0, to: 1 },
-    action: :random(2 * batch_size + 1),
+    action: :random(2 * draws.block_size + 1),
     pages: Span { from: 5, to: 15 },
   }
 
   var workload = Workload.new([step], random.new(1))
   var machine = machine_of(20, workload.page_count)
   workload.play(0, edit machine)
-  expect (machine.touches, workload.used(), machine.kernel.in_use) == (2 * batch_size + 1, 10, 10)
+  expect (machine.touches, workload.used(), machine.kernel.in_use)
+    == (2 * draws.block_size + 1, 10, 10)
 }
 
 type Few = Int where 0 <= it < 5
