@@ -6,7 +6,7 @@ import cli
 import io
 import system
 import ./report
-import ./sampler { SampleSize }
+import ./plain/sampler { SampleSize }
 import ./scenario
 import ./simulation { Policy, Simulation }
 import ./targets { Tax }

@@ -1,9 +1,9 @@
 // The balancer's loop. In each tick it sets the targets from the estimates so far, reclaims memory
 // down to them, and samples the guests while their workloads run.
 import random
-import ./machine { Driver, Machine }
+import ./plain/machine { Driver, Machine }
 import ./pages { Pages }
-import ./sampler { SampleSize }
+import ./plain/sampler { SampleSize }
 import ./scenario { Scenario }
 import ./targets { Tax }
 import ./workload { Workload }

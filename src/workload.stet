@@ -2,7 +2,7 @@
 import bitset { BitSet }
 import random
 import ./draws
-import ./machine { Machine }
+import ./plain/machine { Machine }
 import ./pages { Page, Pages }
 
 // A range of ticks or pages, which leaves out `to`.

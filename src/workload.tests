@@ -1,4 +1,4 @@
-import ./machine { Driver }
+import ./plain/machine { Driver }
 import ./targets { Contract }
 
 fn machine_of(memory: Pages, page_count: Pages) -> Machine {

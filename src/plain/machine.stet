@@ -3,9 +3,9 @@
 import random
 import ./backing { Backing }
 import ./kernel { Kernel }
-import ./pages { Frame, Page, Pages, lookahead, max_pages }
+import ../pages { Frame, Page, Pages, lookahead, max_pages }
 import ./sampler { SampleSize, Sampler }
-import ./targets { Contract, Demand }
+import ../targets { Contract, Demand }
 
 // What a guest's balloon driver can do. A guest with no driver has a `max_size` of 0.
 pub data Driver { max_size: Pages = max_pages, pages_per_tick: Pages = max_pages }

@@ -3,7 +3,7 @@
 // The guest's kernel and the host each keep one, and divide it into runs, such as the frames in use
 // followed by the free ones. Choosing a frame from a run, or moving it to the next, then needs no
 // search and no allocation.
-import ./pages { Frame, Pages }
+import ../pages { Frame, Pages }
 
 pub type Lineup { pub readonly frames: List<Frame>, pub readonly positions: List<u32> }
   // Every frame is in the lineup exactly once, and `positions` says where.

@@ -2,7 +2,7 @@
 // swap. The host can't tell what a frame holds, so it swaps frames at random.
 import random
 import ./lineup { Lineup }
-import ./pages { Frame, Pages }
+import ../pages { Frame, Pages }
 
 // The lineup has three runs: the resident frames, the swapped ones from `resident`, and from
 // `backed` those that the host keeps nothing for.

@@ -5,7 +5,7 @@
 // size of the sample.
 import bitset { BitSet }
 import random
-import ./pages { Frame, Pages, max_pages }
+import ../pages { Frame, Pages, max_pages }
 
 pub type SampleSize = Int where 1 <= it <= max_pages
 

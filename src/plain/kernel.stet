@@ -1,7 +1,7 @@
 // The operating system inside a guest: its page table, its clock replacement and its balloon
 // driver. Like a real one, it can't tell which of its frames the host has swapped.
 import ./lineup { Lineup }
-import ./pages { Frame, Page, Pages, lookahead }
+import ../pages { Frame, Page, Pages, lookahead }
 
 type Entry = unused | swapped | present(frame: Frame, is_referenced: Bool)
 
