@@ -6,7 +6,7 @@ import cli
 import io
 import system
 import ./report
-import ./plain/sampler { SampleSize }
+import ./sampler { SampleSize }
 import ./scenario
 import ./simulation { Policy, Simulation }
 import ./targets { Tax }

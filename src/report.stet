@@ -19,7 +19,7 @@ type Count =
 fn Amount.of(self, guest: Guest) -> Int {
   machine = guest.machine
   match self {
-    :used => guest.workload.used()
+    :used => machine.used
     :estimate => machine.sampler.estimate
     :target => machine.target()
     :resident => machine.backing.resident
@@ -33,7 +33,7 @@ fn Count.of(self, guest: Guest) -> Int {
   match self {
     :touches => machine.touches
     :traps => machine.sampler.traps
-    :guest_faults => machine.kernel.faults
+    :guest_faults => machine.guest_faults
     :guest_writes => machine.kernel.swap_outs
     :host_faults => machine.backing.faults
     :host_writes => machine.backing.swap_outs

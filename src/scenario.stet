@@ -1,5 +1,5 @@
 // Reads a scenario: the host, its guests and their workloads. README.md has the format.
-import ./plain/machine { Driver }
+import ./machine { Driver }
 import ./packing
 import ./pages { Pages, max_pages, page_bytes }
 import ./targets { Contract, Shares }

@@ -1,9 +1,9 @@
 // The balancer's loop. In each tick it sets the targets from the estimates so far, reclaims memory
 // down to them, and samples the guests while their workloads run.
 import random
-import ./plain/machine { Driver, Machine }
+import ./machine { Driver, Machine }
 import ./pages { Pages }
-import ./plain/sampler { SampleSize }
+import ./sampler { SampleSize }
 import ./scenario { Scenario }
 import ./targets { Tax }
 import ./workload { Workload }
@@ -41,7 +41,7 @@ fn boot(plan: scenario.Guest, index: Int, policy: Policy) -> Guest {
   var seeds = random.stream(policy.seed, index)
   workload = Workload.new(plan.steps, random.new(seeds.next()))
   driver = if policy.has_balloons { plan.driver } else { Driver { max_size: 0 } }
-  machine = Machine.new(plan.contract, driver, workload.page_count, policy.samples, seeds.next())
+  machine = Machine.new(plan.contract, driver, workload.footprint, policy.samples, seeds.next())
   Guest { name: plan.name, machine, workload }
 }
 
@@ -79,7 +79,5 @@ fn Guest.run_tick(edit self, tick: Int, target: Pages) {
   claim @machine.contract == old @machine.contract and @machine.target() == target
 
   @machine.set_target(target)
-  @machine.begin_period()
   @workload.play(tick, edit @machine)
-  @machine.end_period()
 }

@@ -20,7 +20,7 @@ test "the tax moves memory from an idle guest to a busy one" {
   untaxed = finished(idle_and_busy, Policy { ..usual, tax: 0 })
   taxed = finished(idle_and_busy)
   expect untaxed.targets() == [750, 750] and taxed.targets() == [500, 1000]
-  expect taxed.guests[1].machine.kernel.faults * 4 < untaxed.guests[1].machine.kernel.faults
+  expect taxed.guests[1].machine.guest_faults * 4 < untaxed.guests[1].machine.guest_faults
 }
 
 test "a guest that wakes up gets its share back" {
@@ -43,7 +43,7 @@ test "only a run without balloons swaps pages twice" {
 test "a workload touches the same pages under every policy" {
   text = "host 600\nguest a memory=1000\n0..10 a random 0..1200 1000"
   other = Policy { ..usual, tax: 0, samples: 7, has_balloons: false }
-  expect finished(text).guests[0].workload.used() == finished(text, other).guests[0].workload.used()
+  expect finished(text).guests[0].machine.used == finished(text, other).guests[0].machine.used
 }
 
 type Few = Int where 0 <= it <= 12

@@ -1,8 +1,7 @@
 // Replays what a guest's programs do with their pages, a tick at a time.
-import bitset { BitSet }
 import random
 import ./draws
-import ./plain/machine { Machine }
+import ./machine { Footprint, Machine }
 import ./pages { Page, Pages }
 
 // A range of ticks or pages, which leaves out `to`.
@@ -21,8 +20,7 @@ pub type Workload {
   waiting: List<Int>,       // The steps that haven't begun, with the earliest last.
   running: List<Int> = [],  // Those that have begun and not ended, in the order they were given.
   rng: random.Rng,
-  touched: BitSet = BitSet.new(),
-  pub readonly page_count: Pages,
+  pub readonly footprint: Footprint,
   pub readonly end: Int,  // The first tick after the last step.
 }
 
@@ -33,20 +31,22 @@ pub fn Workload.new(take steps: List<Step>, take rng: random.Rng) -> Workload {
   waiting.reverse()
   page_count = steps.max_by(step => step.pages.to)?.pages.to else 0
   end = steps.max_by(step => step.ticks.to)?.ticks.to else 0
-  Workload { steps, waiting, rng, page_count, end }
+  footprint = Footprint { page_count, has_frees: steps.any(step => step.action is :free) }
+  Workload { steps, waiting, rng, footprint, end }
 }
 
-// How many different pages the latest tick touched. It's the truth that the sampler estimates, and
-// is only for reports.
-pub fn Workload.used(self) -> Int { @touched.count() }
-
-// Has to be called for every tick, in order.
+// Runs one of the machine's periods. It has to be called for every tick, in order.
 pub fn Workload.play(edit self, tick: Int, edit machine: Machine) {
   @advance_to(tick)
-  @touched.clear()
+  machine.begin_period()
+  var from = @footprint.page_count, to = 0
   for at in @running {
-    take_step(@steps[at], edit @rng, edit @touched, edit machine)
+    step = @steps[at]
+    take_step(step, edit @rng, edit machine)
+    (from, to) = (min(from, step.pages.from), max(to, step.pages.to))
   }
+
+  machine.end_period(min(from, to), to)
 }
 
 fn Workload.advance_to(edit self, tick: Int) {
@@ -59,23 +59,26 @@ fn Workload.advance_to(edit self, tick: Int) {
   if not @running.is_sorted() { @running.sort() }
 }
 
-fn take_step(step: Step, edit rng: random.Rng, edit touched: BitSet, edit machine: Machine) {
+fn take_step(step: Step, edit rng: random.Rng, edit machine: Machine) {
   Span { from, to } = step.pages
   match step.action {
-    :touch => {
-      _ = touched.add_range(from, to)
-      for number in from..to { machine.touch(Page(number)) }
-    }
-    :random(count) => {
-      var batch = List.filled(min(count, draws.block_size), Page(0)), left = count
-      while left > 0 {
-        size = min(left, batch.size)
-        draws.fill(edit batch[..size], from, to - from, edit rng)
-        for page in batch[..size] { touched.add(Int(page)) }
-        machine.touch_all(batch[..size])
-        left -= size
-      }
-    }
+    :touch => touch_in_batches(to - from, edit machine, (done, edit batch) => {
+      for at in 0..batch.size { batch[at] = Page(from + done + at) }
+    })
+    :random(count) => touch_in_batches(count, edit machine, (_, edit batch) => {
+      draws.fill(edit batch, from, to - from, edit rng)
+    })
     :free => for number in from..to { machine.free(Page(number)) }
+  }
+}
+
+// `fill` is told how many pages have been touched so far, and chooses the next ones.
+fn touch_in_batches(count: Int, edit machine: Machine, fill: fn(Int, edit [Page])) {
+  var batch = List.filled(min(count, draws.block_size), Page(0)), done = 0
+  while done < count {
+    size = min(count - done, batch.size)
+    fill(done, edit batch[..size])
+    machine.touch_all(batch[..size])
+    done += size
   }
 }

@@ -1,8 +1,11 @@
-import ./plain/machine { Driver }
+import ./machine { Driver }
+import ./plain/machine as plain_machine
 import ./targets { Contract }
 
-fn machine_of(memory: Pages, page_count: Pages) -> Machine {
-  Machine.new(Contract { memory, minimum: memory, shares: 1 }, Driver {}, page_count, 1, 1)
+fn contract_of(memory: Pages) -> Contract { Contract { memory, minimum: memory, shares: 1 } }
+
+fn machine_of(memory: Pages, footprint: Footprint) -> Machine {
+  Machine.new(contract_of(memory), Driver {}, footprint, 1, 1)
 }
 
 test "random touches stay in their range, and reach all of it" {
@@ -13,9 +16,9 @@ test "random touches stay in their range, and reach all of it" {
   }
 
   var workload = Workload.new([step], random.new(1))
-  var machine = machine_of(20, workload.page_count)
+  var machine = machine_of(20, workload.footprint)
   workload.play(0, edit machine)
-  expect (machine.touches, workload.used(), machine.kernel.in_use)
+  expect (machine.touches, machine.used, machine.kernel.in_use)
     == (2 * draws.block_size + 1, 10, 10)
 }
 
@@ -33,7 +36,8 @@ fn SmallStep.step(self) -> Step {
 test "it agrees with trying every step in every tick" (small_steps: List<SmallStep>) {
   steps = small_steps.map(small => small.step())
   var workload = Workload.new(steps, random.new(1))
-  var machine = machine_of(4, workload.page_count), plain = machine_of(4, 20)
+  var machine = machine_of(4, workload.footprint)
+  var plain = plain_machine.Machine.new(contract_of(4), Driver {}, 20, 1, 1)
   for tick in 0..10 {
     var touched = Set<Int>()
     due = steps.filter(step => step.ticks.from <= tick < step.ticks.to)
@@ -50,9 +54,9 @@ test "it agrees with trying every step in every tick" (small_steps: List<SmallSt
 
     workload.play(tick, edit machine)
     expect due.is_empty() or tick < workload.end
-    expect (workload.used(), machine.touches) == (touched.size, plain.touches)
+    expect (machine.used, machine.touches) == (touched.size, plain.touches)
     expect machine.kernel.in_use == plain.kernel.in_use
-    expect machine.kernel.faults == plain.kernel.faults
+    expect machine.guest_faults == plain.kernel.faults
     expect machine.kernel.swap_outs == plain.kernel.swap_outs
   }
 }

@@ -39,8 +39,6 @@ pub fn Backing.is_swapped(self, frame: Frame) -> Bool {
 
 pub fn Backing.swapped(self) -> Int { @backed - @resident }
 
-pub fn Backing.prefetch(self, frame: Frame) { @lineup.positions.prefetch(Int(frame)) }
-
 // Makes a frame resident. At the limit, another of the guest's frames is swapped out for it.
 pub inline fn Backing.touch(edit self, frame: Frame) {
   claim @is_resident(frame)

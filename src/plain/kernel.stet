@@ -1,7 +1,7 @@
 // The operating system inside a guest: its page table, its clock replacement and its balloon
 // driver. Like a real one, it can't tell which of its frames the host has swapped.
 import ./lineup { Lineup }
-import ../pages { Frame, Page, Pages, lookahead }
+import ../pages { Frame, Page, Pages }
 
 type Entry = unused | swapped | present(frame: Frame, is_referenced: Bool)
 
@@ -63,12 +63,6 @@ pub fn Kernel.reference(edit self, page: Page) -> Frame? {
   frame
 }
 
-pub fn Kernel.frame_of(self, page: Page) -> Frame? {
-  if @page_table[Int(page)] is :present(frame, _) { frame } else { none }
-}
-
-pub fn Kernel.prefetch(self, page: Page) { @page_table.prefetch(Int(page)) }
-
 // Gives a free frame to a page that has none.
 pub fn Kernel.load(edit self, page: Page) -> Frame {
   require not @is_full()
@@ -129,19 +123,12 @@ fn Kernel.choose_victim(edit self) -> Frame {
 
   loop {
     if @hand >= @in_use { @hand = 0 }
-    @prefetch_ahead_of_hand()
     frame = @lineup.frames[@hand]
     edit entry = @page_table[Int(@page_in[Int(frame)])]
     if entry is not :present(_, true) { return frame }
     entry = :present(frame, false)
     @hand += 1
   }
-}
-
-inline fn Kernel.prefetch_ahead_of_hand(self) {
-  if @hand + 2 * lookahead >= @in_use { return }
-  @page_in.prefetch(Int(@lineup.frames[@hand + 2 * lookahead]))
-  @prefetch(@page_in[Int(@lineup.frames[@hand + lookahead])])
 }
 
 // Every write to the guest's swap is made here.

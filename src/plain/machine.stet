@@ -1,14 +1,15 @@
 // One virtual machine: a guest's kernel on top of the host's backing. Each layer pages without
 // knowing what the other has done, and this is where that waste is counted.
+//
+// This folder is the plain version, with a table for every question. Only tests use it, to check
+// the fast one in the folder above.
 import random
 import ./backing { Backing }
 import ./kernel { Kernel }
-import ../pages { Frame, Page, Pages, lookahead, max_pages }
+import ../machine { Driver }
+import ../pages { Frame, Page, Pages }
 import ./sampler { SampleSize, Sampler }
 import ../targets { Contract, Demand }
-
-// What a guest's balloon driver can do. A guest with no driver has a `max_size` of 0.
-pub data Driver { max_size: Pages = max_pages, pages_per_tick: Pages = max_pages }
 
 pub type Machine {
   pub readonly contract: Contract,
@@ -77,18 +78,6 @@ pub inline fn Machine.touch(edit self, page: Page) {
   @backing.touch(frame)
   @sampler.touch(frame)
   @touches += 1
-}
-
-// Touches the pages in order. For scattered pages it's much faster than a loop over `touch`.
-pub fn Machine.touch_all(edit self, batch: [Page]) {
-  for at, page in batch {
-    if at + 2 * lookahead < batch.size {
-      @kernel.prefetch(batch[at + 2 * lookahead])
-      if @kernel.frame_of(batch[at + lookahead]) is some(frame) { @backing.prefetch(frame) }
-    }
-
-    @touch(page)
-  }
 }
 
 pub fn Machine.free(edit self, page: Page) { @kernel.free(page) }

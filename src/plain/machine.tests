@@ -69,17 +69,6 @@ test "a balloon that arrives after the host has swapped makes pages swap twice" 
   expect machine.swapped_twice > 90 and machine.backing.swapped() == 0
 }
 
-test "a batch of touches has the same effect as one at a time" {
-  var rng = random.new(1), batched = full_machine(Driver { max_size: 20 })
-  batched.set_target(50)
-  var single = copy batched
-  batch = List.filled_by(each(0, 1, 2 * lookahead, 500), _ => Page(rng.below(200)))
-  batched.touch_all(batch)
-  for page in batch { single.touch(page) }
-  expect batched.touches == single.touches and batched.swap_outs() == single.swap_outs()
-  expect batched.backing.lineup.frames == single.backing.lineup.frames
-}
-
 fn Backing.swapped_set(self) -> Set<Frame> { Set.of(@lineup.frames[@resident..@backed]) }
 
 // The frame that the balloon took last comes first.

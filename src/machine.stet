@@ -1,0 +1,199 @@
+// One virtual machine: a guest's kernel on top of the host's backing. Each layer pages without
+// knowing what the other has done, and this is where that waste is counted.
+//
+// It gives the same results as plain/machine.stet, which is the one to read first.
+import random
+import ./backing { Backing }
+import ./kernel { Evicted, Kernel }
+import ./lineup { Detail, Lineup }
+import ./page_table { Entry, PageTable }
+import ./pages { Page, Pages, lookahead, max_pages }
+import ./sampler { SampleSize, Sampler }
+import ./targets { Contract, Demand }
+
+// What a guest's balloon driver can do. A guest with no driver has a `max_size` of 0.
+pub data Driver { max_size: Pages = max_pages, pages_per_tick: Pages = max_pages }
+
+// What a workload may do. It uses the pages from 0 up to `page_count`.
+pub data Footprint { page_count: Pages, has_frees: Bool }
+
+// With fewer touches than one for this many pages, it's quicker to list them than to sweep the
+// page table when the period ends.
+const pages_per_listed_touch = 1024
+
+pub type Machine {
+  pub readonly contract: Contract,
+  pub readonly driver: Driver,
+  footprint: Footprint,
+  table: PageTable,
+  pub readonly kernel: Kernel,
+  pub readonly backing: Backing,
+  pub readonly sampler: Sampler,
+  listed_touches: List<Page> = [],  // The period's touches, unless `has_many_touches`.
+  has_many_touches: Bool = false,
+
+  // How many different pages the latest period touched. It's the truth that the sampler estimates,
+  // and is only for reports.
+  pub readonly used: Int = 0,
+  pub readonly touches: Int = 0,
+  pub readonly guest_faults: Int = 0,  // Pages read back from the guest's swap.
+  pub readonly swapped_twice: Int = 0,
+}
+  tested claim @kernel.memory == @contract.memory
+
+  // The balloon leaves the guest its minimum, and that's the minimum which the host keeps for it.
+  tested claim @kernel.usable >= @contract.minimum and @backing.minimum == @contract.minimum
+
+  // The host backs the kernel's first slots, and stops short of the balloon. So a ballooned frame
+  // is neither in the host's swap nor in the memory that the host swaps from.
+  tested claim @kernel.in_use <= @backing.backed <= @kernel.usable
+
+// The target starts at the minimum.
+pub fn Machine.new(
+  contract: Contract,
+  driver: Driver,
+  footprint: Footprint,
+  samples: SampleSize,
+  seed: u64,
+) -> Machine {
+  Contract { memory, minimum, .. } = contract
+  lineup = Lineup.new(memory, footprint.page_count, detail_needed(contract, driver, footprint))
+  Machine {
+    contract,
+    driver,
+    footprint,
+    table: PageTable.new(footprint.page_count),
+    kernel: Kernel.new(memory, footprint.page_count, footprint.has_frees),
+    backing: Backing.new(lineup, minimum, random.stream(seed, 0)),
+    sampler: Sampler.new(memory, samples, random.stream(seed, 1)),
+  }
+}
+
+fn detail_needed(contract: Contract, driver: Driver, footprint: Footprint) -> Detail {
+  reach = min(driver.max_size, driver.pages_per_tick)
+  if reach >= contract.memory - contract.minimum { return :counts }
+  reuses_frames = footprint.has_frees or footprint.page_count > contract.memory
+  if reach == 0 and not reuses_frames { :residents } else { :everything }
+}
+
+pub fn Machine.target(self) -> Pages { @backing.limit }
+
+pub fn Machine.demand(self) -> Demand { Demand { contract: @contract, active: @sampler.estimate } }
+
+// Moves the balloon as far toward the target as its driver allows. The host swaps out the rest.
+pub simd fn Machine.set_target(edit self, target: Pages) {
+  require @contract.minimum <= target <= @contract.memory
+  tested claim @target() == target and @kernel.usable >= target
+
+  wanted = min(@contract.memory - target, @driver.max_size)
+  if wanted < @kernel.balloon() {
+    @kernel.deflate(@kernel.balloon() - wanted)
+  } else {
+    count = min(wanted - @kernel.balloon(), @driver.pages_per_tick)
+    unbacked = min(count, @kernel.usable - @backing.backed)
+    @kernel.inflate(unbacked)
+    for _ in unbacked..count { @inflate_backed() }
+  }
+
+  @backing.set_limit(target, edit @table)
+}
+
+inline fn Machine.inflate_backed(edit self) {
+  if @kernel.is_full() { @write_to_guest_swap(@kernel.evict(edit @table)) }
+  @kernel.inflate(1)
+  @backing.discard(@kernel.page_at(@kernel.usable), edit @table)
+}
+
+// Touches and frees have to be inside a period, and targets are set between periods.
+pub fn Machine.begin_period(edit self) { @sampler.begin_period(@kernel.usable) }
+
+// All the period's touches have to be of pages from `from` up to `to`.
+pub fn Machine.end_period(edit self, from: Pages, to: Pages) {
+  @sampler.end_period(slot => {
+    slot < @kernel.in_use and @table.get(@kernel.page_at(slot)).is_touched()
+  })
+
+  @used = if @has_many_touches {
+    @table.clear_touched_range(from, to)
+  } else {
+    @table.clear_touched_pages(@listed_touches)
+  }
+
+  @listed_touches.clear()
+  @has_many_touches = false
+}
+
+// Touches the pages in order.
+pub simd fn Machine.touch_all(edit self, batch: [Page]) {
+  @count_touches(batch)
+  for at, page in batch {
+    if at + lookahead < batch.size { @table.prefetch(batch[at + lookahead]) }
+    @touch(page)
+  }
+}
+
+fn Machine.count_touches(edit self, batch: [Page]) {
+  @touches += batch.size
+  if @listed_touches.size + batch.size <= @footprint.page_count / pages_per_listed_touch {
+    @listed_touches.extend(batch)
+  } else {
+    @has_many_touches = true
+  }
+}
+
+inline fn Machine.touch(edit self, page: Page) {
+  entry = @table.get(page)
+  if not entry.has_frame() {
+    @guest_faults += Int(entry.is_in_guest_swap())
+    @page_in(page)
+  } else if entry.is_in_host_swap() {
+    @backing.read_back(page, edit @table)
+  }
+
+  @table.set(page, page_table.just_touched)
+}
+
+// Forgets a page, wherever it is. The host isn't told, and goes on backing the frame.
+pub fn Machine.free(edit self, page: Page) {
+  require @footprint.has_frees
+
+  entry = @table.update(page, Entry.freed)
+  if entry.has_frame() {
+    slot = @kernel.free(page)
+    @sampler.follow_free(slot, @kernel.in_use, entry.is_touched())
+  }
+}
+
+inline fn Machine.page_in(edit self, page: Page) {
+  if @kernel.is_full() {
+    evicted = @kernel.replace(page, edit @table)
+    @write_to_guest_swap(evicted)
+    @backing.rename(evicted.page, page)
+  } else if @kernel.in_use < @backing.backed {
+    @reuse_freed_frame(page)
+  } else {
+    @kernel.load(page)
+    @backing.add(page, edit @table)
+  }
+}
+
+fn Machine.reuse_freed_frame(edit self, page: Page) {
+  frame = @kernel.page_at(@kernel.in_use)
+  if @kernel.pass_name_on(page, @backing.backed) {
+    @backing.exchange_names(frame, page)
+  } else {
+    @backing.rename(frame, page)
+  }
+
+  @kernel.load(page)
+  @backing.touch_free(page, edit @table)
+}
+
+// The guest has to read a frame to write it out. If the host had swapped that frame, it now reads
+// it back only for the guest to put it on disk again. The sampler doesn't count this as use.
+inline fn Machine.write_to_guest_swap(edit self, evicted: Evicted) {
+  if evicted.was_in_host_swap {
+    @swapped_twice += 1
+    @backing.read_back(evicted.page, edit @table)
+  }
+}
