@@ -4,17 +4,24 @@
 // The frames stand in a lineup of two runs: the resident ones, and the swapped ones from `resident`
 // up to `backed`.
 import random
+import cpu/simd512
+import ./dice { Dice }
 import ./lineup { Lineup }
-import ./page_table { Entry, PageTable }
-import ./pages { Page, Pages }
+import ./page_table { Entry, PageTable, max_watched }
+import ./pages { Page, Pages, lookahead }
+import ./window { Window }
+
+const batch_size = 128
 
 pub type Backing {
-  lineup: Lineup,
+  pub readonly lineup: Lineup,
   pub readonly resident: Pages = 0,
   pub readonly backed: Pages = 0,
   pub readonly minimum: Pages,
   pub readonly limit: Pages,
-  rng: random.Rng,
+  dice: Dice,
+  window: Window = Window.new(),  // The frames that the upcoming rolls will swap out.
+  window_taken: Size = 0,
   pub readonly faults: Int = 0,  // Frames read back from the host's swap.
   pub readonly swap_outs: Int = 0,
 }
@@ -27,10 +34,58 @@ pub type Backing {
 pub fn Backing.new(take lineup: Lineup, minimum: Pages, take rng: random.Rng) -> Backing {
   require minimum >= 1
 
-  Backing { lineup, minimum, limit: minimum, rng }
+  Backing { lineup, minimum, limit: minimum, dice: Dice.new(rng) }
 }
 
 pub fn Backing.swapped(self) -> Int { @backed - @resident }
+
+pub inline fn Backing.is_watching(self) -> Bool { @window.is_open() }
+
+pub inline fn Backing.victims_left(self) -> Int { @window.size - @window_taken }
+
+// Watches up to `size` of the next victims. The guest has to be at its limit.
+pub simd fn Backing.open_window(edit self, size: Int, edit table: PageTable) {
+  if @is_watching() { @close_window(edit table) }
+  @dice.roll_ahead(@resident)
+  rolls = @dice.upcoming()
+  for at in 0..min(min(size, max_watched), rolls.size) {
+    if at + 3 * lookahead < rolls.size {
+      @lineup.prefetch_at(rolls[at + 3 * lookahead])
+      table.prefetch(@lineup.frame_at(rolls[at + lookahead]))
+    }
+
+    if not @window.add(@lineup.frame_at(rolls[at]), edit table) { break }
+  }
+}
+
+pub simd fn Backing.close_window(edit self, edit table: PageTable) {
+  simd512.enable()
+  @window.close(@window_taken, edit table, Entry.swapped_by_host)
+  @window_taken = 0
+}
+
+// Makes frames resident that weren't, for a lineup that stores no positions. `added` of them
+// weren't backed, and the rest were swapped. They have to fit below the limit or in the window.
+pub inline fn Backing.bring_in_all(edit self, frames: [Page], added: Size) {
+  if @resident < @limit {
+    @lineup.append(@resident, frames)
+    @resident += frames.size
+  } else {
+    rolls = @dice.upcoming()[..frames.size]
+    for at, frame in frames { @lineup.move(frame, @resident, rolls[at]) }
+    @dice.skip(frames.size)
+    @window_taken += frames.size
+    @swap_outs += frames.size
+  }
+
+  @backed += added
+  @faults += frames.size - added
+}
+
+// The window's victim that comes this many after the next one, if it has one.
+pub inline fn Backing.later_victim(self, distance: Int) -> Page? {
+  @window.pages[..@window.size].get(@window_taken + distance)
+}
 
 // Backs a frame that the host kept nothing for.
 pub inline fn Backing.add(edit self, frame: Page, edit table: PageTable) {
@@ -45,11 +100,9 @@ pub inline fn Backing.read_back(edit self, frame: Page, edit table: PageTable) {
   @make_resident(frame, @lineup.position_of(frame) else @resident, edit table)
 }
 
-// Makes a free frame resident, which has no entry to say whether it is.
-pub fn Backing.touch_free(edit self, frame: Page, edit table: PageTable) {
-  if @lineup.position_of(frame) is some(position) and position >= @resident {
-    @read_back(frame, edit table)
-  }
+// For a frame that has no page, and so no entry to say whether it's swapped.
+pub inline fn Backing.is_swapped(self, frame: Page) -> Bool {
+  @lineup.position_of(frame) is some(position) and position >= @resident
 }
 
 // At the limit, another of the guest's frames is swapped out, and takes this one's position.
@@ -61,8 +114,13 @@ inline fn Backing.make_resident(edit self, frame: Page, position: Pages, edit ta
     @lineup.move(frame, position, @resident)
     @resident += 1
   } else {
-    to = @rng.below(@resident)
-    table.update(@lineup.frame_at(to), Entry.swapped_by_host)
+    to = @dice.roll(@resident)
+    if @window.is_open() {
+      @window_taken += 1
+    } else {
+      table.update(@lineup.frame_at(to), Entry.swapped_by_host)
+    }
+
     @lineup.move(frame, position, to)
     @swap_outs += 1
   }
@@ -99,18 +157,62 @@ pub inline fn Backing.discard(edit self, frame: Page, edit table: PageTable) {
   }
 }
 
+// Does the same for frames that the guest has just written to its swap. It had to read each one to
+// do that, so this returns how many of them the host read back first.
+pub simd fn Backing.discard_evicted(edit self, frames: [Page], edit table: PageTable) -> Int {
+  if @lineup.detail is :counts {
+    (@resident, @backed) = (@resident - frames.size, @backed - frames.size)
+    return 0
+  }
+
+  var read = 0
+  for frame in frames { @lineup.prefetch_first(frame) }
+  for frame in frames { @lineup.prefetch_second(frame) }
+  for frame in frames {
+    if @resident > lookahead {
+      @lineup.prefetch_first(@lineup.frame_at(@resident - lookahead))
+      @lineup.prefetch_first(@lineup.frame_at(@backed - lookahead))
+    }
+
+    if @is_swapped(frame) {
+      @read_back(frame, edit table)
+      read += 1
+    }
+
+    @discard(frame, edit table)
+  }
+
+  read
+}
+
 // Swaps out whatever the guest holds beyond the new limit, and no more.
-pub fn Backing.set_limit(edit self, limit: Pages, edit table: PageTable) {
+pub simd fn Backing.set_limit(edit self, limit: Pages, edit table: PageTable) {
   require limit >= @minimum
   tested claim @limit == limit and @resident == min(old @resident, limit)
   tested claim @swap_outs - old @swap_outs == old @resident - @resident and @backed == old @backed
 
   while @resident > limit {
-    position = @rng.below(@resident)
-    table.update(@lineup.frame_at(position), Entry.swapped_by_host)
-    @resident -= 1
-    @lineup.move(@lineup.frame_at(@resident), @resident, position)
-    @swap_outs += 1
+    count = min(@resident - limit, batch_size)
+    var positions = [u32(0); batch_size]
+    for at in 0..count {
+      positions[at] = u32(@dice.roll(@resident - at))
+      @lineup.prefetch_at(positions[at])
+    }
+
+    for at in 0..count {
+      victim = @lineup.frame_at(positions[at])
+      table.prefetch(victim)
+      @lineup.prefetch_first(victim)
+      @lineup.prefetch_first(@lineup.frame_at(@resident - 1 - at))
+    }
+
+    for position in positions[..count] {
+      table.update(@lineup.frame_at(position), Entry.swapped_by_host)
+      @resident -= 1
+      @lineup.move(@lineup.frame_at(@resident), @resident, position)
+    }
+
+    @swap_outs += count
   }
 
   @limit = limit

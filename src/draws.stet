@@ -5,7 +5,7 @@
 // which. That lets each of eight lanes jump to its own stretch of one sequence.
 import random { Rng }
 import cpu/simd512
-import ./pages { Page, Pages }
+import ./pages { Pages }
 
 const lanes = 8
 
@@ -15,15 +15,15 @@ const stretch = 2048
 pub const block_size = lanes * stretch
 
 // Fills `pages` with `first + rng.below(count)`.
-pub fn fill(edit pages: [Page], first: Pages, count: Pages, edit rng: Rng) {
+pub fn fill<T>(edit pages: [T], first: Pages, count: Pages, edit rng: Rng, item: fn(u32) -> T) {
   require count >= 1
 
-  if pages.size == block_size and fill_block(edit pages, u32(first), u32(count), edit rng) {
+  if pages.size == block_size and fill_block(edit pages, u32(first), u32(count), edit rng, item) {
     return
   }
 
   var local = rng  // A local stays in registers.
-  for edit page in pages { page = Page(first + local.below(count)) }
+  for edit page in pages { page = item(u32(first + local.below(count))) }
   rng = local
 }
 
@@ -130,7 +130,13 @@ inline fn shuffled(rows: [Row; lanes]) -> [Row; lanes] {
 // `below` draws again if the low 64 bits of its product are very small, which would shift all the
 // later draws. If that may have happened, which is once in 2^32 draws, this returns false and
 // leaves `rng` as it was.
-simd fn fill_block(edit pages: [Page], first: u32, count: u32, edit rng: Rng) -> Bool {
+simd fn fill_block<T>(
+  edit pages: [T],
+  first: u32,
+  count: u32,
+  edit rng: Rng,
+  item: fn(u32) -> T,
+) -> Bool {
   require pages.size == block_size
 
   simd512.enable()
@@ -154,7 +160,7 @@ simd fn fill_block(edit pages: [Page], first: u32, count: u32, edit rng: Rng) ->
         numbers[2 * k + 1] = u32(by_lane[lane][k] >> 32)
       }
 
-      for k in 0..2 * lanes { pages[lane * stretch + at + k] = Page(first + numbers[k]) }
+      for k in 0..2 * lanes { pages[lane * stretch + at + k] = item(first + numbers[k]) }
     }
   }
 

@@ -1,6 +1,8 @@
+import ./pages { Page }
+
 fn expect_plain_draws(size: Int, first: Pages, count: Pages, start: Rng) {
   var pages = List.filled(size, Page(0)), rng = start, plain = start
-  fill(edit pages, first, count, edit rng)
+  fill(edit pages, first, count, edit rng, number => Page(number))
   expect pages == List.filled_by(size, _ => Page(first + plain.below(count)))
   expect rng.next() == plain.next()
 }
@@ -30,5 +32,5 @@ test "a draw that the generator rejects is replaced, wherever it is in a block" 
   var rng = Rng.from_stand_in(state) else panic("the state isn't all zeros")
   expect_plain_draws(block_size, 5, 1000, rng)
   var pages = List.filled(block_size, Page(0))
-  expect not fill_block(edit pages, 5, 1000, edit rng)
+  expect not fill_block(edit pages, 5, 1000, edit rng, number => Page(number))
 }

@@ -4,8 +4,14 @@
 // The frames stand in a row of slots, which has three runs: those in use, the free ones from
 // `in_use`, and the balloon from `usable`. The clock's hand goes round the first. A frame has no
 // number, and goes by the name of the page that it holds, or held last.
-import ./page_table { Entry, PageTable }
+import cpu/simd
+import cpu/simd512
+import ./page_table { Entry, PageTable, max_watched }
 import ./pages { Page, Pages, lookahead }
+import ./window { Window }
+
+// The slots are read in order, but too slowly for the processor to prefetch them by itself.
+const slot_lookahead = 2 * max_watched
 
 pub type Kernel {
   pub readonly memory: Pages,
@@ -14,6 +20,11 @@ pub type Kernel {
   pub readonly in_use: Pages = 0,
   pub readonly usable: Pages,
   hand: Pages = 0,
+  window: Window = Window.new(),  // The pages in the slots from `window_start`.
+  window_start: Pages = 0,
+  victims: [u8; max_watched] = [0; max_watched],  // Where it has unreferenced ones.
+  victim_count: Size = 0,
+  victims_taken: Size = 0,
   pub readonly swap_outs: Int = 0,
 }
   tested claim @in_use <= @usable <= @memory
@@ -36,12 +47,74 @@ pub fn Kernel.is_full(self) -> Bool { @in_use == @usable }
 
 pub fn Kernel.page_at(self, slot: Int) -> Page { @slots[slot] }
 
+pub inline fn Kernel.is_watching(self) -> Bool { @window.is_open() }
+
+// How many more of the window's pages can be replaced.
+pub inline fn Kernel.victims_left(self) -> Int { @victim_count - @victims_taken }
+
+// Watches up to `size` pages ahead of the hand. Until the window is closed, the kernel can only be
+// asked to replace its victims.
+pub simd fn Kernel.open_window(edit self, size: Int, edit table: PageTable) {
+  simd512.enable()
+  simd.enable_gathers()
+  if @is_watching() { @close_window(edit table) }
+  if @hand >= @in_use { @hand = 0 }
+  @window_start = @hand
+  @window.open(@slots[@hand..@in_use].first_items(min(size, max_watched)), edit table)
+  var count = 0
+  for at, entry in @window.entries[..@window.size] {
+    @victims[count] = u8(at)
+    count += Int(not entry.is_referenced())
+  }
+
+  @victim_count = count
+}
+
+pub simd fn Kernel.close_window(edit self, edit table: PageTable) {
+  simd512.enable()
+  @window.close(@hand - @window_start, edit table, Entry.passed_by_hand)
+  @victim_count = 0
+  @victims_taken = 0
+}
+
+// Replaces as many of the window's pages as there are new ones.
+pub inline fn Kernel.replace_all(edit self, pages: [Page]) {
+  if pages.is_empty() { return }
+  for at, page in pages {
+    slot = @window_start + @victims[@victims_taken + at]
+    @slots.prefetch(slot + slot_lookahead)
+    @put(slot, page)
+  }
+
+  @hand = @window_start + @victims[@victims_taken + pages.size - 1] + 1
+  @victims_taken += pages.size
+  @swap_outs += pages.size
+}
+
+// The window's victim that comes this many after the next one, if it has one.
+pub inline fn Kernel.later_victim(self, distance: Int) -> Page? {
+  at = try @victims[..@victim_count].get(@victims_taken + distance)
+  @window.pages[at]
+}
+
 // Gives the first free frame to a page that has none.
 pub inline fn Kernel.load(edit self, page: Page) {
   require not @is_full()
 
   @put(@in_use, page)
   @in_use += 1
+}
+
+pub inline fn Kernel.load_all(edit self, pages: [Page]) {
+  require pages.size <= @usable - @in_use
+
+  if @slot_of.is_empty() {
+    @slots[@in_use..][..pages.size].copy_from(pages)
+  } else {
+    for at, page in pages { @put(@in_use + at, page) }
+  }
+
+  @in_use += pages.size
 }
 
 // If one of the free frames before `end` is still named after the page, it changes names with the
@@ -55,18 +128,38 @@ pub fn Kernel.pass_name_on(edit self, page: Page, end: Pages) -> Bool {
 
 // Swaps a page out, and gives its frame to a page that has none.
 pub inline fn Kernel.replace(edit self, page: Page, edit table: PageTable) -> Evicted {
-  evicted = @swap_out_next(edit table)
+  evicted = if @window.is_open() { @swap_out_watched() } else { @swap_out_next(edit table) }
   @put(@hand, page)
   @hand += 1
   evicted
 }
 
-// Swaps a page out, which leaves its frame as the first free one.
-pub inline fn Kernel.evict(edit self, edit table: PageTable) -> Evicted {
-  evicted = @swap_out_next(edit table)
-  if @in_use > lookahead { table.prefetch(@slots[@in_use - lookahead]) }
-  @release(@hand)
-  evicted
+// Swaps out as many pages as `evicted` has room for, and moves their frames into the balloon.
+// Whether a page was referenced is too random to predict, so this doesn't branch on it.
+pub simd fn Kernel.inflate_by_evicting(edit self, edit evicted: [Page], edit table: PageTable) {
+  require @is_full(), evicted.size < @in_use
+
+  var hand = @hand, in_use = @in_use, count = 0
+  while count < evicted.size {
+    if hand >= in_use { hand = 0 }
+    if hand + lookahead < in_use {
+      @slots.prefetch(hand + slot_lookahead)
+      @slots.prefetch(in_use - slot_lookahead)
+      table.prefetch(@slots[hand + lookahead])
+      table.prefetch(@slots[in_use - lookahead])
+    }
+
+    page = @slots[hand]
+    is_victim = Int(not table.update(page, Entry.passed_by_hand).is_referenced())
+    evicted[count] = page
+    count += is_victim
+    in_use -= is_victim
+    @put(hand, @slots[hand + is_victim * (in_use - hand)])  // The last page fills a victim's slot.
+    hand += 1 - is_victim
+  }
+
+  (@hand, @in_use, @usable) = (hand, in_use, in_use)
+  @swap_outs += count
 }
 
 // Frees the frame of a page that has one, and returns the slot that it left.
@@ -96,6 +189,7 @@ inline fn Kernel.swap_out_next(edit self, edit table: PageTable) -> Evicted {
 
   loop {
     if @hand >= @in_use { @hand = 0 }
+    @slots.prefetch(@hand + slot_lookahead)
     if @hand + lookahead < @in_use { table.prefetch(@slots[@hand + lookahead]) }
     page = @slots[@hand]
     entry = table.update(page, Entry.unreferenced)
@@ -107,6 +201,15 @@ inline fn Kernel.swap_out_next(edit self, edit table: PageTable) -> Evicted {
 
     @hand += 1
   }
+}
+
+inline fn Kernel.swap_out_watched(edit self) -> Evicted {
+  at = @victims[@victims_taken]
+  @victims_taken += 1
+  @hand = @window_start + at
+  @slots.prefetch(@hand + slot_lookahead)
+  @swap_outs += 1
+  Evicted { page: @window.pages[at], was_in_host_swap: @window.entries[at].is_in_host_swap() }
 }
 
 inline fn Kernel.release(edit self, slot: Int) {

@@ -24,6 +24,16 @@ pub fn Lineup.new(memory: Pages, page_count: Pages, detail: Detail) -> Lineup {
 
 pub inline fn Lineup.frame_at(self, position: Int) -> Page { @frames[position] }
 
+pub inline fn Lineup.prefetch_at(self, position: Int) { @frames.prefetch(position) }
+
+// A move needs a frame's position, and then what's at that position, so it's prefetched in two
+// steps.
+pub inline fn Lineup.prefetch_first(self, frame: Page) { @positions.prefetch(Int(frame)) }
+
+pub inline fn Lineup.prefetch_second(self, frame: Page) {
+  if @position_of(frame) is some(position) { @prefetch_at(position) }
+}
+
 // Returns none if positions aren't stored.
 pub inline fn Lineup.position_of(self, frame: Page) -> Pages? {
   if @detail is :everything { Int(@positions[Int(frame)]) } else { none }
@@ -39,6 +49,11 @@ pub inline fn Lineup.move(edit self, frame: Page, from: Pages, to: Pages) {
       @put(to, frame)
     }
   }
+}
+
+// Only for a lineup that stores no positions.
+pub inline fn Lineup.append(edit self, at: Pages, frames: [Page]) {
+  if @detail is :residents { @frames[at..][..frames.size].copy_from(frames) }
 }
 
 pub inline fn Lineup.rename(edit self, frame: Page, page: Page) {

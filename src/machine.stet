@@ -2,11 +2,16 @@
 // knowing what the other has done, and this is where that waste is counted.
 //
 // It gives the same results as plain/machine.stet, which is the one to read first.
+part batches
+
+import masks
 import random
+import cpu/simd
+import cpu/simd512
 import ./backing { Backing }
-import ./kernel { Evicted, Kernel }
+import ./kernel { Kernel }
 import ./lineup { Detail, Lineup }
-import ./page_table { Entry, PageTable }
+import ./page_table { Entry, PageTable, group_size, max_watched }
 import ./pages { Page, Pages, lookahead, max_pages }
 import ./sampler { SampleSize, Sampler }
 import ./targets { Contract, Demand }
@@ -29,6 +34,10 @@ pub type Machine {
   pub readonly kernel: Kernel,
   pub readonly backing: Backing,
   pub readonly sampler: Sampler,
+  queue: Queue = Queue {},
+
+  // A touch of a watched page wastes the windows, so they have to be a small part of the guest.
+  slots_per_watched: Int = 256,
   listed_touches: List<Page> = [],  // The period's touches, unless `has_many_touches`.
   has_many_touches: Bool = false,
 
@@ -89,19 +98,27 @@ pub simd fn Machine.set_target(edit self, target: Pages) {
   if wanted < @kernel.balloon() {
     @kernel.deflate(@kernel.balloon() - wanted)
   } else {
-    count = min(wanted - @kernel.balloon(), @driver.pages_per_tick)
-    unbacked = min(count, @kernel.usable - @backing.backed)
-    @kernel.inflate(unbacked)
-    for _ in unbacked..count { @inflate_backed() }
+    @inflate(min(wanted - @kernel.balloon(), @driver.pages_per_tick))
   }
 
   @backing.set_limit(target, edit @table)
 }
 
-inline fn Machine.inflate_backed(edit self) {
-  if @kernel.is_full() { @write_to_guest_swap(@kernel.evict(edit @table)) }
-  @kernel.inflate(1)
-  @backing.discard(@kernel.page_at(@kernel.usable), edit @table)
+// The balloon takes the frames that were never used, then those that were freed, and then evicts.
+inline fn Machine.inflate(edit self, count: Pages) {
+  goal = @kernel.usable - count
+  @kernel.inflate(min(count, @kernel.usable - @backing.backed))
+  while @kernel.usable > goal and not @kernel.is_full() {
+    @kernel.inflate(1)
+    @backing.discard(@kernel.page_at(@kernel.usable), edit @table)
+  }
+
+  while @kernel.usable > goal {
+    var buffer = [Page(0); max_watched]
+    edit evicted = buffer[..min(@kernel.usable - goal, buffer.size)]
+    @kernel.inflate_by_evicting(edit evicted, edit @table)
+    @swapped_twice += @backing.discard_evicted(evicted, edit @table)
+  }
 }
 
 // Touches and frees have to be inside a period, and targets are set between periods.
@@ -123,15 +140,6 @@ pub fn Machine.end_period(edit self, from: Pages, to: Pages) {
   @has_many_touches = false
 }
 
-// Touches the pages in order.
-pub simd fn Machine.touch_all(edit self, batch: [Page]) {
-  @count_touches(batch)
-  for at, page in batch {
-    if at + lookahead < batch.size { @table.prefetch(batch[at + lookahead]) }
-    @touch(page)
-  }
-}
-
 fn Machine.count_touches(edit self, batch: [Page]) {
   @touches += batch.size
   if @listed_touches.size + batch.size <= @footprint.page_count / pages_per_listed_touch {
@@ -141,16 +149,14 @@ fn Machine.count_touches(edit self, batch: [Page]) {
   }
 }
 
-inline fn Machine.touch(edit self, page: Page) {
-  entry = @table.get(page)
+// Gets a page into memory, from wherever its entry says that it is.
+inline fn Machine.bring_in(edit self, page: Page, entry: Entry) {
   if not entry.has_frame() {
     @guest_faults += Int(entry.is_in_guest_swap())
     @page_in(page)
   } else if entry.is_in_host_swap() {
     @backing.read_back(page, edit @table)
   }
-
-  @table.set(page, page_table.just_touched)
 }
 
 // Forgets a page, wherever it is. The host isn't told, and goes on backing the frame.
@@ -167,7 +173,14 @@ pub fn Machine.free(edit self, page: Page) {
 inline fn Machine.page_in(edit self, page: Page) {
   if @kernel.is_full() {
     evicted = @kernel.replace(page, edit @table)
-    @write_to_guest_swap(evicted)
+
+    // The guest has to read a frame to write it out. If the host had swapped that frame, it now
+    // reads it back only for the guest to put it on disk again.
+    if evicted.was_in_host_swap {
+      @swapped_twice += 1
+      @backing.read_back(evicted.page, edit @table)
+    }
+
     @backing.rename(evicted.page, page)
   } else if @kernel.in_use < @backing.backed {
     @reuse_freed_frame(page)
@@ -186,14 +199,5 @@ fn Machine.reuse_freed_frame(edit self, page: Page) {
   }
 
   @kernel.load(page)
-  @backing.touch_free(page, edit @table)
-}
-
-// The guest has to read a frame to write it out. If the host had swapped that frame, it now reads
-// it back only for the guest to put it on disk again. The sampler doesn't count this as use.
-inline fn Machine.write_to_guest_swap(edit self, evicted: Evicted) {
-  if evicted.was_in_host_swap {
-    @swapped_twice += 1
-    @backing.read_back(evicted.page, edit @table)
-  }
+  if @backing.is_swapped(page) { @backing.read_back(page, edit @table) }
 }

@@ -112,6 +112,7 @@ fn expect_same_as_plain(memory: Pages, seed: u64, ticks: Int) {
   has_frees = rng.chance(0.4)
   samples = 1 + rng.below(min(2 * memory, 200))
   var fast = Machine.new(contract, driver, Footprint { page_count, has_frees }, samples, seed)
+  fast.slots_per_watched = 1 << rng.below(5)  // Even a small guest then opens windows.
   var slow = plain.Machine.new(contract, driver, page_count, samples, seed)
   for _ in 0..ticks {
     target = if rng.chance(0.2) { contract.minimum } else { rng.between(contract.minimum, memory) }
@@ -126,7 +127,7 @@ fn expect_same_as_plain(memory: Pages, seed: u64, ticks: Int) {
       pages = if rng.chance(0.3) {
         List.filled_by(count, at => Page(from + at))
       } else {
-        List.filled_by(rng.below(page_count + 3), _ => Page(from + rng.below(count)))
+        List.filled_by(rng.below(page_count + 3 * group_size), _ => Page(from + rng.below(count)))
       }
 
       if has_frees and rng.chance(0.3) {
@@ -153,6 +154,10 @@ fn expect_same_as_plain(memory: Pages, seed: u64, ticks: Int) {
 
 test "a small guest does just what a plain one does" (size: u8, seed: u64) {
   expect_same_as_plain(1 + Int(size) % 40, seed, ticks: 20)
+}
+
+test "a guest with windows does just what a plain one does" (size: u8, seed: u64) {
+  expect_same_as_plain(100 + 3 * Int(size), seed, ticks: 10)
 }
 
 test "a large guest does just what a plain one does" (seed: u64) {

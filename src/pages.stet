@@ -13,6 +13,5 @@ pub type Page = distinct u32
 // A page of what the guest takes to be its physical memory, though the host may have swapped it.
 pub type Frame = distinct u32
 
-// A large guest's tables don't fit in the cache, so loops prefetch this many entries ahead. They go
-// twice as far in a table whose entries say where to look in another.
-pub const lookahead = 12
+// A large guest's tables don't fit in the cache, so loops prefetch this many entries ahead.
+pub const lookahead = 24

@@ -66,7 +66,7 @@ fn take_step(step: Step, edit rng: random.Rng, edit machine: Machine) {
       for at in 0..batch.size { batch[at] = Page(from + done + at) }
     })
     :random(count) => touch_in_batches(count, edit machine, (_, edit batch) => {
-      draws.fill(edit batch, from, to - from, edit rng)
+      draws.fill(edit batch, from, to - from, edit rng, number => Page(number))
     })
     :free => for number in from..to { machine.free(Page(number)) }
   }

@@ -1,0 +1,163 @@
+// Touches many pages at once, with the same effect as touching them in order.
+//
+// A hit only sets two bits, so hits can be done in any order, a group at a time. A miss may swap
+// another page out, so the pages that the kernel and the host will look at next are watched. While
+// none of those is touched, the misses can't affect the hits. They're queued, and brought in
+// together when the windows run out of victims.
+part of machine
+
+// Opening a window costs about as much as this many touches.
+const min_window = 32
+
+// Touches that have been marked in the page table, but whose pages are still to be brought in.
+data Queue {
+  pages: [Page; max_watched] = [Page(0); max_watched],
+  entries: [Entry; max_watched] = [page_table.unused; max_watched],  // As they were before.
+  size: Size = 0,
+  room: Size = 0,  // How many it can have before a page that isn't watched has to be swapped.
+}
+
+pub simd fn Machine.touch_all(edit self, batch: [Page]) {
+  simd512.enable()
+  simd.enable_gathers()
+  @count_touches(batch)
+  var at = 0
+  while at + group_size <= batch.size {
+    group = batch[at..at + group_size]
+    var lookup = @table.look_up(group)
+    if lookup.misses == 0 {
+      @table.mark_hits(group, lookup)
+      at += group_size
+      continue
+    }
+
+    blocked = lookup.watched() | without_first_bits(lookup.misses, @queue.room - @queue.size)
+    size = masks.first_set_bit(blocked)
+    if size < group_size { lookup.truncate(size) }
+    if lookup.misses.count_ones() < size { @table.mark_hits(group, lookup) }
+    @queue_misses(group, lookup.misses)
+    at += size
+    if size < group_size { at += @unblock(group[size..]) }
+  }
+
+  @bring_in_queued()
+  @touch_singly(batch[at..])
+}
+
+inline fn without_first_bits(mask: u64, count: Int) -> u64 {
+  if mask.count_ones() <= count { return 0 }
+  var rest = mask
+  for _ in 0..count { rest = masks.clear_first_set_bit(rest) }
+  rest
+}
+
+inline fn Machine.queue_misses(edit self, group: [Page], misses: u64) {
+  var left = misses, size = @queue.size
+  while left != 0 {
+    page = group[masks.first_set_bit(left)]
+    entry = @table.mark_touched(page)
+    (@queue.pages[size], @queue.entries[size]) = (page, entry)
+    size += Int(not entry.is_in_memory())  // A page that comes twice in a group misses only once.
+    left = masks.clear_first_set_bit(left)
+  }
+
+  @queue.size = size
+}
+
+// The first of the pages is watched, or is a miss that the queue has no room for. This gets past
+// that, and returns how many of the pages it had to touch.
+fn Machine.unblock(edit self, pages: [Page]) -> Int {
+  @bring_in_queued()
+  if @table.get(pages[0]).is_watched() {
+    @touch_singly(pages[..1])
+    return 1
+  }
+
+  window_size = @kernel.in_use / @slots_per_watched
+  @queue.room = min(@room_in_kernel(window_size), @room_in_host(window_size))
+  if @queue.room > 0 { return 0 }
+  @touch_singly(pages)
+  pages.size
+}
+
+// These two return how many misses a layer can take, and open a new window if it needs one.
+inline fn Machine.room_in_kernel(edit self, window_size: Int) -> Int {
+  if @footprint.page_count <= @kernel.usable { return max_watched }
+  if not @kernel.is_full() { return min(@kernel.usable - @kernel.in_use, max_watched) }
+  if @kernel.victims_left() == 0 and window_size >= min_window {
+    @kernel.open_window(window_size, edit @table)
+  }
+
+  @kernel.victims_left()
+}
+
+inline fn Machine.room_in_host(edit self, window_size: Int) -> Int {
+  if @kernel.usable <= @backing.limit { return max_watched }
+  if @backing.resident < @backing.limit {
+    return min(@backing.limit - @backing.resident, max_watched)
+  }
+
+  // A freed frame can't be watched, since it may be renamed without any touch of its old page.
+  has_freed_frames = @kernel.in_use < @backing.backed
+  if @backing.victims_left() == 0 and window_size >= min_window and not has_freed_frames {
+    @backing.open_window(window_size, edit @table)
+  }
+
+  @backing.victims_left()
+}
+
+simd fn Machine.bring_in_queued(edit self) {
+  size = @queue.size
+  (@queue.size, @queue.room) = (0, 0)
+  if size == 0 { return }
+  pages = @queue.pages[..size]
+  entries = @queue.entries[..size]
+  if @backing.lineup.detail is :everything or @kernel.in_use < @backing.backed {
+    @bring_in_each_queued(size)
+    return
+  }
+
+  @guest_faults += entries.count(Entry.is_in_guest_swap)
+  if @backing.lineup.detail is :counts and @kernel.is_full() {
+    @kernel.replace_all(pages)
+    return
+  }
+
+  added = entries.count(entry => not entry.has_frame())
+  if added == size {
+    @kernel.load_all(pages)
+  } else if added > 0 {
+    for at, page in pages {
+      if not entries[at].has_frame() { @kernel.load(page) }
+    }
+  }
+
+  @backing.bring_in_all(pages, added)
+}
+
+// Each page takes several reads from tables that are far too large for the cache.
+inline fn Machine.bring_in_each_queued(edit self, size: Int) {
+  for page in @queue.pages[..min(size, lookahead)] { @backing.lineup.prefetch_first(page) }
+  for at in 0..size {
+    (near, far) = (at + lookahead / 2, at + lookahead)
+    lineup = @backing.lineup
+    if far < size and @queue.entries[far].has_frame() { lineup.prefetch_first(@queue.pages[far]) }
+    if near < size and @queue.entries[near].has_frame() {
+      lineup.prefetch_second(@queue.pages[near])
+    }
+
+    if @kernel.later_victim(lookahead) is some(page) { lineup.prefetch_first(page) }
+    if @kernel.later_victim(lookahead / 2) is some(page) { lineup.prefetch_second(page) }
+    if @backing.later_victim(lookahead) is some(frame) { lineup.prefetch_first(frame) }
+    @bring_in(@queue.pages[at], @queue.entries[at])
+  }
+}
+
+simd fn Machine.touch_singly(edit self, pages: [Page]) {
+  if @kernel.is_watching() { @kernel.close_window(edit @table) }
+  if @backing.is_watching() { @backing.close_window(edit @table) }
+  for page in pages {
+    @bring_in(page, @table.get(page))
+    _ = @table.mark_touched(page)
+  }
+}
