@@ -14,7 +14,7 @@ pub type SampleSize = Int where 1 <= it <= max_pages
 
 pub type Sampler {
   memory: Pages,
-  size: SampleSize,
+  pub readonly size: SampleSize,
   rng: random.Rng,
   usable: Pages = 0,  // How many frames the sample was drawn from.
   size_drawn: Pages = 0,

@@ -5,6 +5,7 @@ import ./machine { Driver, Machine }
 import ./pages { Pages }
 import ./sampler { SampleSize }
 import ./scenario { Scenario }
+import ./schedule
 import ./targets { Tax }
 import ./workload { Workload }
 
@@ -18,14 +19,16 @@ pub type Simulation {
   pub readonly guests: List<Guest>,
   pub readonly ticks_done: Int = 0,
 }
-  claim @guests.sum(guest => guest.machine.contract.minimum) <= @host
+  tested claim @guests.sum(guest => guest.machine.contract.minimum) <= @host
 
   // The targets never add up to more than the host has.
-  claim @guests.sum(guest => guest.machine.target()) <= @host
+  tested claim @guests.sum(guest => guest.machine.target()) <= @host
 
 pub fn Simulation.new(scenario: Scenario, policy: Policy) -> Simulation {
-  claim result.host == scenario.host and result.guests.size == scenario.guests.size
-  claim every at, plan in scenario.guests { result.guests[at].machine.contract == plan.contract }
+  tested claim result.host == scenario.host and result.guests.size == scenario.guests.size
+  tested claim every at, plan in scenario.guests {
+    result.guests[at].machine.contract == plan.contract
+  }
 
   var guests = List<Guest>()
   for index, plan in scenario.guests { guests.push(boot(plan, index, policy)) }
@@ -35,7 +38,7 @@ pub fn Simulation.new(scenario: Scenario, policy: Policy) -> Simulation {
 
 // The workload has a generator of its own, so it touches the same pages under every policy.
 fn boot(plan: scenario.Guest, index: Int, policy: Policy) -> Guest {
-  claim result.machine.contract == plan.contract
+  tested claim result.machine.contract == plan.contract
     and result.machine.target() == plan.contract.minimum
 
   var seeds = random.stream(policy.seed, index)
@@ -50,11 +53,13 @@ pub fn Simulation.is_finished(self) -> Bool {
 }
 
 pub fn Simulation.run_tick(edit self) {
-  claim @host == old @host and @guests.size == old @guests.size
-  claim every at, guest in old @guests { @guests[at].machine.contract == guest.machine.contract }
+  tested claim @host == old @host and @guests.size == old @guests.size
+  tested claim every at, guest in old @guests {
+    @guests[at].machine.contract == guest.machine.contract
+  }
 
   // Of two guests with the same contract, the one that seemed idler never gets the larger target.
-  claim every i, idler in old @guests {
+  tested claim every i, idler in old @guests {
     every j, busier in old @guests {
       if idler.machine.contract == busier.machine.contract
           and idler.machine.sampler.estimate <= busier.machine.sampler.estimate {
@@ -64,20 +69,30 @@ pub fn Simulation.run_tick(edit self) {
   }
 
   // Nobody goes short while memory is left over, apart from less than a page for each guest.
-  claim @host - @guests.sum(guest => guest.machine.target()) < @guests.size
+  tested claim @host - @guests.sum(guest => guest.machine.target()) < @guests.size
     or every guest in @guests { guest.machine.target() == guest.machine.contract.memory }
 
   new_targets = targets.divide(@host, @guests.map(guest => guest.machine.demand()), @policy.tax)
 
   // A guest never holds more than its target, so within a tick they don't affect each other.
-  tick = @ticks_done
-  @guests.parallel_each((index, edit guest) => guest.run_tick(tick, new_targets[index]))
+  for edit guest in @guests { guest.workload.advance_to(@ticks_done) }
+  efforts = List.filled_by(@guests.size, index => @guests[index].effort(new_targets[index]))
+  schedule.run_each(
+    edit @guests,
+    efforts,
+    (index, edit guest) => guest.run_tick(new_targets[index]),
+  )
   @ticks_done += 1
 }
 
-fn Guest.run_tick(edit self, tick: Int, target: Pages) {
-  claim @machine.contract == old @machine.contract and @machine.target() == target
+fn Guest.effort(self, target: Pages) -> F64 {
+  reclaimed = max(@machine.backing.resident - target, 0)
+  @workload.effort(target) + workload.effort_of_miss * F64(reclaimed) + F64(@machine.sampler.size)
+}
+
+fn Guest.run_tick(edit self, target: Pages) {
+  tested claim @machine.contract == old @machine.contract and @machine.target() == target
 
   @machine.set_target(target)
-  @workload.play(tick, edit @machine)
+  @workload.play(edit @machine)
 }

@@ -4,6 +4,9 @@ import ./draws
 import ./machine { Footprint, Machine }
 import ./pages { Page, Pages }
 
+// A miss takes about as long as this many hits.
+pub const effort_of_miss = 8.0
+
 // A range of ticks or pages, which leaves out `to`.
 pub data Span { from: Int, to: Int } where 0 <= from < to
 
@@ -35,9 +38,8 @@ pub fn Workload.new(take steps: List<Step>, take rng: random.Rng) -> Workload {
   Workload { steps, waiting, rng, footprint, end }
 }
 
-// Runs one of the machine's periods. It has to be called for every tick, in order.
-pub fn Workload.play(edit self, tick: Int, edit machine: Machine) {
-  @advance_to(tick)
+// Takes the current tick's steps, as one of the machine's periods.
+pub fn Workload.play(edit self, edit machine: Machine) {
   machine.begin_period()
   var from = @footprint.page_count, to = 0
   for at in @running {
@@ -49,7 +51,17 @@ pub fn Workload.play(edit self, tick: Int, edit machine: Machine) {
   machine.end_period(min(from, to), to)
 }
 
-fn Workload.advance_to(edit self, tick: Int) {
+// Guesses how long `play` will take in a guest that holds this much memory, in touches that hit.
+pub fn Workload.effort(self, memory: Pages) -> F64 { @running.sum(at => @steps[at].effort(memory)) }
+
+fn Step.effort(self, memory: Pages) -> F64 {
+  size = F64(@pages.to - @pages.from)
+  touches = if @action is :random(count) { F64(count) } else { size }
+  touches * (1.0 + effort_of_miss * max(0.0, 1.0 - F64(memory) / size))
+}
+
+// Has to be called for every tick, in order.
+pub fn Workload.advance_to(edit self, tick: Int) {
   @running.retain(at => @steps[at].ticks.to > tick)
   while @waiting.last() is some(next) and @steps[next].ticks.from <= tick {
     @running.push(next)

@@ -17,7 +17,8 @@ test "random touches stay in their range, and reach all of it" {
 
   var workload = Workload.new([step], random.new(1))
   var machine = machine_of(20, workload.footprint)
-  workload.play(0, edit machine)
+  workload.advance_to(0)
+  workload.play(edit machine)
   expect (machine.touches, machine.used, machine.kernel.in_use)
     == (2 * draws.block_size + 1, 10, 10)
 }
@@ -52,7 +53,8 @@ test "it agrees with trying every step in every tick" (small_steps: List<SmallSt
       }
     }
 
-    workload.play(tick, edit machine)
+    workload.advance_to(tick)
+    workload.play(edit machine)
     expect due.is_empty() or tick < workload.end
     expect (machine.used, machine.touches) == (touched.size, plain.touches)
     expect machine.kernel.in_use == plain.kernel.in_use
