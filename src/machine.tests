@@ -1,5 +1,6 @@
 import bitset { BitSet }
 import random
+import ./comparing { figures, plain_figures }
 import ./plain/machine as plain
 
 const no_driver = Driver { max_size: 0 }
@@ -61,40 +62,6 @@ test "a page that the host swapped is swapped twice when the guest evicts it" {
   expect (machine.kernel.swap_outs, machine.guest_faults) == (50, 0)
 }
 
-fn Machine.figures(self) -> List<Int> {
-  [
-    @touches,
-    @guest_faults,
-    @swapped_twice,
-    @kernel.in_use,
-    @kernel.usable,
-    @kernel.swap_outs,
-    @backing.resident,
-    @backing.backed,
-    @backing.faults,
-    @backing.swap_outs,
-    @sampler.estimate,
-    @sampler.traps,
-  ]
-}
-
-fn figures_of(machine: plain.Machine) -> List<Int> {
-  [
-    machine.touches,
-    machine.kernel.faults,
-    machine.swapped_twice,
-    machine.kernel.in_use,
-    machine.kernel.usable,
-    machine.kernel.swap_outs,
-    machine.backing.resident,
-    machine.backing.backed,
-    machine.backing.faults,
-    machine.backing.swap_outs,
-    machine.sampler.estimate,
-    machine.sampler.traps,
-  ]
-}
-
 // Runs the fast machine and the plain one through the same random ticks. The seed also chooses the
 // kind of guest, so that each of the host's levels of detail comes up.
 fn expect_same_as_plain(memory: Pages, seed: u64, ticks: Int) {
@@ -143,12 +110,12 @@ fn expect_same_as_plain(memory: Pages, seed: u64, ticks: Int) {
         }
       }
 
-      expect fast.figures() == figures_of(slow)
+      expect figures(fast) == plain_figures(slow)
     }
 
     fast.end_period(0, page_count)
     slow.end_period()
-    expect fast.figures() == figures_of(slow) and fast.used == touched.count()
+    expect figures(fast) == plain_figures(slow) and fast.used == touched.count()
   }
 }
 

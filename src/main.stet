@@ -38,8 +38,7 @@ fn main() -> u8 {
     return report_error(2, "{e}")
   }
 
-  text = input.utf8() else return report_error(1, "the scenario isn't UTF-8 text")
-  plan = scenario.parse(text) catch e { return report_error(1, e.explanation()) }
+  plan = scenario.parse(input) catch e { return report_error(1, e.explanation()) }
   var run = Simulation.new(plan, options.policy())
   io.with_stdout(print => {
     if options.timeline {

@@ -2,12 +2,20 @@
 import ./machine { Driver }
 import ./packing
 import ./pages { Pages, max_pages, page_bytes }
+import ./piece { Piece }
 import ./targets { Contract, Shares }
-import ./workload { Action, Span, Step }
+import ./trace { Chunk }
+import ./workload { Action, Excerpt, Span, Step }
 
 const default_shares = 1000
 
-pub data Guest { name: Text, contract: Contract, driver: Driver, steps: List<Step> = [] }
+pub data Guest {
+  name: Text,
+  contract: Contract,
+  driver: Driver,
+  steps: List<Step> = [],
+  chunks: List<Chunk> = [],
+}
 
 pub type Scenario { pub readonly host: Pages, pub readonly guests: List<Guest> }
   // The host can keep all of its guarantees at once.
@@ -23,24 +31,83 @@ pub fn Invalid.explanation(self) -> Text {
 fn invalid(message: Text) -> Invalid { Invalid { message } }
 
 // What the lines so far have said.
-data Draft { host: Pages? = none, guests: Map<Text, Guest> = Map() }
+pub type Draft {
+  host: Pages? = none,
+  guests: Map<Text, Guest> = Map(),
+  line_count: Int = 0,
+  is_utf8: Bool = true,
+  mistake: Invalid? = none,  // The first one. It isn't reported if any later line isn't UTF-8.
+}
 
-pub fn parse(text: Str) -> Scenario {
-  var draft = Draft {}
-  for index, line in text.lines() {
-    (content, _) = line.cut('#')
-    draft.add_line(content.words().list()) catch e { fail Invalid { ..e, line: index + 1 } }
-  }
+pub fn Draft.new() -> Draft { Draft {} }
 
-  host = draft.host else fail invalid("there's no `host` line")
-  var guests = draft.guests.values()
-  if guests.is_empty() { fail invalid("there's no `guest` line") }
-  if guests.all(guest => guest.steps.is_empty()) { fail invalid("no guest has a workload") }
-  for edit guest in guests {
-    packing.pack(edit guest.steps) catch _ {
-      fail invalid("the workload of `{guest.name}` is too large: it has to cover less than 16T")
+pub fn parse(bytes: [u8]) -> Scenario {
+  var draft = Draft.new()
+  draft.add(piece.parse(without_byte_order_mark(bytes)))
+  draft.finish()
+}
+
+pub fn without_byte_order_mark(bytes: [u8]) -> [u8] { bytes.strip_prefix("\u{feff}") else bytes }
+
+// The pieces have to be added in order.
+pub fn Draft.add(edit self, take next: Piece) {
+  @is_utf8 = @is_utf8 and next.is_utf8
+  if @mistake is not none { return }
+  var replayed = List.filled(next.guests.size, 0)
+  for item in next.items {
+    @add_item(item.content, next.guests, edit replayed) catch e {
+      @mistake = Invalid { ..e, line: @line_count + item.line }
+      return
     }
   }
+
+  for named in take next.guests {
+    if named.chunk.size > 0 and edit @guests.get(named.name) is some(guest) {
+      guest.chunks.push(take named.chunk)
+    }
+  }
+
+  @line_count += next.line_count
+}
+
+// `replayed` says how much of each guest's chunk has gone into steps.
+fn Draft.add_item(edit self, content: piece.Content, named: [piece.Guest], edit replayed: [Int]) {
+  match content {
+    :touches(index, tick, count) => {
+      edit guest = @guests.get(named[index].name) else fail undeclared(named[index].name)
+      excerpt = Excerpt { chunk: guest.chunks.size, start: replayed[index], size: count }
+      chunk = named[index].chunk
+      guest.steps.push(Step {
+        ticks: Span { from: tick, to: tick + 1 },
+        action: :replay(excerpt),
+        pages: Span { from: chunk.lowest, to: chunk.highest() + 1 },
+      })
+
+      replayed[index] += count
+    }
+    :step(index, step) => {
+      edit guest = @guests.get(named[index].name) else fail undeclared(named[index].name)
+      guest.steps.push(step)
+    }
+    :other(line) => @add_line(line.words().list())
+  }
+}
+
+fn undeclared(name: Str) -> Invalid { invalid("no guest named `{name}` is declared above") }
+
+pub fn Draft.finish(take self) -> Scenario {
+  if not @is_utf8 { fail invalid("the scenario isn't UTF-8 text") }
+  if @mistake is some(mistake) { fail mistake }
+  host = @host else fail invalid("there's no `host` line")
+  var guests = List<Guest>()
+  for _, guest in take @guests { guests.push(guest) }
+  if guests.is_empty() { fail invalid("there's no `guest` line") }
+  if guests.all(guest => guest.steps.is_empty()) { fail invalid("no guest has a workload") }
+  guests.parallel_each((_, edit guest) => {
+    packing.pack(edit guest.steps, edit guest.chunks) catch _ {
+      fail invalid("the workload of `{guest.name}` is too large: it has to cover less than 16T")
+    }
+  })
 
   guaranteed = guests.sum(guest => guest.contract.minimum)
   if guaranteed > host {
@@ -62,16 +129,23 @@ fn Draft.add_line(edit self, words: [Str]) {
       if @guests.has(name) { fail invalid("there's already a guest named `{name}`") }
       @guests[name] = parse_guest(name, words[2..])
     }
-    [ticks, name, _, pages, ..] if ticks[0].is_digit() => {
-      edit guest = @guests.get(name) else fail invalid("no guest named `{name}` is declared above")
-      guest.steps.push(Step {
-        ticks: parse_span(ticks, parse_number),
-        action: parse_action(words[2..]),
-        pages: parse_span(pages, parse_pages),
-      })
+    [ticks, name, _, _, ..] if ticks[0].is_digit() => {
+      edit guest = @guests.get(name) else fail undeclared(name)
+      if parse_step(words) is some(step) { guest.steps.push(step) }
     }
     else =>
       fail invalid("expected `host SIZE`, `guest NAME memory=SIZE` or `TICKS NAME ACTION PAGES`")
+  }
+}
+
+// Returns none if the words aren't meant as a step.
+pub fn parse_step(words: [Str]) -> Step? {
+  [ticks, _, _, pages, ..] = words else return none
+  if not ticks[0].is_digit() { return none }
+  Step {
+    ticks: parse_span(ticks, parse_number),
+    action: parse_action(words[2..]),
+    pages: parse_span(pages, parse_pages),
   }
 }
 

@@ -42,7 +42,7 @@ fn boot(plan: scenario.Guest, index: Int, policy: Policy) -> Guest {
     and result.machine.target() == plan.contract.minimum
 
   var seeds = random.stream(policy.seed, index)
-  workload = Workload.new(plan.steps, random.new(seeds.next()))
+  workload = Workload.new(plan.steps, plan.chunks, random.new(seeds.next()))
   driver = if policy.has_balloons { plan.driver } else { Driver { max_size: 0 } }
   machine = Machine.new(plan.contract, driver, workload.footprint, policy.samples, seeds.next())
   Guest { name: plan.name, machine, workload }

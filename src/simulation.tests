@@ -1,3 +1,8 @@
+import ./comparing
+import ./pages { Page }
+import ./plain/machine as plain
+import ./workload { Span, Step }
+
 const usual = Policy { tax: 75, samples: 100, seed: 1, has_balloons: true }
 
 fn finished(text: Str, policy: Policy = usual) -> Simulation {
@@ -82,4 +87,77 @@ test "the guests fit in the host, and keep their minimums" (
   }
 
   expect simulation.ticks_done == 18
+}
+
+// Replays one guest's lines a touch at a time on a plain machine, whose pages aren't packed.
+data PlainGuest { steps: List<Step>, machine: plain.Machine, rng: random.Rng }
+
+fn PlainGuest.run_tick(edit self, tick: Int, target: Pages) -> Int {
+  var touched = Set<Int>()
+  @machine.set_target(target)
+  @machine.begin_period()
+  for step in @steps.filter(step => step.ticks.from <= tick < step.ticks.to) {
+    Span { from, to } = step.pages
+    pages = if step.action is :random(count) {
+      List.filled_by(count, _ => from + @rng.below(to - from))
+    } else {
+      List.filled_by(to - from, at => from + at)
+    }
+
+    for page in pages {
+      if step.action is :free { @machine.free(Page(page)) } else { @machine.touch(Page(page)) }
+    }
+
+    if step.action is not :free { touched.extend(pages) }
+  }
+
+  @machine.end_period()
+  touched.size
+}
+
+// Mostly single touches, in roughly the order of their ticks.
+fn random_line(edit rng: random.Rng, name: Str, tick: Int, stride: Int) -> Text {
+  page = stride * rng.below(60)
+  match rng.below(40) {
+    0 => "{tick}..{tick + 3} {name} random {page}..{page + 20} {rng.below(100)}"
+    1 => "{tick} {name} touch {page}..{page + 9}"
+    2 => "{tick}..{tick + 2} {name} touch {page}"
+    3 => "{tick} {name} free {page}..{page + 3}"
+    4 => "{rng.below(10)} {name} touch {4 * page}K"
+    else => "{tick} {name} touch {page}"
+  }
+}
+
+test "a whole run agrees with plain machines that take one line at a time" (seed: u64) {
+  var rng = random.new(seed), steps = List.filled(3, List<Step>())
+  var text = "host 60\nguest g0 memory=40\nguest g1 memory=40 balloon=0\n"
+  text += "guest g2 memory=40 minimum=12 speed=4\n"
+  stride = each(1, 50)
+  for number in 0..600 {
+    guest = rng.below(3)
+    line = random_line(edit rng, "g{guest}", number / 60, stride)
+    text += "{line}\n"
+    steps[guest].push(scenario.parse_step(line.words().list()) else panic("it's a step"))
+  }
+
+  plan = scenario.parse(text)
+  var simulation = Simulation.new(plan, Policy { ..usual, seed, samples: 9 })
+  var models = List.filled_by(3, index => {
+    var seeds = random.stream(seed, index)
+    workload_rng = random.new(seeds.next())
+    guest = plan.guests[index]
+    machine = plain.Machine.new(guest.contract, guest.driver, 61 * stride + 20, 9, seeds.next())
+    PlainGuest { steps: steps[index], machine, rng: workload_rng }
+  })
+
+  while not simulation.is_finished() {
+    tick = simulation.ticks_done
+    plain_targets = targets.divide(60, models.map(model => model.machine.demand()), usual.tax)
+    simulation.run_tick()
+    expect simulation.targets() == plain_targets
+    for index, guest in simulation.guests {
+      expect guest.machine.used == models[index].run_tick(tick, plain_targets[index])
+      expect comparing.figures(guest.machine) == comparing.plain_figures(models[index].machine)
+    }
+  }
 }

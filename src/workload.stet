@@ -3,6 +3,7 @@ import random
 import ./draws
 import ./machine { Footprint, Machine }
 import ./pages { Page, Pages }
+import ./trace { Chunk }
 
 // A miss takes about as long as this many hits.
 pub const effort_of_miss = 8.0
@@ -10,9 +11,15 @@ pub const effort_of_miss = 8.0
 // A range of ticks or pages, which leaves out `to`.
 pub data Span { from: Int, to: Int } where 0 <= from < to
 
+pub fn Span.size(self) -> Int { @to - @from }
+
+// Some of the pages in one of the workload's chunks.
+pub data Excerpt { chunk: Size, start: Size, size: Size }
+
 pub type Action =
-  | touch        // Touches each page once, in order.
-  | random(Int)  // Touches this many pages, each drawn at random.
+  | touch            // Touches each page once, in order.
+  | random(Int)      // Touches this many pages, each drawn at random.
+  | replay(Excerpt)  // Touches the pages of a trace, in order.
   | free
 
 // A step is taken once in each of its ticks.
@@ -20,6 +27,7 @@ pub data Step { ticks: Span, action: Action, pages: Span }
 
 pub type Workload {
   steps: List<Step>,
+  chunks: List<Chunk>,
   waiting: List<Int>,       // The steps that haven't begun, with the earliest last.
   running: List<Int> = [],  // Those that have begun and not ended, in the order they were given.
   rng: random.Rng,
@@ -28,14 +36,18 @@ pub type Workload {
 }
 
 // The steps have to be packed, so that every page's number fits in a Page.
-pub fn Workload.new(take steps: List<Step>, take rng: random.Rng) -> Workload {
+pub fn Workload.new(
+  take steps: List<Step>,
+  take chunks: List<Chunk>,
+  take rng: random.Rng,
+) -> Workload {
   var waiting = List.filled_by(steps.size, at => at)
   waiting.sort_by_int(at => steps[at].ticks.from)
   waiting.reverse()
   page_count = steps.max_by(step => step.pages.to)?.pages.to else 0
   end = steps.max_by(step => step.ticks.to)?.ticks.to else 0
   footprint = Footprint { page_count, has_frees: steps.any(step => step.action is :free) }
-  Workload { steps, waiting, rng, footprint, end }
+  Workload { steps, chunks, waiting, rng, footprint, end }
 }
 
 // Takes the current tick's steps, as one of the machine's periods.
@@ -44,7 +56,7 @@ pub fn Workload.play(edit self, edit machine: Machine) {
   var from = @footprint.page_count, to = 0
   for at in @running {
     step = @steps[at]
-    take_step(step, edit @rng, edit machine)
+    take_step(step, @chunks, edit @rng, edit machine)
     (from, to) = (min(from, step.pages.from), max(to, step.pages.to))
   }
 
@@ -55,9 +67,13 @@ pub fn Workload.play(edit self, edit machine: Machine) {
 pub fn Workload.effort(self, memory: Pages) -> F64 { @running.sum(at => @steps[at].effort(memory)) }
 
 fn Step.effort(self, memory: Pages) -> F64 {
-  size = F64(@pages.to - @pages.from)
-  touches = if @action is :random(count) { F64(count) } else { size }
-  touches * (1.0 + effort_of_miss * max(0.0, 1.0 - F64(memory) / size))
+  touches = match @action {
+    :random(count) => count
+    :replay(excerpt) => excerpt.size
+    :touch | :free => @pages.size()
+  }
+
+  F64(touches) * (1.0 + effort_of_miss * max(0.0, 1.0 - F64(memory) / F64(@pages.size())))
 }
 
 // Has to be called for every tick, in order.
@@ -71,14 +87,18 @@ pub fn Workload.advance_to(edit self, tick: Int) {
   if not @running.is_sorted() { @running.sort() }
 }
 
-fn take_step(step: Step, edit rng: random.Rng, edit machine: Machine) {
+simd fn take_step(step: Step, chunks: [Chunk], edit rng: random.Rng, edit machine: Machine) {
   Span { from, to } = step.pages
   match step.action {
-    :touch => touch_in_batches(to - from, edit machine, (done, edit batch) => {
+    :touch => touch_in_batches(step.pages.size(), edit machine, (done, edit batch) => {
       for at in 0..batch.size { batch[at] = Page(from + done + at) }
     })
     :random(count) => touch_in_batches(count, edit machine, (_, edit batch) => {
       draws.fill(edit batch, from, to - from, edit rng, number => Page(number))
+    })
+    :replay(excerpt) => touch_in_batches(excerpt.size, edit machine, (done, edit batch) => {
+      chunk = chunks[excerpt.chunk]
+      for at in 0..batch.size { batch[at] = Page(chunk.get(excerpt.start + done + at)) }
     })
     :free => for number in from..to { machine.free(Page(number)) }
   }

@@ -15,7 +15,7 @@ test "random touches stay in their range, and reach all of it" {
     pages: Span { from: 5, to: 15 },
   }
 
-  var workload = Workload.new([step], random.new(1))
+  var workload = Workload.new([step], [], random.new(1))
   var machine = machine_of(20, workload.footprint)
   workload.advance_to(0)
   workload.play(edit machine)
@@ -36,7 +36,7 @@ fn SmallStep.step(self) -> Step {
 
 test "it agrees with trying every step in every tick" (small_steps: List<SmallStep>) {
   steps = small_steps.map(small => small.step())
-  var workload = Workload.new(steps, random.new(1))
+  var workload = Workload.new(steps, [], random.new(1))
   var machine = machine_of(4, workload.footprint)
   var plain = plain_machine.Machine.new(contract_of(4), Driver {}, 20, 1, 1)
   for tick in 0..10 {
