@@ -5,6 +5,7 @@
 import cli
 import io
 import system
+import ./input
 import ./report
 import ./sampler { SampleSize }
 import ./scenario
@@ -34,11 +35,13 @@ fn report_error(exit_code: u8, message: Str) -> u8 {
 
 fn main() -> u8 {
   options = cli.read<Options>("balloon") catch e { return cli.report(e) }
-  input = io.reader_or_stdin(options.file?.path()).read_all() catch e {
-    return report_error(2, "{e}")
+  plan = input.read_scenario(options.file?.path()) catch e {
+    return match e {
+      scenario.Invalid(invalid) => report_error(1, invalid.explanation())
+      io.Error(unreadable) => report_error(2, "{unreadable}")
+    }
   }
 
-  plan = scenario.parse(input) catch e { return report_error(1, e.explanation()) }
   var run = Simulation.new(plan, options.policy())
   io.with_stdout(print => {
     if options.timeline {
