@@ -80,16 +80,20 @@ fn Layout.renumber(self, edit steps: [Step], traced: Span) {
 }
 
 // The pages outside the layout get the numbers after it. Returns how many of them there are.
-fn number_singly(edit chunks: [Chunk], layout: Layout) -> Int {
+simd fn number_singly(edit chunks: [Chunk], layout: Layout) -> Int {
   var others = Numbering {}
   for edit chunk in chunks {
     var pages = chunk.list()
     for at in 0..pages.size {
-      if at + lookahead < pages.size { others.prefetch(pages[at + lookahead]) }
+      if at + lookahead < pages.size {
+        others.prefetch(pages[at + lookahead])
+        others.prefetch_occupant(pages[at + lookahead / 2])
+      }
+
       pages[at] = layout.number_of(pages[at]) else layout.size + others.number_of(pages[at])
     }
 
-    chunk = Chunk.of(pages)
+    chunk.assign(pages)
   }
 
   others.pages.size
@@ -108,6 +112,10 @@ inline fn Numbering.first_slot(self, page: Int) -> Int {
 }
 
 inline fn Numbering.prefetch(self, page: Int) { @slots.prefetch(@first_slot(page)) }
+
+inline fn Numbering.prefetch_occupant(self, page: Int) {
+  @pages.prefetch(Int(@slots[@first_slot(page)]) - 1)
+}
 
 // Returns the page's slot, or the empty one where it belongs.
 inline fn Numbering.slot_of(self, page: Int) -> Int {

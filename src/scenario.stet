@@ -21,6 +21,8 @@ pub type Scenario { pub readonly host: Pages, pub readonly guests: List<Guest> }
   // The host can keep all of its guarantees at once.
   claim @guests.sum(guest => guest.contract.minimum) <= @host
 
+pub fn Scenario.into_guests(take self) -> List<Guest> { take @guests }
+
 // `line` is none if the fault is in the scenario as a whole.
 pub data Invalid { line: Int? = none, message: Text }
 

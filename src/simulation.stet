@@ -24,25 +24,26 @@ pub type Simulation {
   // The targets never add up to more than the host has.
   tested claim @guests.sum(guest => guest.machine.target()) <= @host
 
-pub fn Simulation.new(scenario: Scenario, policy: Policy) -> Simulation {
-  tested claim result.host == scenario.host and result.guests.size == scenario.guests.size
-  tested claim every at, plan in scenario.guests {
+pub fn Simulation.new(take scenario: Scenario, policy: Policy) -> Simulation {
+  tested claim result.host == old scenario.host and result.guests.size == old scenario.guests.size
+  tested claim every at, plan in old scenario.guests {
     result.guests[at].machine.contract == plan.contract
   }
 
   var guests = List<Guest>()
-  for index, plan in scenario.guests { guests.push(boot(plan, index, policy)) }
+  host = scenario.host
+  for index, plan in take scenario.into_guests() { guests.push(boot(plan, index, policy)) }
 
-  Simulation { host: scenario.host, policy, guests }
+  Simulation { host, policy, guests }
 }
 
 // The workload has a generator of its own, so it touches the same pages under every policy.
-fn boot(plan: scenario.Guest, index: Int, policy: Policy) -> Guest {
-  tested claim result.machine.contract == plan.contract
-    and result.machine.target() == plan.contract.minimum
+fn boot(take plan: scenario.Guest, index: Int, policy: Policy) -> Guest {
+  tested claim result.machine.contract == old plan.contract
+    and result.machine.target() == old plan.contract.minimum
 
   var seeds = random.stream(policy.seed, index)
-  workload = Workload.new(plan.steps, plan.chunks, random.new(seeds.next()))
+  workload = Workload.new(take plan.steps, take plan.chunks, random.new(seeds.next()))
   driver = if policy.has_balloons { plan.driver } else { Driver { max_size: 0 } }
   machine = Machine.new(plan.contract, driver, workload.footprint, policy.samples, seeds.next())
   Guest { name: plan.name, machine, workload }

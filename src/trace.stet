@@ -10,30 +10,51 @@ pub type Chunk {
 }
 
 pub fn Chunk.of(pages: [Int]) -> Chunk {
-  lowest = pages.min() else 0
-  spread = (pages.max() else 0) - lowest
-  width = spread.bit_width()
-  var words = List.filled(pages.size * width / 64 + 2, u64(0))
-  for at, page in pages {
-    (word, shift) = (at * width / 64, at * width % 64)
+  var chunk = Chunk { size: 0, lowest: 0, spread: 0, words: [] }
+  chunk.assign(pages)
+  chunk
+}
+
+// Replaces the pages, and reuses their memory.
+pub simd fn Chunk.assign(edit self, pages: [Int]) {
+  var lowest = pages.first() else 0, highest = lowest
+  for page in pages { (lowest, highest) = (min(lowest, page), max(highest, page)) }
+  width = (highest - lowest).bit_width()
+  @words.clear()
+  @words.grow_to(pages.size * width / 64 + 2, 0)
+  var bit: Size = 0
+  for page in pages {
     distance = u64(page - lowest)
-    words[word] |= distance <<% shift
-    words[word + 1] = (distance >> 1) >> (63 - shift)
+    @words[bit >> 6] |= distance <<% (bit & 63)
+    @words[(bit >> 6) + 1] = (distance >> 1) >> (63 - (bit & 63))
+    bit += width
   }
 
-  Chunk { size: pages.size, lowest, spread, words }
+  (@size, @lowest, @spread) = (pages.size, lowest, highest - lowest)
 }
 
 pub fn Chunk.highest(self) -> Int { @lowest + @spread }
 
-pub inline fn Chunk.get(self, at: Size) -> Int {
+// Fills `out` with the pages from `start` on.
+pub inline fn Chunk.read<T>(self, start: Size, edit out: [T], item: fn(Int) -> T) {
+  require start + out.size <= @size
+
   width = @spread.bit_width()
-  (word, shift) = (at * width / 64, at * width % 64)
-  bits = (@words[word] >> shift) | ((@words[word + 1] <<% 1) <<% (63 - shift))
-  @lowest + Int(bits & ((u64(1) << width) - 1))
+  mask = (u64(1) << width) - 1
+  var bit = start * width
+  for edit page in out {
+    low = @words[bit >> 6] >> (bit & 63)
+    high = (@words[(bit >> 6) + 1] <<% 1) <<% (63 - (bit & 63))
+    page = item(@lowest + Int((low | high) & mask))
+    bit += width
+  }
 }
 
-pub fn Chunk.list(self) -> List<Int> { List.filled_by(@size, at => @get(at)) }
+pub simd fn Chunk.list(self) -> List<Int> {
+  var pages = List.filled(@size, 0)
+  @read(0, edit pages, page => page)
+  pages
+}
 
 // Adds the same amount to every page.
 pub fn Chunk.shift(edit self, amount: Int) { @lowest += amount }

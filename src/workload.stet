@@ -97,8 +97,7 @@ simd fn take_step(step: Step, chunks: [Chunk], edit rng: random.Rng, edit machin
       draws.fill(edit batch, from, to - from, edit rng, number => Page(number))
     })
     :replay(excerpt) => touch_in_batches(excerpt.size, edit machine, (done, edit batch) => {
-      chunk = chunks[excerpt.chunk]
-      for at in 0..batch.size { batch[at] = Page(chunk.get(excerpt.start + done + at)) }
+      chunks[excerpt.chunk].read(excerpt.start + done, edit batch, number => Page(number))
     })
     :free => for number in from..to { machine.free(Page(number)) }
   }
