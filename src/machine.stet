@@ -140,6 +140,12 @@ pub fn Machine.end_period(edit self, from: Pages, to: Pages) {
   @has_many_touches = false
 }
 
+// Other guests have pushed the page table out of the cache since the last tick. If the touches will
+// reach most of a range's entries, it's quicker to fetch them in order than as they come up.
+pub fn Machine.prepare_for(self, touches: Int, from: Pages, to: Pages) {
+  if touches / 4 > (to - from) / page_table.entries_per_line { @table.prefetch_range(from, to) }
+}
+
 fn Machine.count_touches(edit self, batch: [Page]) {
   @touches += batch.size
   if @listed_touches.size + batch.size <= @footprint.page_count / pages_per_listed_touch {

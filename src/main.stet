@@ -3,6 +3,7 @@
 // Exits with 1 if the scenario is invalid, with 2 for a wrong option or input that can't be read,
 // and with 3 if output was lost.
 import cli
+import cores
 import io
 import system
 import ./input
@@ -11,6 +12,9 @@ import ./sampler { SampleSize }
 import ./scenario
 import ./simulation { Policy, Simulation }
 import ./targets { Tax }
+
+// Guests with this many pages, which is 64 GiB, have tables of over 50 MB.
+const min_memory_for_huge_pages = 1 << 24
 
 // Replays virtual machines that were promised more memory than their host has, and reports what
 // balancing them costs. Reads standard input if no scenario is named.
@@ -40,6 +44,10 @@ fn main() -> u8 {
       scenario.Invalid(invalid) => report_error(1, invalid.explanation())
       io.Error(unreadable) => report_error(2, "{unreadable}")
     }
+  }
+
+  if plan.guests.sum(guest => guest.contract.memory) >= min_memory_for_huge_pages {
+    cores.use_huge_pages()
   }
 
   var run = Simulation.new(plan, options.policy())

@@ -7,6 +7,7 @@ import ./pages { Page, Pages }
 
 const entry_bits = 4
 const entries_per_word = 8
+pub const entries_per_line = 128  // In a line of the processor's cache.
 const entry_mask: u32 = 0b1111
 
 const touched_bit: u32 = 0b0001     // The workload has touched the page in this tick.
@@ -89,6 +90,10 @@ pub inline fn PageTable.mark_touched(edit self, page: Page) -> Entry {
 
 // Makes every touch of the page a miss, and returns its real entry for the caller to keep.
 pub inline fn PageTable.watch(edit self, page: Page) -> Entry { @update(page, _ => Entry(watched)) }
+
+pub fn PageTable.prefetch_range(self, from: Pages, to: Pages) {
+  for page in from..to by entries_per_line { @prefetch(Page(page)) }
+}
 
 pub const max_watched = 256
 

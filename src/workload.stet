@@ -93,9 +93,12 @@ simd fn take_step(step: Step, chunks: [Chunk], edit rng: random.Rng, edit machin
     :touch => touch_in_batches(step.pages.size(), edit machine, (done, edit batch) => {
       for at in 0..batch.size { batch[at] = Page(from + done + at) }
     })
-    :random(count) => touch_in_batches(count, edit machine, (_, edit batch) => {
-      draws.fill(edit batch, from, to - from, edit rng, number => Page(number))
-    })
+    :random(count) => {
+      machine.prepare_for(count, from, to)
+      touch_in_batches(count, edit machine, (_, edit batch) => {
+        draws.fill(edit batch, from, to - from, edit rng, number => Page(number))
+      })
+    }
     :replay(excerpt) => touch_in_batches(excerpt.size, edit machine, (done, edit batch) => {
       chunks[excerpt.chunk].read(excerpt.start + done, edit batch, number => Page(number))
     })
