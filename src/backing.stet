@@ -1,8 +1,7 @@
 // The host's side of one guest: which of its frames are in real memory, and which in the host's
 // swap. The host can't tell what a frame holds, so it swaps frames at random.
 //
-// The frames stand in a lineup of two runs: the resident ones, and the swapped ones from `resident`
-// up to `backed`.
+// The lineup has the resident frames, and then the swapped ones from `resident` up to `backed`.
 import random
 import cpu/simd512
 import ./dice { Dice }
@@ -72,7 +71,7 @@ pub inline fn Backing.bring_in_all(edit self, frames: [Page], added: Size) {
     @resident += frames.size
   } else {
     rolls = @dice.upcoming()[..frames.size]
-    for at, frame in frames { @lineup.move(frame, @resident, rolls[at]) }
+    for at, frame in frames { @lineup.bring_in(frame, none, rolls[at]) }
     @dice.skip(frames.size)
     @window_taken += frames.size
     @swap_outs += frames.size
@@ -89,29 +88,28 @@ pub inline fn Backing.later_victim(self, distance: Int) -> Page? {
 
 // Backs a frame that the host kept nothing for.
 pub inline fn Backing.add(edit self, frame: Page, edit table: PageTable) {
-  @make_resident(frame, @backed, edit table)
+  @make_resident(frame, true, edit table)
 }
 
 // Reads a swapped frame back. The caller updates the frame's own entry.
 pub inline fn Backing.read_back(edit self, frame: Page, edit table: PageTable) {
-  require @resident < @backed
-
   @faults += 1
-  @make_resident(frame, @lineup.position_of(frame) else @resident, edit table)
+  @make_resident(frame, false, edit table)
 }
 
 // For a frame that has no page, and so no entry to say whether it's swapped.
 pub inline fn Backing.is_swapped(self, frame: Page) -> Bool {
-  @lineup.position_of(frame) is some(position) and position >= @resident
+  @resident < @backed and (@lineup.position_of(frame, @resident) else @resident) >= @resident
 }
 
 // At the limit, another of the guest's frames is swapped out, and takes this one's position.
-inline fn Backing.make_resident(edit self, frame: Page, position: Pages, edit table: PageTable) {
-  require @resident <= position <= @backed
+inline fn Backing.make_resident(edit self, frame: Page, is_new: Bool, edit table: PageTable) {
+  require is_new or @resident < @backed
 
-  if position == @backed { @backed += 1 }
+  new_at = if is_new { @backed } else { none }
+  if is_new { @backed += 1 }
   if @resident < @limit {
-    @lineup.move(frame, position, @resident)
+    @lineup.bring_in(frame, new_at, @resident)
     @resident += 1
   } else {
     to = @dice.roll(@resident)
@@ -121,16 +119,18 @@ inline fn Backing.make_resident(edit self, frame: Page, position: Pages, edit ta
       table.update(@lineup.frame_at(to), Entry.swapped_by_host)
     }
 
-    @lineup.move(frame, position, to)
+    @lineup.bring_in(frame, new_at, to)
     @swap_outs += 1
   }
 }
 
 // These two follow the kernel as it gives a frame to another page.
-pub inline fn Backing.rename(edit self, frame: Page, page: Page) { @lineup.rename(frame, page) }
+pub inline fn Backing.rename(edit self, frame: Page, page: Page) {
+  @lineup.rename(frame, page, @resident)
+}
 
 pub fn Backing.exchange_names(edit self, frame: Page, other: Page) {
-  @lineup.exchange_names(frame, other)
+  @lineup.exchange_names(frame, other, @resident)
 }
 
 // Drops a frame that the balloon has taken, from memory or from swap, without writing it anywhere.
@@ -138,19 +138,20 @@ pub inline fn Backing.discard(edit self, frame: Page, edit table: PageTable) {
   require @backed > 0
   tested claim @backed == old @backed - 1 and @swap_outs == old @swap_outs
 
-  var position: Pages = @lineup.position_of(frame) else 0
-  if position < @resident {
+  var position: Pages = @lineup.position_of(frame, @resident) else @resident
+  if not @is_swapped(frame) {
     @resident -= 1
-    @lineup.move(frame, position, @resident)
+    @lineup.take_out(position, @resident)
     position = @resident
   }
 
   @backed -= 1
-  @lineup.move(frame, position, @backed)
+  if @lineup.detail is :everything { @lineup.take_out(position, @backed) }
 
   // The balloon can't tell which frames are resident, so it may cut into the minimum when the host
   // has already swapped the guest down to it. The guest then gets a swapped frame back.
   if @resident < @minimum and @resident < @backed {
+    if @lineup.detail is not :everything { panic("the machine should have started over") }
     table.update(@lineup.frame_at(@resident), Entry.read_back_by_host)
     @resident += 1
     @faults += 1
@@ -171,7 +172,6 @@ pub simd fn Backing.discard_evicted(edit self, frames: [Page], edit table: PageT
   for frame in frames {
     if @resident > lookahead {
       @lineup.prefetch_first(@lineup.frame_at(@resident - lookahead))
-      @lineup.prefetch_first(@lineup.frame_at(@backed - lookahead))
     }
 
     if @is_swapped(frame) {
@@ -202,14 +202,14 @@ pub simd fn Backing.set_limit(edit self, limit: Pages, edit table: PageTable) {
     for at in 0..count {
       victim = @lineup.frame_at(positions[at])
       table.prefetch(victim)
-      @lineup.prefetch_first(victim)
+      if @lineup.detail is :everything { @lineup.prefetch_first(victim) }
       @lineup.prefetch_first(@lineup.frame_at(@resident - 1 - at))
     }
 
     for position in positions[..count] {
       table.update(@lineup.frame_at(position), Entry.swapped_by_host)
       @resident -= 1
-      @lineup.move(@lineup.frame_at(@resident), @resident, position)
+      @lineup.take_out(position, @resident)
     }
 
     @swap_outs += count

@@ -112,7 +112,7 @@ simd fn Machine.bring_in_queued(edit self) {
   if size == 0 { return }
   pages = @queue.pages[..size]
   entries = @queue.entries[..size]
-  if @backing.lineup.detail is :everything or @kernel.in_use < @backing.backed {
+  if @backing.lineup.has_positions() or @kernel.in_use < @backing.backed {
     @bring_in_each_queued(size)
     return
   }
@@ -141,14 +141,14 @@ inline fn Machine.bring_in_each_queued(edit self, size: Int) {
   for at in 0..size {
     (near, far) = (at + lookahead / 2, at + lookahead)
     lineup = @backing.lineup
-    if far < size and @queue.entries[far].has_frame() { lineup.prefetch_first(@queue.pages[far]) }
-    if near < size and @queue.entries[near].has_frame() {
-      lineup.prefetch_second(@queue.pages[near])
-    }
-
+    if far < size { lineup.prefetch_first(@queue.pages[far]) }
     if @kernel.later_victim(lookahead) is some(page) { lineup.prefetch_first(page) }
     if @kernel.later_victim(lookahead / 2) is some(page) { lineup.prefetch_second(page) }
-    if @backing.later_victim(lookahead) is some(frame) { lineup.prefetch_first(frame) }
+    if lineup.detail is :everything {
+      if near < size { lineup.prefetch_second(@queue.pages[near]) }
+      if @backing.later_victim(lookahead) is some(frame) { lineup.prefetch_first(frame) }
+    }
+
     @bring_in(@queue.pages[at], @queue.entries[at])
   }
 }

@@ -19,6 +19,9 @@ import ./targets { Contract, Demand }
 // What a guest's balloon driver can do. A guest with no driver has a `max_size` of 0.
 pub data Driver { max_size: Pages = max_pages, pages_per_tick: Pages = max_pages }
 
+// The most that the balloon can take in one tick.
+fn Driver.reach(self) -> Pages { min(@max_size, @pages_per_tick) }
+
 // What a workload may do. It uses the pages from 0 up to `page_count`.
 pub data Footprint { page_count: Pages, has_frees: Bool }
 
@@ -26,10 +29,14 @@ pub data Footprint { page_count: Pages, has_frees: Bool }
 // page table when the period ends.
 const pages_per_listed_touch = 1024
 
+// A smaller guest's tables stay in the cache, so storing less of them isn't worth the risk.
+const min_memory_to_start_over = 1 << 18
+
 pub type Machine {
   pub readonly contract: Contract,
   pub readonly driver: Driver,
   footprint: Footprint,
+  seed: u64,
   table: PageTable,
   pub readonly kernel: Kernel,
   pub readonly backing: Backing,
@@ -65,12 +72,31 @@ pub fn Machine.new(
   samples: SampleSize,
   seed: u64,
 ) -> Machine {
+  Machine.with_detail(
+    first_detail(contract, driver, footprint),
+    contract,
+    driver,
+    footprint,
+    samples,
+    seed,
+  )
+}
+
+fn Machine.with_detail(
+  detail: Detail,
+  contract: Contract,
+  driver: Driver,
+  footprint: Footprint,
+  samples: SampleSize,
+  seed: u64,
+) -> Machine {
   Contract { memory, minimum, .. } = contract
-  lineup = Lineup.new(memory, footprint.page_count, detail_needed(contract, driver, footprint))
+  lineup = Lineup.new(memory, footprint.page_count, detail)
   Machine {
     contract,
     driver,
     footprint,
+    seed,
     table: PageTable.new(footprint.page_count),
     kernel: Kernel.new(memory, footprint.page_count, footprint.has_frees),
     backing: Backing.new(lineup, minimum, random.stream(seed, 0)),
@@ -78,11 +104,35 @@ pub fn Machine.new(
   }
 }
 
-fn detail_needed(contract: Contract, driver: Driver, footprint: Footprint) -> Detail {
-  reach = min(driver.max_size, driver.pages_per_tick)
+// A large guest with a limited driver may turn out to need more, which `needs_more_detail` says.
+fn first_detail(contract: Contract, driver: Driver, footprint: Footprint) -> Detail {
+  reach = driver.reach()
   if reach >= contract.memory - contract.minimum { return :counts }
   reuses_frames = footprint.has_frees or footprint.page_count > contract.memory
-  if reach == 0 and not reuses_frames { :residents } else { :everything }
+  if reach == 0 {
+    return if reuses_frames { :positions } else { :residents }
+  }
+
+  if contract.memory >= min_memory_to_start_over { :positions } else { :everything }
+}
+
+// The order of the swapped frames only matters if the balloon cuts into the minimum, and the host
+// reads one of them back. If this target might do that, the caller has to start over with
+// `in_full_detail`, and repeat all that it has done.
+pub fn Machine.needs_more_detail(self, target: Pages) -> Bool {
+  discards = @balloon_growth(target) - (@kernel.usable - @backing.backed)
+  @backing.lineup.detail is :positions
+    and @backing.swapped() > 0
+    and @backing.resident - max(discards, 0) < @contract.minimum
+}
+
+pub fn Machine.can_need_more_detail(self) -> Bool {
+  @backing.lineup.detail is :positions and @driver.reach() > 0
+}
+
+// Returns the machine as it was when it was new.
+pub fn Machine.in_full_detail(self) -> Machine {
+  Machine.with_detail(:everything, @contract, @driver, @footprint, @sampler.size, @seed)
 }
 
 pub fn Machine.target(self) -> Pages { @backing.limit }
@@ -94,14 +144,14 @@ pub simd fn Machine.set_target(edit self, target: Pages) {
   require @contract.minimum <= target <= @contract.memory
   tested claim @target() == target and @kernel.usable >= target
 
-  wanted = min(@contract.memory - target, @driver.max_size)
-  if wanted < @kernel.balloon() {
-    @kernel.deflate(@kernel.balloon() - wanted)
-  } else {
-    @inflate(min(wanted - @kernel.balloon(), @driver.pages_per_tick))
-  }
-
+  growth = @balloon_growth(target)
+  if growth < 0 { @kernel.deflate(-growth) } else { @inflate(growth) }
   @backing.set_limit(target, edit @table)
+}
+
+fn Machine.balloon_growth(self, target: Pages) -> Int {
+  wanted = min(@contract.memory - target, @driver.max_size)
+  min(wanted - @kernel.balloon(), @driver.pages_per_tick)
 }
 
 // The balloon takes the frames that were never used, then those that were freed, and then evicts.

@@ -79,10 +79,15 @@ fn expect_same_as_plain(memory: Pages, seed: u64, ticks: Int) {
   has_frees = rng.chance(0.4)
   samples = 1 + rng.below(min(2 * memory, 200))
   var fast = Machine.new(contract, driver, Footprint { page_count, has_frees }, samples, seed)
+  if fast.backing.lineup.detail is :everything and rng.chance(0.5) {
+    fast = Machine.with_detail(:positions, contract, driver, fast.footprint, samples, seed)
+  }
+
   fast.slots_per_watched = 1 << rng.below(5)  // Even a small guest then opens windows.
   var slow = plain.Machine.new(contract, driver, page_count, samples, seed)
   for _ in 0..ticks {
     target = if rng.chance(0.2) { contract.minimum } else { rng.between(contract.minimum, memory) }
+    if fast.needs_more_detail(target) { return }  // simulation.tests starts over.
     fast.set_target(target)
     slow.set_target(target)
     fast.begin_period()

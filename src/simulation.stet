@@ -11,7 +11,12 @@ import ./workload { Workload }
 
 pub data Policy { tax: Tax, samples: SampleSize, seed: u64, has_balloons: Bool }
 
-pub data Guest { name: Text, machine: Machine, workload: Workload }
+pub data Guest {
+  name: Text,
+  machine: Machine,
+  workload: Workload,
+  past_targets: List<u32> = [],  // Only kept while the machine may have to start over.
+}
 
 pub type Simulation {
   pub readonly host: Pages,
@@ -94,6 +99,22 @@ fn Guest.effort(self, target: Pages) -> F64 {
 fn Guest.run_tick(edit self, target: Pages) {
   tested claim @machine.contract == old @machine.contract and @machine.target() == target
 
+  if @machine.needs_more_detail(target) { @start_over() }
+  if @machine.can_need_more_detail() { @past_targets.push(u32(target)) }
   @machine.set_target(target)
   @workload.play(edit @machine)
+}
+
+// Repeats the ticks so far on a machine that stores everything. This happens at most once.
+fn Guest.start_over(edit self) {
+  @machine = @machine.in_full_detail()
+  @workload.rewind()
+  past_targets = replace(edit @past_targets, [])
+  for tick, target in past_targets {
+    @workload.advance_to(tick)
+    @machine.set_target(target)
+    @workload.play(edit @machine)
+  }
+
+  @workload.advance_to(past_targets.size)
 }

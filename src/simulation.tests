@@ -128,31 +128,24 @@ fn random_line(edit rng: random.Rng, name: Str, tick: Int, stride: Int) -> Text 
   }
 }
 
-test "a whole run agrees with plain machines that take one line at a time" (seed: u64) {
-  var rng = random.new(seed), steps = List.filled(3, List<Step>())
-  var text = "host 60\nguest g0 memory=40\nguest g1 memory=40 balloon=0\n"
-  text += "guest g2 memory=40 minimum=12 speed=4\n"
-  stride = each(1, 50)
-  for number in 0..600 {
-    guest = rng.below(3)
-    line = random_line(edit rng, "g{guest}", number / 60, stride)
-    text += "{line}\n"
-    steps[guest].push(scenario.parse_step(line.words().list()) else panic("it's a step"))
-  }
-
-  plan = scenario.parse(text)
+// Runs a scenario whose guests are g0, g1 and so on, and compares every tick with plain machines.
+fn checked_run(declarations: Str, lines: [Text], page_count: Pages, seed: u64) -> Simulation {
+  plan = scenario.parse("{declarations}\n{lines.join("\n")}")
   var simulation = Simulation.new(plan, Policy { ..usual, seed, samples: 9 })
-  var models = List.filled_by(3, index => {
+  var models = List.filled_by(plan.guests.size, index => {
     var seeds = random.stream(seed, index)
     workload_rng = random.new(seeds.next())
     guest = plan.guests[index]
-    machine = plain.Machine.new(guest.contract, guest.driver, 61 * stride + 20, 9, seeds.next())
-    PlainGuest { steps: steps[index], machine, rng: workload_rng }
+    machine = plain.Machine.new(guest.contract, guest.driver, page_count, 9, seeds.next())
+    own_lines = lines.filter(line => line.contains(" g{index} "))
+    steps = own_lines.filter_map(line => scenario.parse_step(line.words().list()))
+    PlainGuest { steps, machine, rng: workload_rng }
   })
 
   while not simulation.is_finished() {
     tick = simulation.ticks_done
-    plain_targets = targets.divide(60, models.map(model => model.machine.demand()), usual.tax)
+    plain_targets =
+      targets.divide(plan.host, models.map(model => model.machine.demand()), usual.tax)
     simulation.run_tick()
     expect simulation.targets() == plain_targets
     for index, guest in simulation.guests {
@@ -160,4 +153,35 @@ test "a whole run agrees with plain machines that take one line at a time" (seed
       expect comparing.figures(guest.machine) == comparing.plain_figures(models[index].machine)
     }
   }
+
+  simulation
+}
+
+test "a whole run agrees with plain machines that take one line at a time" (seed: u64) {
+  declarations = """
+    host 60
+    guest g0 memory=40
+    guest g1 memory=40 balloon=0
+    guest g2 memory=40 minimum=12 speed=4
+    """
+
+  var rng = random.new(seed)
+  stride = each(1, 50)
+  lines = List.filled_by(600, at => random_line(edit rng, "g{rng.below(3)}", at / 60, stride))
+  _ = checked_run(declarations, lines, 61 * stride + 20, seed)
+}
+
+test "a large guest whose balloon cuts into its minimum starts over, and loses nothing" {
+  // The balloon reaches the frames in use in tick 4, when the host has swapped most of them.
+  declarations = "host 100\nguest g0 memory=262400 minimum=100 speed=65500"
+  lines: List<Text> = [
+    "0..8 g0 random 0..600 500",
+    "2 g0 free 0..50",
+    "3 g0 touch 7",
+    "6 g0 touch 9",
+  ]
+  expect Simulation.new(scenario.parse("{declarations}\n{lines[0]}"), usual).guests[0].machine
+    .can_need_more_detail()
+  machine = checked_run(declarations, lines, 600, 1).guests[0].machine
+  expect machine.backing.lineup.detail is :everything
 }

@@ -30,6 +30,7 @@ pub type Workload {
   chunks: List<Chunk>,
   waiting: List<Int>,       // The steps that haven't begun, with the earliest last.
   running: List<Int> = [],  // Those that have begun and not ended, in the order they were given.
+  first_rng: random.Rng,
   rng: random.Rng,
   pub readonly footprint: Footprint,
   pub readonly end: Int,  // The first tick after the last step.
@@ -41,13 +42,23 @@ pub fn Workload.new(
   take chunks: List<Chunk>,
   take rng: random.Rng,
 ) -> Workload {
-  var waiting = List.filled_by(steps.size, at => at)
-  waiting.sort_by_int(at => steps[at].ticks.from)
-  waiting.reverse()
+  waiting = latest_first(steps)
   page_count = steps.max_by(step => step.pages.to)?.pages.to else 0
   end = steps.max_by(step => step.ticks.to)?.ticks.to else 0
   footprint = Footprint { page_count, has_frees: steps.any(step => step.action is :free) }
-  Workload { steps, chunks, waiting, rng, footprint, end }
+  Workload { steps, chunks, waiting, first_rng: rng, rng, footprint, end }
+}
+
+fn latest_first(steps: [Step]) -> List<Int> {
+  var order = List.filled_by(steps.size, at => at)
+  order.sort_by_int(at => steps[at].ticks.from)
+  order.reverse()
+  order
+}
+
+// Goes back to before the first tick.
+pub fn Workload.rewind(edit self) {
+  (@waiting, @running, @rng) = (latest_first(@steps), [], @first_rng)
 }
 
 // Takes the current tick's steps, as one of the machine's periods.
