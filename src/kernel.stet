@@ -17,6 +17,10 @@ pub type Kernel {
   pub readonly memory: Pages,
   slots: List<Page>,   // A workload can't fill more slots than it has pages.
   slot_of: List<u32>,  // Only `free` has to find a page, so this is empty if nothing is freed.
+
+  // If pages never leave their slots, only the sampler reads them. The first slots are then left
+  // unwritten for as long as the pages come in order, and take no memory.
+  in_order: Pages?,
   pub readonly in_use: Pages = 0,
   pub readonly usable: Pages,
   hand: Pages = 0,
@@ -32,11 +36,12 @@ pub type Kernel {
 // A page that has gone to the guest's swap.
 pub data Evicted { page: Page, was_in_host_swap: Bool }
 
-pub fn Kernel.new(memory: Pages, page_count: Pages, has_frees: Bool) -> Kernel {
+pub fn Kernel.new(memory: Pages, page_count: Pages, has_frees: Bool, moves_pages: Bool) -> Kernel {
   Kernel {
     memory,
     slots: List.filled(min(memory, page_count), Page(0)),
     slot_of: List.filled(if has_frees { page_count } else { 0 }, u32(0)),
+    in_order: if moves_pages { none } else { 0 },
     usable: memory,
   }
 }
@@ -45,7 +50,9 @@ pub fn Kernel.balloon(self) -> Int { @memory - @usable }
 
 pub fn Kernel.is_full(self) -> Bool { @in_use == @usable }
 
-pub fn Kernel.page_at(self, slot: Int) -> Page { @slots[slot] }
+pub fn Kernel.page_at(self, slot: Int) -> Page {
+  if slot < (@in_order else 0) { Page(slot) } else { @slots[slot] }
+}
 
 pub inline fn Kernel.is_watching(self) -> Bool { @window.is_open() }
 
@@ -101,20 +108,35 @@ pub inline fn Kernel.later_victim(self, distance: Int) -> Page? {
 pub inline fn Kernel.load(edit self, page: Page) {
   require not @is_full()
 
-  @put(@in_use, page)
+  if @in_order == @in_use and Int(page) == @in_use {
+    @in_order = @in_use + 1
+  } else {
+    @put(@in_use, page)
+  }
+
   @in_use += 1
 }
 
 pub inline fn Kernel.load_all(edit self, pages: [Page]) {
   require pages.size <= @usable - @in_use
 
-  if @slot_of.is_empty() {
+  if @in_order == @in_use and counts_up_from(pages, @in_use) {
+    @in_order = @in_use + pages.size
+  } else if @slot_of.is_empty() {
     @slots[@in_use..][..pages.size].copy_from(pages)
   } else {
     for at, page in pages { @put(@in_use + at, page) }
   }
 
   @in_use += pages.size
+}
+
+inline fn counts_up_from(pages: [Page], first: Pages) -> Bool {
+  for at, page in pages {
+    if Int(page) != first + at { return false }
+  }
+
+  true
 }
 
 // If one of the free frames before `end` is still named after the page, it changes names with the

@@ -98,7 +98,7 @@ fn Machine.with_detail(
     footprint,
     seed,
     table: PageTable.new(footprint.page_count),
-    kernel: Kernel.new(memory, footprint.page_count, footprint.has_frees),
+    kernel: Kernel.new(memory, footprint.page_count, footprint.has_frees, detail is not :residents),
     backing: Backing.new(lineup, minimum, random.stream(seed, 0)),
     sampler: Sampler.new(memory, samples, random.stream(seed, 1)),
   }
