@@ -24,11 +24,11 @@ pub type Backing {
   pub readonly faults: Int = 0,  // Frames read back from the host's swap.
   pub readonly swap_outs: Int = 0,
 }
-  tested claim @resident <= @backed
-  tested claim 1 <= @minimum <= @limit and @resident <= @limit
+  claim @resident <= @backed
+  claim 1 <= @minimum <= @limit and @resident <= @limit
 
   // A guest that holds less than its minimum has nothing in the host's swap.
-  tested claim @resident >= @minimum or @resident == @backed
+  claim @resident >= @minimum or @resident == @backed
 
 pub fn Backing.new(take lineup: Lineup, minimum: Pages, take rng: random.Rng) -> Backing {
   require minimum >= 1
@@ -66,6 +66,9 @@ pub simd fn Backing.close_window(edit self, edit table: PageTable) {
 // Makes frames resident that weren't, for a lineup that stores no positions. `added` of them
 // weren't backed, and the rest were swapped. They have to fit below the limit or in the window.
 pub inline fn Backing.bring_in_all(edit self, frames: [Page], added: Size) {
+  require added <= frames.size <= added + @swapped()
+  require @resident == @limit or @resident + frames.size <= @limit
+
   if @resident < @limit {
     @lineup.append(@resident, frames)
     @resident += frames.size
@@ -136,7 +139,7 @@ pub fn Backing.exchange_names(edit self, frame: Page, other: Page) {
 // Drops a frame that the balloon has taken, from memory or from swap, without writing it anywhere.
 pub inline fn Backing.discard(edit self, frame: Page, edit table: PageTable) {
   require @backed > 0
-  tested claim @backed == old @backed - 1 and @swap_outs == old @swap_outs
+  claim @backed == old @backed - 1 and @swap_outs == old @swap_outs
 
   var position: Pages = @lineup.position_of(frame, @resident) else @resident
   if not @is_swapped(frame) {
@@ -161,7 +164,9 @@ pub inline fn Backing.discard(edit self, frame: Page, edit table: PageTable) {
 // Does the same for frames that the guest has just written to its swap. It had to read each one to
 // do that, so this returns how many of them the host read back first.
 pub simd fn Backing.discard_evicted(edit self, frames: [Page], edit table: PageTable) -> Int {
-  if @lineup.detail is :counts {
+  claim @backed == old @backed - frames.size
+
+  if @lineup.detail is :counts and @swapped() == 0 {
     (@resident, @backed) = (@resident - frames.size, @backed - frames.size)
     return 0
   }
@@ -188,8 +193,8 @@ pub simd fn Backing.discard_evicted(edit self, frames: [Page], edit table: PageT
 // Swaps out whatever the guest holds beyond the new limit, and no more.
 pub simd fn Backing.set_limit(edit self, limit: Pages, edit table: PageTable) {
   require limit >= @minimum
-  tested claim @limit == limit and @resident == min(old @resident, limit)
-  tested claim @swap_outs - old @swap_outs == old @resident - @resident and @backed == old @backed
+  claim @limit == limit and @resident == min(old @resident, limit)
+  claim @swap_outs - old @swap_outs == old @resident - @resident and @backed == old @backed
 
   while @resident > limit {
     count = min(@resident - limit, batch_size)

@@ -31,7 +31,7 @@ pub type Kernel {
   victims_taken: Size = 0,
   pub readonly swap_outs: Int = 0,
 }
-  tested claim @in_use <= @usable <= @memory
+  claim @in_use <= @usable <= @memory
 
 // A page that has gone to the guest's swap.
 pub data Evicted { page: Page, was_in_host_swap: Bool }

@@ -55,14 +55,14 @@ pub type Machine {
   pub readonly guest_faults: Int = 0,  // Pages read back from the guest's swap.
   pub readonly swapped_twice: Int = 0,
 }
-  tested claim @kernel.memory == @contract.memory
+  claim @kernel.memory == @contract.memory
 
   // The balloon leaves the guest its minimum, and that's the minimum which the host keeps for it.
-  tested claim @kernel.usable >= @contract.minimum and @backing.minimum == @contract.minimum
+  claim @kernel.usable >= @contract.minimum and @backing.minimum == @contract.minimum
 
   // The host backs the kernel's first slots, and stops short of the balloon. So a ballooned frame
   // is neither in the host's swap nor in the memory that the host swaps from.
-  tested claim @kernel.in_use <= @backing.backed <= @kernel.usable
+  claim @kernel.in_use <= @backing.backed <= @kernel.usable
 
 // The target starts at the minimum.
 pub fn Machine.new(
@@ -142,7 +142,7 @@ pub fn Machine.demand(self) -> Demand { Demand { contract: @contract, active: @s
 // Moves the balloon as far toward the target as its driver allows. The host swaps out the rest.
 pub simd fn Machine.set_target(edit self, target: Pages) {
   require @contract.minimum <= target <= @contract.memory
-  tested claim @target() == target and @kernel.usable >= target
+  claim @target() == target and @kernel.usable >= target
 
   growth = @balloon_growth(target)
   if growth < 0 { @kernel.deflate(-growth) } else { @inflate(growth) }
@@ -156,6 +156,9 @@ fn Machine.balloon_growth(self, target: Pages) -> Int {
 
 // The balloon takes the frames that were never used, then those that were freed, and then evicts.
 inline fn Machine.inflate(edit self, count: Pages) {
+  proved require @kernel.usable - count >= @contract.minimum
+  claim @kernel.usable == old @kernel.usable - count
+
   goal = @kernel.usable - count
   @kernel.inflate(min(count, @kernel.usable - @backing.backed))
   while @kernel.usable > goal and not @kernel.is_full() {
@@ -247,6 +250,8 @@ inline fn Machine.page_in(edit self, page: Page) {
 }
 
 fn Machine.reuse_freed_frame(edit self, page: Page) {
+  require @kernel.in_use < @backing.backed
+
   frame = @kernel.page_at(@kernel.in_use)
   if @kernel.pass_name_on(page, @backing.backed) {
     @backing.exchange_names(frame, page)

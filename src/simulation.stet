@@ -6,7 +6,7 @@ import ./pages { Pages }
 import ./sampler { SampleSize }
 import ./scenario { Scenario }
 import ./schedule
-import ./targets { Tax }
+import ./targets { Demand, Tax }
 import ./workload { Workload }
 
 pub data Policy { tax: Tax, samples: SampleSize, seed: u64, has_balloons: Bool }
@@ -24,14 +24,14 @@ pub type Simulation {
   pub readonly guests: List<Guest>,
   pub readonly ticks_done: Int = 0,
 }
-  tested claim @guests.sum(guest => guest.machine.contract.minimum) <= @host
+  claim @guests.sum(guest => guest.machine.contract.minimum) <= @host
 
   // The targets never add up to more than the host has.
-  tested claim @guests.sum(guest => guest.machine.target()) <= @host
+  claim @guests.sum(guest => guest.machine.target()) <= @host
 
 pub fn Simulation.new(take scenario: Scenario, policy: Policy) -> Simulation {
-  tested claim result.host == old scenario.host and result.guests.size == old scenario.guests.size
-  tested claim every at, plan in old scenario.guests {
+  claim result.host == old scenario.host and result.guests.size == old scenario.guests.size
+  claim every at, plan in old scenario.guests {
     result.guests[at].machine.contract == plan.contract
   }
 
@@ -44,7 +44,7 @@ pub fn Simulation.new(take scenario: Scenario, policy: Policy) -> Simulation {
 
 // The workload has a generator of its own, so it touches the same pages under every policy.
 fn boot(take plan: scenario.Guest, index: Int, policy: Policy) -> Guest {
-  tested claim result.machine.contract == old plan.contract
+  claim result.machine.contract == old plan.contract
     and result.machine.target() == old plan.contract.minimum
 
   var seeds = random.stream(policy.seed, index)
@@ -59,13 +59,11 @@ pub fn Simulation.is_finished(self) -> Bool {
 }
 
 pub fn Simulation.run_tick(edit self) {
-  tested claim @host == old @host and @guests.size == old @guests.size
-  tested claim every at, guest in old @guests {
-    @guests[at].machine.contract == guest.machine.contract
-  }
+  claim @host == old @host and @guests.size == old @guests.size
+  claim every at, guest in old @guests { @guests[at].machine.contract == guest.machine.contract }
 
   // Of two guests with the same contract, the one that seemed idler never gets the larger target.
-  tested claim every i, idler in old @guests {
+  claim every i, idler in old @guests {
     every j, busier in old @guests {
       if idler.machine.contract == busier.machine.contract
           and idler.machine.sampler.estimate <= busier.machine.sampler.estimate {
@@ -75,10 +73,11 @@ pub fn Simulation.run_tick(edit self) {
   }
 
   // Nobody goes short while memory is left over, apart from less than a page for each guest.
-  tested claim @host - @guests.sum(guest => guest.machine.target()) < @guests.size
+  claim @host - @guests.sum(guest => guest.machine.target()) < @guests.size
     or every guest in @guests { guest.machine.target() == guest.machine.contract.memory }
 
-  new_targets = targets.divide(@host, @guests.map(guest => guest.machine.demand()), @policy.tax)
+  demands = @guests.map(guest => guest.machine.demand())
+  new_targets = targets.divide(@host, demands, @policy.tax)
 
   // A guest never holds more than its target, so within a tick they don't affect each other.
   for edit guest in @guests { guest.workload.advance_to(@ticks_done) }
@@ -88,7 +87,26 @@ pub fn Simulation.run_tick(edit self) {
     efforts,
     (index, edit guest) => guest.run_tick(new_targets[index]),
   )
+
+  // The scheduler takes the guests out of their list and puts them back, which isn't proved.
+  if not have_targets(@guests, demands, new_targets) { panic("a guest has the wrong target") }
   @ticks_done += 1
+}
+
+fn have_targets(guests: [Guest], demands: [Demand], wanted: [Pages]) -> Bool {
+  claim if result {
+    guests.size == demands.size and every at, guest in guests {
+      guest.machine.contract == demands[at].contract and guest.machine.target() == wanted[at]
+    }
+  }
+
+  if guests.size != demands.size { return false }
+  for at, guest in guests {
+    machine = guest.machine
+    if machine.contract != demands[at].contract or machine.target() != wanted[at] { return false }
+  }
+
+  true
 }
 
 fn Guest.effort(self, target: Pages) -> F64 {
@@ -97,7 +115,7 @@ fn Guest.effort(self, target: Pages) -> F64 {
 }
 
 fn Guest.run_tick(edit self, target: Pages) {
-  tested claim @machine.contract == old @machine.contract and @machine.target() == target
+  claim @machine.contract == old @machine.contract and @machine.target() == target
 
   if @machine.needs_more_detail(target) { @start_over() }
   if @machine.can_need_more_detail() { @past_targets.push(u32(target)) }
