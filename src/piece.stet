@@ -2,7 +2,6 @@
 //
 // Nearly every line of a trace is `TICK NAME touch PAGE`, and is the same as a recent one up to its
 // page. So those prefixes are remembered, and such a line only needs its last number read.
-import hint
 import masks
 import cpu/simd512
 import ./scenario
@@ -98,7 +97,6 @@ inline fn first_bits(count: Int) -> u64 { (u64(1) << count) - 1 }
 
 // Returns false if the line isn't a touch, or there was no room for its prefix.
 fn Reader.learn_prefix(edit self, line: [u8], size: Size, slot: Size) -> Bool {
-  hint.no_inline()
   text = line[..size].utf8() else return false
   [ticks, name, "touch"] = text.words().list() else return false
   tick = ticks.parse_digits_max(10, Int.max_value() - 1) else return false
