@@ -79,22 +79,41 @@ A size or an address is a number of 4 KiB pages, or of bytes if it ends in `K`, 
 | `balloon` | no limit | The most that its balloon can hold. 0 means that it has no driver. |
 | `speed` | no limit | The most that its balloon can grow in a tick. |
 
-The host, each guest and the pages that each workload covers have to be below 16T. The simulator needs about 5 MB for each GiB of guest memory and 2 MB for each GiB that a workload covers, which it allocates at the start. On four cores, the example takes 0.1 s, and 470 million touches in 1 TiB of guests take 25 s.
+The host, each guest and the pages that each workload covers have to be below 16T.
+
+## Speed and memory
+
+| On four cores with AVX-512 | Time | Memory |
+|-|-|-|
+| The example | 0.09 s | 10 MB |
+| A host of 128 GiB with 24 guests, and a billion touches | 2.3 s | 270 MB |
+| A trace of 5 million lines | 0.1 s | 23 MB |
+
+`python3 slow/loads.py FOLDER` writes the last two, and some others to time.
+
+The simulator needs up to 1 MB for each GiB that a guest holds, and 0.13 MB for each GiB that its workload covers. A guest that the host may swap needs up to 2 MB more for each GiB, and one that frees pages needs 1 MB more. A trace's line takes 2 to 8 bytes, as long as a guest has many of them in a tick.
 
 ## What's proved
+
+The command runs a fast machine, in src/machine.stet. src/plain has a plain one, which is easier to read. That the two give the same results is only tested. The fast machine's rules are proved of its counts of pages, and that those match the pages themselves is only tested too.
 
 - No guest is pushed below its minimum. Its target is at least that, its balloon leaves it at least that, and while it holds less than that, none of its pages are in the host's swap.
 - The targets never add up to more than the host has, and no guest holds more than its target.
 - Of two guests with the same memory, minimum and shares, the one with the lower estimate never gets the larger target. That the estimates follow real use is only tested.
-- Ballooned pages are never written to swap. The guest never swaps one out, and the host keeps nothing for one, in memory or in swap.
 - Unless every guest's target is all of its memory, the targets leave less than a page per guest unassigned.
+- The host never keeps more of a guest's pages, in memory and in swap, than the balloon leaves the guest.
+- In the plain machine, ballooned pages are never written to swap. The guest never swaps one out, and the host keeps nothing for one, in memory or in swap. For the fast machine, only the count above is proved.
+
+The rules about targets are proved of the targets that are worked out. That each guest then gets its own is checked in every tick.
 
 ## What's only tested
 
+- That the fast machine gives the plain one's results, on generated guests and on whole runs.
+- That a guest which stores less of the host's state starts over in time to get the same results. If it didn't, the program would stop with an error.
 - The exact targets, the guest's page replacement, and the order of a workload's steps, each against a plain model.
 - The counts of faults, writes and pages swapped twice.
 - That the host never swaps a guest whose balloon is large and fast enough.
 - That sampling costs at most one trap for each sample, and how accurate it is.
-- Reading scenarios and printing reports.
+- Reading scenarios, however they're cut into pieces, renumbering their pages, and printing reports.
 
 Indexes and arithmetic that the compiler couldn't prove safe are checked at run time.
