@@ -65,9 +65,10 @@ pub simd fn Kernel.open_window(edit self, size: Int, edit table: PageTable) {
   simd512.enable()
   simd.enable_gathers()
   if @is_watching() { @close_window(edit table) }
-  if @hand >= @in_use { @hand = 0 }
-  @window_start = @hand
-  @window.open(@slots[@hand..@in_use].first_items(min(size, max_watched)), edit table)
+
+  // The hand itself only wraps around for an eviction, since more slots may be in use by then.
+  @window_start = if @hand >= @in_use { 0 } else { @hand }
+  @window.open(@slots[@window_start..@in_use].first_items(min(size, max_watched)), edit table)
   var count = 0
   for at, entry in @window.entries[..@window.size] {
     @victims[count] = u8(at)
@@ -79,7 +80,8 @@ pub simd fn Kernel.open_window(edit self, size: Int, edit table: PageTable) {
 
 pub simd fn Kernel.close_window(edit self, edit table: PageTable) {
   simd512.enable()
-  @window.close(@hand - @window_start, edit table, Entry.passed_by_hand)
+  passed = if @victims_taken == 0 { 0 } else { @hand - @window_start }
+  @window.close(passed, edit table, Entry.passed_by_hand)
   @victim_count = 0
   @victims_taken = 0
 }

@@ -132,6 +132,11 @@ test "a guest with windows does just what a plain one does" (size: u8, seed: u64
   expect_same_as_plain(100 + 3 * Int(size), seed, ticks: 10)
 }
 
+// A window opens here while the hand is past the last slot, and the guest grows before it evicts.
+test "opening a window doesn't move the hand" {
+  expect_same_as_plain(112, 2_085_956_723_163_875_045, ticks: 10)
+}
+
 test "a large guest does just what a plain one does" (seed: u64) {
   expect_same_as_plain(5000, seed, ticks: 5)
 }
