@@ -185,3 +185,30 @@ test "a large guest whose balloon cuts into its minimum starts over, and loses n
   machine = checked_run(declarations, lines, 600, 1).guests[0].machine
   expect machine.backing.lineup.detail is :everything
 }
+
+// The balloon takes 8 ticks to reach the frames in use. Until then the targets vary, and decide
+// what the host swaps. Then they stay at the minimum, so that the balloon has to cut into it.
+test "a guest that starts over repeats each tick with its own target" (seed: u64) {
+  var rng = random.new(seed)
+  lines = List.filled_by(100, at => random_line(edit rng, "g", at / 10, 5))
+  text = """
+    host 1000
+    guest g memory=262400 minimum=20 speed=32800
+    0..12 g touch 0..300
+    0..12 g random 0..400 200
+    {lines.join("\n")}
+    """
+
+  var guest = boot(scenario.parse(text).guests[0], 0, Policy { ..usual, seed })
+  var detailed = Guest { ..guest, machine: guest.machine.in_full_detail() }
+  for tick in 0..12 {
+    expect guest.machine.can_need_more_detail() == (tick <= 7)
+    target = if tick == 7 { 20 } else { rng.between(20, 250) }
+    guest.workload.advance_to(tick)
+    guest.run_tick(target)
+    detailed.workload.advance_to(tick)
+    detailed.run_tick(target)
+    expect comparing.figures(guest.machine) == comparing.figures(detailed.machine)
+    expect guest.machine.used == detailed.machine.used
+  }
+}

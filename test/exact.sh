@@ -42,3 +42,13 @@ awk 'BEGIN {
 check '2461913240 3427' trace
 check '2461913240 3427' < trace
 cat trace | check '2461913240 3427'
+
+# Guest a starts over after many ticks, whose targets were all different.
+cat > late <<END
+host 1G
+guest a memory=1G minimum=384M speed=16M
+guest b memory=1G
+0 a touch 0..1G
+0..40 b random 0..1G 500000
+END
+check '1423930800 5466' late
