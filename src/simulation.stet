@@ -12,6 +12,7 @@ import ./workload { Workload }
 pub data Policy { tax: Tax, samples: SampleSize, seed: u64, has_balloons: Bool }
 
 pub data Guest {
+  index: Size,  // Its place in the scenario.
   name: Text,
   machine: Machine,
   workload: Workload,
@@ -25,6 +26,7 @@ pub type Simulation {
   pub readonly ticks_done: Int = 0,
 }
   claim @guests.sum(guest => guest.machine.contract.minimum) <= @host
+  claim every at, guest in @guests { guest.index == at }
 
   // The targets never add up to more than the host has.
   claim @guests.sum(guest => guest.machine.target()) <= @host
@@ -43,7 +45,8 @@ pub fn Simulation.new(take scenario: Scenario, policy: Policy) -> Simulation {
 }
 
 // The workload has a generator of its own, so it touches the same pages under every policy.
-fn boot(take plan: scenario.Guest, index: Int, policy: Policy) -> Guest {
+fn boot(take plan: scenario.Guest, index: Size, policy: Policy) -> Guest {
+  claim result.index == index
   claim result.machine.contract == old plan.contract
     and result.machine.target() == old plan.contract.minimum
 
@@ -51,7 +54,7 @@ fn boot(take plan: scenario.Guest, index: Int, policy: Policy) -> Guest {
   workload = Workload.new(take plan.steps, take plan.chunks, random.new(seeds.next()))
   driver = if policy.has_balloons { plan.driver } else { Driver { max_size: 0 } }
   machine = Machine.new(plan.contract, driver, workload.footprint, policy.samples, seeds.next())
-  Guest { name: plan.name, machine, workload }
+  Guest { index, name: plan.name, machine, workload }
 }
 
 pub fn Simulation.is_finished(self) -> Bool {
@@ -76,37 +79,31 @@ pub fn Simulation.run_tick(edit self) {
   claim @host - @guests.sum(guest => guest.machine.target()) < @guests.size
     or every guest in @guests { guest.machine.target() == guest.machine.contract.memory }
 
-  demands = @guests.map(guest => guest.machine.demand())
-  new_targets = targets.divide(@host, demands, @policy.tax)
-
-  // A guest never holds more than its target, so within a tick they don't affect each other.
-  for edit guest in @guests { guest.workload.advance_to(@ticks_done) }
-  efforts = List.filled_by(@guests.size, index => @guests[index].effort(new_targets[index]))
-  schedule.run_each(
-    edit @guests,
-    efforts,
-    (index, edit guest) => guest.run_tick(new_targets[index]),
-  )
-
-  // The scheduler takes the guests out of their list and puts them back, which isn't proved.
-  if not have_targets(@guests, demands, new_targets) { panic("a guest has the wrong target") }
+  new_targets = targets.divide(@host, @guests.map(guest => guest.machine.demand()), @policy.tax)
+  run_guests(edit @guests, @ticks_done, new_targets)
   @ticks_done += 1
 }
 
-fn have_targets(guests: [Guest], demands: [Demand], wanted: [Pages]) -> Bool {
-  claim if result {
-    guests.size == demands.size and every at, guest in guests {
-      guest.machine.contract == demands[at].contract and guest.machine.target() == wanted[at]
-    }
+// A guest never holds more than its target, so within a tick they don't affect each other.
+fn run_guests(edit guests: [Guest], tick: Int, wanted: [Pages]) {
+  proved require wanted.size == guests.size and every at, guest in guests { guest.index == at }
+  claim every at, guest in guests {
+    guest.index == at
+      and guest.machine.contract == (old guests)[at].machine.contract
+      and guest.machine.target() == wanted[at]
   }
 
-  if guests.size != demands.size { return false }
-  for at, guest in guests {
-    machine = guest.machine
-    if machine.contract != demands[at].contract or machine.target() != wanted[at] { return false }
+  for edit guest in guests { guest.workload.advance_to(tick) }
+  efforts = guests.map(guest => guest.effort(wanted[guest.index]))
+  if not schedule.is_worth_sharing(efforts) {
+    for edit guest in guests { guest.run_tick(wanted[guest.index]) }
+    return
   }
 
-  true
+  places = schedule.places(efforts)
+  schedule.arrange(edit guests, guest => places[guest.index])
+  guests.parallel_each((_, edit guest) => guest.run_tick(wanted[guest.index]))
+  schedule.arrange(edit guests, guest => guest.index)
 }
 
 fn Guest.effort(self, target: Pages) -> F64 {
@@ -115,6 +112,7 @@ fn Guest.effort(self, target: Pages) -> F64 {
 }
 
 fn Guest.run_tick(edit self, target: Pages) {
+  claim @index == old @index
   claim @machine.contract == old @machine.contract and @machine.target() == target
 
   if @machine.needs_more_detail(target) { @start_over() }
