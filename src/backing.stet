@@ -136,9 +136,15 @@ pub fn Backing.exchange_names(edit self, frame: Page, other: Page) {
   @lineup.exchange_names(frame, other, @resident)
 }
 
+// Making up for a discarded frame takes the order of the swapped ones, which may not be stored.
+pub spec fn Backing.can_discard(self, count: Int) -> Bool {
+  count <= 0 or @lineup.detail is :everything or @swapped() == 0 or @resident - count >= @minimum
+}
+
 // Drops a frame that the balloon has taken, from memory or from swap, without writing it anywhere.
 pub inline fn Backing.discard(edit self, frame: Page, edit table: PageTable) {
   require @backed > 0
+  proved require @can_discard(1)
   claim @backed == old @backed - 1 and @swap_outs == old @swap_outs
 
   var position: Pages = @lineup.position_of(frame, @resident) else @resident
@@ -154,7 +160,7 @@ pub inline fn Backing.discard(edit self, frame: Page, edit table: PageTable) {
   // The balloon can't tell which frames are resident, so it may cut into the minimum when the host
   // has already swapped the guest down to it. The guest then gets a swapped frame back.
   if @resident < @minimum and @resident < @backed {
-    if @lineup.detail is not :everything { panic("the machine should have started over") }
+    prove @lineup.detail is :everything  // Otherwise the machine would have started over.
     table.update(@lineup.frame_at(@resident), Entry.read_back_by_host)
     @resident += 1
     @faults += 1
@@ -164,7 +170,10 @@ pub inline fn Backing.discard(edit self, frame: Page, edit table: PageTable) {
 // Does the same for frames that the guest has just written to its swap. It had to read each one to
 // do that, so this returns how many of them the host read back first.
 pub simd fn Backing.discard_evicted(edit self, frames: [Page], edit table: PageTable) -> Int {
+  proved require @can_discard(frames.size)
   claim @backed == old @backed - frames.size
+  claim @resident >= old @resident - frames.size and @swapped() <= old @swapped()
+  claim if old @swapped() == 0 or old @backed <= @limit { @swap_outs == old @swap_outs }
 
   if @lineup.detail is :counts and @swapped() == 0 {
     (@resident, @backed) = (@resident - frames.size, @backed - frames.size)
@@ -174,7 +183,9 @@ pub simd fn Backing.discard_evicted(edit self, frames: [Page], edit table: PageT
   var read = 0
   for frame in frames { @lineup.prefetch_first(frame) }
   for frame in frames { @lineup.prefetch_second(frame) }
-  for frame in frames {
+  for at, frame in frames {
+    invariant @resident >= old @resident - at and @swapped() <= old @swapped()
+
     if @resident > lookahead {
       @lineup.prefetch_first(@lineup.frame_at(@resident - lookahead))
     }

@@ -18,6 +18,11 @@ data Queue {
 }
 
 pub simd fn Machine.touch_all(edit self, batch: [Page]) {
+  proved require @has_target()
+
+  // The host swaps nothing for a guest whose balloon has reached its target.
+  claim if @has_reached_target() { @backing.swap_outs == old @backing.swap_outs }
+
   simd512.enable()
   simd.enable_gathers()
   @count_touches(batch)
@@ -67,6 +72,9 @@ inline fn Machine.queue_misses(edit self, group: [Page], misses: u64) {
 // The first of the pages is watched, or is a miss that the queue has no room for. This gets past
 // that, and returns how many of the pages it had to touch.
 fn Machine.unblock(edit self, pages: [Page]) -> Int {
+  proved require @has_target()
+  claim if @has_reached_target() { @backing.swap_outs == old @backing.swap_outs }
+
   @bring_in_queued()
   if @table.get(pages[0]).is_watched() {
     @touch_singly(pages[..1])
@@ -107,6 +115,9 @@ inline fn Machine.room_in_host(edit self, window_size: Int) -> Int {
 }
 
 simd fn Machine.bring_in_queued(edit self) {
+  proved require @has_target()
+  claim if @has_reached_target() { @backing.swap_outs == old @backing.swap_outs }
+
   size = @queue.size
   (@queue.size, @queue.room) = (0, 0)
   if size == 0 { return }
@@ -137,6 +148,9 @@ simd fn Machine.bring_in_queued(edit self) {
 
 // Each page takes several reads from tables that are far too large for the cache.
 inline fn Machine.bring_in_each_queued(edit self, size: Int) {
+  proved require @has_target()
+  claim if @has_reached_target() { @backing.swap_outs == old @backing.swap_outs }
+
   for page in @queue.pages[..min(size, lookahead)] { @backing.lineup.prefetch_first(page) }
   for at in 0..size {
     (near, far) = (at + lookahead / 2, at + lookahead)
@@ -154,6 +168,9 @@ inline fn Machine.bring_in_each_queued(edit self, size: Int) {
 }
 
 simd fn Machine.touch_singly(edit self, pages: [Page]) {
+  proved require @has_target()
+  claim if @has_reached_target() { @backing.swap_outs == old @backing.swap_outs }
+
   if @kernel.is_watching() { @kernel.close_window(edit @table) }
   if @backing.is_watching() { @backing.close_window(edit @table) }
   for page in pages {

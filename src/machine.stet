@@ -54,6 +54,7 @@ pub type Machine {
   pub readonly touches: Int = 0,
   pub readonly guest_faults: Int = 0,  // Pages read back from the guest's swap.
   pub readonly swapped_twice: Int = 0,
+  pub readonly targets: ProofOnly<List<Pages>> = proof_only([]),  // All that it has been set to.
 }
   claim @kernel.memory == @contract.memory
 
@@ -63,6 +64,28 @@ pub type Machine {
   // The host backs the kernel's first slots, and stops short of the balloon. So a ballooned frame
   // is neither in the host's swap nor in the memory that the host swaps from.
   claim @kernel.in_use <= @backing.backed <= @kernel.usable
+
+  // The host only stores less for a guest whose driver and workload allow that.
+  claim allows(@backing.lineup.detail, @contract, @driver)
+  claim @kernel.balloon() <= @driver.max_size and (@driver.reach() > 0 or @kernel.balloon() == 0)
+  claim if @backing.lineup.detail is :counts {
+    @backing.swap_outs == 0
+      and @backing.swapped() == 0
+      and if @has_target() { @has_reached_target() } else { @backing.backed == 0 }
+  }
+
+spec fn allows(detail: Detail, contract: Contract, driver: Driver) -> Bool {
+  match detail {
+    :counts => driver.reach() >= contract.memory - contract.minimum
+    :residents => driver.reach() == 0
+    :positions | :everything => true
+  }
+}
+
+pub spec fn Machine.has_target(self) -> Bool { @targets.size > 0 }
+
+// Whether the balloon has done the whole job, so that all of the guest's frames fit in its target.
+pub spec fn Machine.has_reached_target(self) -> Bool { @kernel.usable <= @target() }
 
 // The target starts at the minimum.
 pub fn Machine.new(
@@ -90,6 +113,8 @@ fn Machine.with_detail(
   samples: SampleSize,
   seed: u64,
 ) -> Machine {
+  proved require allows(detail, contract, driver)
+
   Contract { memory, minimum, .. } = contract
   lineup = Lineup.new(memory, footprint.page_count, detail)
   Machine {
@@ -142,11 +167,28 @@ pub fn Machine.demand(self) -> Demand { Demand { contract: @contract, active: @s
 // Moves the balloon as far toward the target as its driver allows. The host swaps out the rest.
 pub simd fn Machine.set_target(edit self, target: Pages) {
   require @contract.minimum <= target <= @contract.memory
+  proved require not @needs_more_detail(target)
   claim @target() == target and @kernel.usable >= target
+  claim @targets == old @targets + [target]
+
+  // The balloon only falls short if it's as large as it can be, or has grown as fast as it can.
+  claim @has_reached_target()
+    or @kernel.balloon() == @driver.max_size
+    or @kernel.balloon() == old @kernel.balloon() + @driver.pages_per_tick
+
+  // The host only swaps if the balloon falls short, or is still catching up with what was swapped.
+  claim if @has_reached_target() and old @backing.swapped() == 0 {
+    @backing.swap_outs == old @backing.swap_outs and @backing.swapped() == 0
+  }
+
+  claim if @has_reached_target() and (old self).has_reached_target() {
+    @backing.swap_outs == old @backing.swap_outs
+  }
 
   growth = @balloon_growth(target)
   if growth < 0 { @kernel.deflate(-growth) } else { @inflate(growth) }
   @backing.set_limit(target, edit @table)
+  @targets = proof_only(@targets + [target])
 }
 
 fn Machine.balloon_growth(self, target: Pages) -> Int {
@@ -157,16 +199,26 @@ fn Machine.balloon_growth(self, target: Pages) -> Int {
 // The balloon takes the frames that were never used, then those that were freed, and then evicts.
 inline fn Machine.inflate(edit self, count: Pages) {
   proved require @kernel.usable - count >= @contract.minimum
+  proved require count <= @driver.reach() and @kernel.balloon() + count <= @driver.max_size
+  proved require @backing.can_discard(count - (@kernel.usable - @backing.backed))
   claim @kernel.usable == old @kernel.usable - count
+  claim if old @backing.swapped() == 0 { @backing.swapped() == 0 }
+  claim if old @backing.swapped() == 0 or (old self).has_reached_target() {
+    @backing.swap_outs == old @backing.swap_outs
+  }
 
   goal = @kernel.usable - count
   @kernel.inflate(min(count, @kernel.usable - @backing.backed))
   while @kernel.usable > goal and not @kernel.is_full() {
+    invariant @backing.can_discard(@kernel.usable - goal)
+
     @kernel.inflate(1)
     @backing.discard(@kernel.page_at(@kernel.usable), edit @table)
   }
 
   while @kernel.usable > goal {
+    invariant @backing.can_discard(@kernel.usable - goal)
+
     var buffer = [Page(0); max_watched]
     edit evicted = buffer[..min(@kernel.usable - goal, buffer.size)]
     @kernel.inflate_by_evicting(edit evicted, edit @table)
@@ -210,6 +262,8 @@ fn Machine.count_touches(edit self, batch: [Page]) {
 
 // Gets a page into memory, from wherever its entry says that it is.
 inline fn Machine.bring_in(edit self, page: Page, entry: Entry) {
+  proved require @has_target()
+
   if not entry.has_frame() {
     @guest_faults += Int(entry.is_in_guest_swap())
     @page_in(page)
@@ -230,6 +284,8 @@ pub fn Machine.free(edit self, page: Page) {
 }
 
 inline fn Machine.page_in(edit self, page: Page) {
+  proved require @has_target()
+
   if @kernel.is_full() {
     evicted = @kernel.replace(page, edit @table)
 

@@ -63,6 +63,11 @@ pub fn Workload.rewind(edit self) {
 
 // Takes the current tick's steps, as one of the machine's periods.
 pub fn Workload.play(edit self, edit machine: Machine) {
+  proved require machine.has_target()
+  claim if machine.has_reached_target() {
+    machine.backing.swap_outs == old machine.backing.swap_outs
+  }
+
   machine.begin_period()
   var from = @footprint.page_count, to = 0
   for at in @running {
@@ -99,6 +104,11 @@ pub fn Workload.advance_to(edit self, tick: Int) {
 }
 
 simd fn take_step(step: Step, chunks: [Chunk], edit rng: random.Rng, edit machine: Machine) {
+  proved require machine.has_target()
+  claim if machine.has_reached_target() {
+    machine.backing.swap_outs == old machine.backing.swap_outs
+  }
+
   Span { from, to } = step.pages
   match step.action {
     :touch => touch_in_batches(step.pages.size(), edit machine, (done, edit batch) => {
@@ -119,6 +129,11 @@ simd fn take_step(step: Step, chunks: [Chunk], edit rng: random.Rng, edit machin
 
 // `fill` is told how many pages have been touched so far, and chooses the next ones.
 fn touch_in_batches(count: Int, edit machine: Machine, fill: fn(Int, edit [Page])) {
+  proved require machine.has_target()
+  claim if machine.has_reached_target() {
+    machine.backing.swap_outs == old machine.backing.swap_outs
+  }
+
   var batch = List.filled(min(count, draws.block_size), Page(0)), done = 0
   while done < count {
     size = min(count - done, batch.size)
