@@ -84,6 +84,8 @@ spec fn allows(detail: Detail, contract: Contract, driver: Driver) -> Bool {
 
 pub spec fn Machine.has_target(self) -> Bool { @targets.size > 0 }
 
+pub spec fn Machine.is_between_ticks(self) -> Bool { @sampler.is_between_periods() }
+
 // Whether the balloon has done the whole job, so that all of the guest's frames fit in its target.
 pub spec fn Machine.has_reached_target(self) -> Bool { @kernel.usable <= @target() }
 
@@ -227,7 +229,11 @@ inline fn Machine.inflate(edit self, count: Pages) {
 }
 
 // Touches and frees have to be inside a period, and targets are set between periods.
-pub fn Machine.begin_period(edit self) { @sampler.begin_period(@kernel.usable) }
+pub fn Machine.begin_period(edit self) {
+  proved require @sampler.is_between_periods()
+
+  @sampler.begin_period(@kernel.usable)
+}
 
 // All the period's touches have to be of pages from `from` up to `to`.
 pub fn Machine.end_period(edit self, from: Pages, to: Pages) {

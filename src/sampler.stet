@@ -24,6 +24,18 @@ pub type Sampler {
   hits: Pages = 0,
   pub readonly estimate: Pages,
   pub readonly traps: Int = 0,
+  may_trap: ProofOnly<SpecSet<Int>> = proof_only(SpecSet<Int>()),  // `armed`, for proofs to count.
+}
+  claim every slot: Int { @armed.has(slot) == @may_trap.has(slot) }
+  claim every slot: Int {
+    if @may_trap.has(slot) { @has_freed and @slots.any(drawn => drawn == slot) }
+  }
+
+  // Each frame of the sample traps at most once.
+  claim @hits + (if @has_freed { @may_trap.size() } else { @slots.size }) <= @size
+
+pub spec fn Sampler.is_between_periods(self) -> Bool {
+  @slots.is_empty() and @hits == 0 and not @has_freed
 }
 
 // A guest counts as fully busy until it has been sampled.
@@ -34,6 +46,8 @@ pub fn Sampler.new(memory: Pages, size: SampleSize, take rng: random.Rng) -> Sam
 // Picks one frame from each of `size` equal stretches of the frames outside the balloon. That never
 // picks a frame twice, and is more accurate than free picks when the busy frames lie together.
 pub fn Sampler.begin_period(edit self, usable: Pages) {
+  proved require @is_between_periods()
+
   @usable = usable
   @size_drawn = min(@size, usable)
   var start = 0
@@ -47,27 +61,60 @@ pub fn Sampler.begin_period(edit self, usable: Pages) {
 // Follows a frame that was freed, and so has changed places with the last one in use.
 pub fn Sampler.follow_free(edit self, slot: Pages, last: Pages, was_touched: Bool) {
   if not @has_freed {
-    for drawn in @slots { @armed.add(drawn) }
+    for at, drawn in @slots {
+      invariant @may_trap.size() <= at
+      invariant every n: Int { @armed.has(n) == @may_trap.has(n) }
+      invariant every n: Int {
+        if @may_trap.has(n) { @slots.any(each => each == n) }
+      }
+
+      @armed.add(drawn)
+      @may_trap = proof_only(@may_trap.with_key(Int(drawn)))
+    }
+
     @has_freed = true
   }
 
-  was_armed = @armed.remove(slot)
-  if @armed.remove(last) { @arm(slot) }
+  was_armed = @disarm(slot)
+  if @disarm(last) { @arm(slot) }
   if was_armed and was_touched { @hits += 1 } else if was_armed { @arm(last) }
 }
 
 fn Sampler.arm(edit self, slot: Pages) {
+  proved require @has_freed and @hits + @may_trap.size() < @size
+
   @armed.add(slot)
+  @may_trap = proof_only(@may_trap.with_key(slot))
   @slots.push(u32(slot))
+}
+
+// Returns whether the slot was armed.
+fn Sampler.disarm(edit self, slot: Pages) -> Bool {
+  @may_trap = proof_only(@may_trap.without(slot))
+  @armed.remove(slot)
 }
 
 // `is_touched` says whether a slot has a page that was touched in the period.
 pub fn Sampler.end_period(edit self, is_touched: fn(Pages) -> Bool) {
-  for slot in @slots {
+  claim @is_between_periods()
+
+  // A period costs no more traps than the size of the sample.
+  claim 0 <= @traps - old @traps <= @size
+
+  for at, slot in @slots {
+    invariant @hits + (if @has_freed { @may_trap.size() } else { @slots.size - at }) <= @size
+    invariant every n: Int { @armed.has(n) == @may_trap.has(n) }
+    invariant every n: Int {
+      if @may_trap.has(n) {
+        @has_freed and any later in at..@slots.size { @slots[later] == n }
+      }
+    }
+
+    @may_trap = proof_only(@may_trap.without(Int(slot)))
     if not @has_freed or @armed.remove(slot) { @hits += Int(is_touched(slot)) }
   }
 
-  @estimate = smoothed(@estimate, @observed())
+  @estimate = smoothed(@estimate, observed(@hits, @size_drawn, @usable, @memory))
   @traps += @hits
   @hits = 0
   @has_freed = false
@@ -76,8 +123,8 @@ pub fn Sampler.end_period(edit self, is_touched: fn(Pages) -> Bool) {
 
 // A guest that used all that it had may have wanted more, which no sample can show. It's credited
 // with twice as much, or else the tax would treat the memory that it's starved of as idle.
-fn Sampler.observed(self) -> Pages {
-  if @hits == @size_drawn { min(2 * @usable, @memory) } else { part(@usable, @hits, @size_drawn) }
+fn observed(hits: Pages, drawn: Pages, usable: Pages, memory: Pages) -> Pages {
+  if hits == drawn { min(2 * usable, memory) } else { part(usable, hits, drawn) }
 }
 
 fn part(whole: Pages, numerator: Pages, denominator: Pages) -> Pages {

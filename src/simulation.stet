@@ -11,13 +11,20 @@ import ./workload { Workload }
 
 pub data Policy { tax: Tax, samples: SampleSize, seed: u64, has_balloons: Bool }
 
-pub data Guest {
+pub type Guest {
   index: Size,  // Its place in the scenario.
-  name: Text,
-  machine: Machine,
+  pub readonly name: Text,
+  pub readonly machine: Machine,
   workload: Workload,
   past_targets: List<u32> = [],  // Only kept while the machine may have to start over.
 }
+  claim @machine.is_between_ticks()
+  claim if @machine.can_need_more_detail() {
+    @past_targets.size == @machine.targets.size
+      and every tick, target in @past_targets { target == @machine.targets[tick] }
+  }
+
+  claim @machine.sampler.traps <= @machine.targets.size * @machine.sampler.size
 
 pub type Simulation {
   pub readonly host: Pages,
@@ -30,6 +37,12 @@ pub type Simulation {
 
   // The targets never add up to more than the host has.
   claim @guests.sum(guest => guest.machine.target()) <= @host
+
+  // Sampling costs a guest at most `samples` traps for each tick, whatever its size and workload.
+  claim every guest in @guests {
+    guest.machine.targets.size == @ticks_done and guest.machine.sampler.size == @policy.samples
+  }
+  claim every guest in @guests { guest.machine.sampler.traps <= @ticks_done * @policy.samples }
 
 pub fn Simulation.new(take scenario: Scenario, policy: Policy) -> Simulation {
   claim result.host == old scenario.host and result.guests.size == old scenario.guests.size
@@ -47,6 +60,7 @@ pub fn Simulation.new(take scenario: Scenario, policy: Policy) -> Simulation {
 // The workload has a generator of its own, so it touches the same pages under every policy.
 fn boot(take plan: scenario.Guest, index: Size, policy: Policy) -> Guest {
   claim result.index == index
+  claim not result.machine.has_target() and result.machine.sampler.size == policy.samples
   claim result.machine.contract == old plan.contract
     and result.machine.target() == old plan.contract.minimum
 
@@ -87,11 +101,7 @@ pub fn Simulation.run_tick(edit self) {
 // A guest never holds more than its target, so within a tick they don't affect each other.
 fn run_guests(edit guests: [Guest], tick: Int, wanted: [Pages]) {
   proved require wanted.size == guests.size and every at, guest in guests { guest.index == at }
-  claim every at, guest in guests {
-    guest.index == at
-      and guest.machine.contract == (old guests)[at].machine.contract
-      and guest.machine.target() == wanted[at]
-  }
+  claim every at, guest in guests { guest.has_run((old guests)[at], wanted[at]) }
 
   for edit guest in guests { guest.workload.advance_to(tick) }
   efforts = guests.map(guest => guest.effort(wanted[guest.index]))
@@ -106,14 +116,22 @@ fn run_guests(edit guests: [Guest], tick: Int, wanted: [Pages]) {
   schedule.arrange(edit guests, guest => guest.index)
 }
 
+// Whether this is the same guest as `earlier`, after one more tick with the given target.
+spec fn Guest.has_run(self, earlier: Guest, target: Pages) -> Bool {
+  @index == earlier.index
+    and @machine.contract == earlier.machine.contract
+    and @machine.sampler.size == earlier.machine.sampler.size
+    and @machine.target() == target
+    and @machine.targets == earlier.machine.targets + [target]
+}
+
 fn Guest.effort(self, target: Pages) -> F64 {
   reclaimed = max(@machine.backing.resident - target, 0)
   @workload.effort(target) + workload.effort_of_miss * F64(reclaimed) + F64(@machine.sampler.size)
 }
 
 fn Guest.run_tick(edit self, target: Pages) {
-  claim @index == old @index
-  claim @machine.contract == old @machine.contract and @machine.target() == target
+  claim @has_run(old self, target)
 
   if @machine.needs_more_detail(target) { @start_over() }
   if @machine.can_need_more_detail() { @past_targets.push(u32(target)) }
@@ -123,6 +141,12 @@ fn Guest.run_tick(edit self, target: Pages) {
 
 // Repeats the ticks so far on a machine that stores everything. This happens at most once.
 fn Guest.start_over(edit self) {
+  proved require @machine.can_need_more_detail()
+  claim @machine.backing.lineup.detail is :everything
+
+  // The new machine is given the same targets as the old one, in the same order.
+  claim @machine.targets == old @machine.targets
+
   @machine = @machine.in_full_detail()
   @workload.rewind()
   past_targets = replace(edit @past_targets, [])

@@ -63,6 +63,9 @@ pub fn Workload.rewind(edit self) {
 
 // Takes the current tick's steps, as one of the machine's periods.
 pub fn Workload.play(edit self, edit machine: Machine) {
+  proved require machine.is_between_ticks()
+  claim machine.is_between_ticks()
+  claim machine.sampler.traps - old machine.sampler.traps <= machine.sampler.size
   proved require machine.has_target()
   claim if machine.has_reached_target() {
     machine.backing.swap_outs == old machine.backing.swap_outs
