@@ -1,0 +1,101 @@
+// How changes to a word of the page table change its entries.
+part of page_table
+
+proof fn flip_changes_one_entry(word: u32, page: Page, other: Page, bits: u32) {
+  require bits <= entry_mask
+  claim entry_in(word ^ (bits <<% shift_of(page)), other).bits()
+    == entry_in(word, other).bits()
+      ^ (if shift_of(other) == shift_of(page) { bits } else { 0 }) by bits
+}
+
+proof fn flipped(before: PageTable, after: PageTable, page: Page, bits: u32) {
+  require bits <= entry_mask, before.covers(page), after.words.size == before.words.size
+  require every at, word in before.words {
+    after.words[at] == if at == word_of(page) { word ^ (bits <<% shift_of(page)) } else { word }
+  }
+
+  claim after.entry(page).bits() == before.entry(page).bits() ^ bits
+  claim every other: Page { other == page or after.entry(other) == before.entry(other) }
+
+  word = before.words[word_of(page)]
+  flip_changes_one_entry(word, page, page, bits)
+  unfold after.entry(page)
+  unfold before.entry(page)
+  prove every other: Page { other == page or after.entry(other) == before.entry(other) } by {
+    flip_changes_one_entry(word, page, other, bits)
+    unfold after.entry(other)
+    unfold before.entry(other)
+    cases word_of(other) == word_of(page)
+  }
+}
+
+proof fn touching_is_a_flip(word: u32, page: Page) {
+  claim word | (just_touched.bits() <<% shift_of(page))
+    == word ^ ((entry_in(word, page).bits() ^ just_touched.bits()) <<% shift_of(page)) by bits
+}
+
+// The bits of a word that decide its entries' places.
+spec fn places_in(word: u32) -> u32 {
+  opaque
+  (word & 0xcccc_cccc) | (word & 0x2222_2222 & ~(word >> 1) & ~(word >> 2))
+}
+
+proof fn same_place(word: u32, other: u32, page: Page) {
+  require places_in(word) == places_in(other)
+  claim entry_in(word, page).place() == entry_in(other, page).place()
+
+  unfold places_in(word)
+  unfold places_in(other)
+  (a, b) = (entry_in(word, page).bits(), entry_in(other, page).bits())
+  prove a & place_bits == b & place_bits by bits
+  prove a & place_bits != no_frame or a & referenced_bit == b & referenced_bit by bits
+  prove a & place_bits == no_frame
+    or a & place_bits == in_host_swap
+    or a & place_bits == watched
+    or a & place_bits == in_memory by bits
+  unfold entry_in(word, page).place()
+  unfold entry_in(other, page).place()
+}
+
+spec fn PageTable.has_words_like(self, other: PageTable) -> Bool {
+  @words.size == other.words.size
+    and every at, word in @words { places_in(word) == places_in(other.words[at]) }
+}
+
+proof fn like_words_have_same_places(table: PageTable, other: PageTable) {
+  require table.has_words_like(other)
+  claim table.has_places_of(other)
+
+  prove every page: Page { table.place(page) == other.place(page) } by {
+    unfold table.entry(page)
+    unfold other.entry(page)
+    if table.covers(page) {
+      same_place(table.words[word_of(page)], other.words[word_of(page)], page)
+    }
+  }
+}
+
+spec fn hit_mark(page: Page) -> u32 { (referenced_bit | touched_bit) <<% shift_of(page) }
+
+proof fn read_place(table: PageTable, page: Page) {
+  require table.covers(page)
+
+  spec place = (table.words[word_of(page)] >> shift_of(page)) & place_bits
+  claim (place == in_memory) == (table.place(page) is :memory)
+  claim (place == watched) == (table.place(page) is :window)
+  claim hit_mark(page) != 0
+
+  unfold table.entry(page)
+  unfold table.entry(page).place()
+}
+
+proof fn a_hit_moves_nothing(table: PageTable, page: Page) {
+  require table.covers(page)
+
+  spec word = table.words[word_of(page)]
+  claim if table.place(page) is :memory { places_in(word | hit_mark(page)) == places_in(word) }
+
+  read_place(table, page)
+  unfold places_in(word)
+  unfold places_in(word | hit_mark(page))
+}
