@@ -11,14 +11,25 @@ const min_sides_for_block = 16 * draws.block_size
 pub type Dice {
   rng: Rng,    // The state after the last of `rolls`.
   start: Rng,  // The state before the first of them.
-  sides: Pages = 0,
+  pub readonly sides: Pages = 0,
   rolls: List<u32> = [],
   taken: Size = 0,
+}
+  claim @taken <= @rolls.size and every roll in @rolls { roll < @sides }
+
+// Whether the upcoming rolls are those that `earlier` had, after `count` were taken.
+pub spec fn Dice.follows(self, earlier: Dice, count: Int) -> Bool {
+  @sides == earlier.sides and @rolls == earlier.rolls and @taken == earlier.taken + count
 }
 
 pub fn Dice.new(rng: Rng) -> Dice { Dice { rng, start: rng } }
 
 pub inline fn Dice.roll(edit self, sides: Pages) -> Pages {
+  claim result < sides
+  claim if sides == old @sides and not (old self).upcoming().is_empty() {
+    result == (old self).upcoming()[0] and @follows(old self, 1)
+  }
+
   if @taken < @rolls.size {
     if sides == @sides {
       @taken += 1
@@ -33,6 +44,8 @@ pub inline fn Dice.roll(edit self, sides: Pages) -> Pages {
 
 // Makes sure that there's at least one upcoming roll, and that they all have this many sides.
 pub fn Dice.roll_ahead(edit self, sides: Pages) {
+  claim @sides == sides
+
   if @taken < @rolls.size {
     if sides == @sides { return }
     @put_back()

@@ -15,8 +15,15 @@ const stretch = 2048
 pub const block_size = lanes * stretch
 
 // Fills `pages` with `first + rng.below(count)`.
-pub fn fill<T>(edit pages: [T], first: Pages, count: Pages, edit rng: Rng, item: fn(u32) -> T) {
+pub fn fill<T: Plain>(
+  edit pages: [T],
+  first: Pages,
+  count: Pages,
+  edit rng: Rng,
+  item: fn(u32) -> T,
+) {
   require count >= 1
+  claim every page in pages { is_among(page, first, count, item) }
 
   if pages.size == block_size and fill_block(edit pages, u32(first), u32(count), edit rng, item) {
     return
@@ -25,6 +32,12 @@ pub fn fill<T>(edit pages: [T], first: Pages, count: Pages, edit rng: Rng, item:
   var local = rng  // A local stays in registers.
   for edit page in pages { page = item(u32(first + local.below(count))) }
   rng = local
+}
+
+pub spec fn is_among<T: Plain>(page: T, first: Int, count: Int, item: fn(u32) -> T) -> Bool {
+  any number: u32 {
+    first <= number < first + count and identical(page, item(number))
+  }
 }
 
 type Row = [u64; lanes]
@@ -47,6 +60,10 @@ inline fn Generators.advance(edit self) {
 // Returns the top 64 bits of each lane's next draw times `count`, which is a product of 96 bits.
 // The high half is the number below `count`.
 inline fn Generators.next_scaled(edit self, count: u32) -> Row {
+  claim if count >= 1 {
+    every number in result { number >> 32 < count }
+  }
+
   var scaled = [u64(0); lanes]
   for k in 0..lanes {
     rotated = (@b[k] +% (@b[k] <<% 2)).rotate_left(7)
@@ -112,8 +129,23 @@ inline fn spread(rng: Rng) -> Generators {
   sum
 }
 
+// Each word holds two numbers.
+spec fn is_pair_below(pair: u64, count: u32) -> Bool {
+  u32.wrap(pair) < count and pair >> 32 < count
+}
+
+spec fn are_below(rows: [Row; lanes], count: u32) -> Bool {
+  every row in 0..lanes {
+    every k in 0..lanes { is_pair_below(rows[row][k], count) }
+  }
+}
+
 // Three shuffles of eight rows transpose them.
 inline fn shuffled(rows: [Row; lanes]) -> [Row; lanes] {
+  claim every count: u32 {
+    if are_below(rows, count) { are_below(result, count) }
+  }
+
   var out = [[u64(0); lanes]; lanes]
   for row in 0..4 {
     for k in 0..4 {
@@ -130,7 +162,7 @@ inline fn shuffled(rows: [Row; lanes]) -> [Row; lanes] {
 // `below` draws again if the low 64 bits of its product are very small, which would shift all the
 // later draws. If that may have happened, which is once in 2^32 draws, this returns false and
 // leaves `rng` as it was.
-simd fn fill_block<T>(
+simd fn fill_block<T: Plain>(
   edit pages: [T],
   first: u32,
   count: u32,
@@ -138,15 +170,25 @@ simd fn fill_block<T>(
   item: fn(u32) -> T,
 ) -> Bool {
   require pages.size == block_size
+  proved require count >= 1
+  claim every page in pages { is_among(page, first, count, item) }
 
   simd512.enable()
   var generators = spread(rng), least = [u64.max_value(); lanes]
   for at in 0..stretch by 2 * lanes {
+    invariant every i, page in pages {
+      if i % stretch < at { is_among(page, first, count, item) }
+    }
+
     var pairs = [[u64(0); lanes]; lanes]
     for row in 0..lanes {
+      invariant are_below(pairs, count)
+
       even = generators.next_scaled(count)
       odd = generators.next_scaled(count)
       for k in 0..lanes {
+        invariant are_below(pairs, count)
+
         pairs[row][k] = (even[k] >> 32) | (odd[k] & 0xffff_ffff_0000_0000)
         least[k] = min(least[k], u64(u32.wrap(even[k])) * u64(u32.wrap(odd[k])))
       }
@@ -154,13 +196,32 @@ simd fn fill_block<T>(
 
     by_lane = shuffled(shuffled(shuffled(pairs)))
     for lane in 0..lanes {
+      invariant every i, page in pages {
+        if i % stretch < at or (i % stretch < at + 2 * lanes and i / stretch < lane) {
+          is_among(page, first, count, item)
+        }
+      }
+
       var numbers = [u32(0); 2 * lanes]
       for k in 0..lanes {
+        invariant every number in numbers { number < count }
+
         numbers[2 * k] = u32.wrap(by_lane[lane][k])
         numbers[2 * k + 1] = u32(by_lane[lane][k] >> 32)
       }
 
-      for k in 0..2 * lanes { pages[lane * stretch + at + k] = item(first + numbers[k]) }
+      spec earlier = pages
+      for k in 0..2 * lanes {
+        invariant every i, page in pages {
+          if 0 <= i - lane * stretch - at < k {
+            is_among(page, first, count, item)
+          } else {
+            identical(page, earlier[i])
+          }
+        }
+
+        pages[lane * stretch + at + k] = item(first + numbers[k])
+      }
     }
   }
 
