@@ -149,6 +149,7 @@ pub spec fn PageTable.entry(self, page: Page) -> Entry {
 
   claim result.fits()
   claim @covers(page) or result.place() is :nowhere
+  claim result != while_watched or result.place() is :window
 
   entry_in(@words.get(word_of(page)) else 0, page)
 }
@@ -470,14 +471,15 @@ pub inline fn PageTable.mark_hits(edit self, group: [Page], lookup: Lookup) {
   require group.size == group_size
   proved require lookup.is_of(group, self)
   claim @has_places_of(old self)
+  claim every page: Page { @place(page) is :memory or @entry(page) == old @entry(page) }
 
   for row in 0..rows {
-    invariant @has_words_like(old self)
+    invariant @differs_by_hits(old self)
 
     var marked = [u32(0); lanes]
     for k in 0..lanes { marked[k] = lookup.words[row][k] | lookup.marks[row][k] }
     for k in 0..lanes {
-      invariant @has_words_like(old self)
+      invariant @differs_by_hits(old self)
 
       proof a_hit_moves_nothing(old self, group[row * lanes + k])
       @words[Int(lookup.indexes[row][k])] = marked[k]
@@ -503,19 +505,19 @@ pub inline fn PageTable.mark_hits(edit self, group: [Page], lookup: Lookup) {
   }
 
   while lost != 0 {
-    invariant @has_words_like(old self)
+    invariant @differs_by_hits(old self)
     invariant every at in 0..group_size {
       if has_bit(lost, at) { (old self).place(group[at]) is :memory }
     }
 
     page = group[masks.first_set_bit(lost)]
-    proof like_words_have_same_places(self, old self)
+    proof hits_move_nothing(self, old self)
     proof a_hit_moves_nothing(self, page)
     @words[word_of(page)] |= (referenced_bit | touched_bit) << shift_of(page)
     lost = masks.clear_first_set_bit(lost)
   }
 
-  proof like_words_have_same_places(self, old self)
+  proof hits_move_nothing(self, old self)
 }
 
 // These two forget which pages were touched, and return how many. They work in whole words, so

@@ -89,13 +89,52 @@ proof fn read_place(table: PageTable, page: Page) {
   unfold table.entry(page).place()
 }
 
+// A word without the bits that a hit may set.
+spec fn without_hits(word: u32) -> u32 {
+  opaque
+  are_in_memory = (word >> 2) & (word >> 3) & 0x1111_1111
+  word & ~(are_in_memory | (are_in_memory <<% 1))
+}
+
+spec fn PageTable.differs_by_hits(self, other: PageTable) -> Bool {
+  @words.size == other.words.size
+    and every at, word in @words { without_hits(word) == without_hits(other.words[at]) }
+}
+
 proof fn a_hit_moves_nothing(table: PageTable, page: Page) {
   require table.covers(page)
 
   spec word = table.words[word_of(page)]
-  claim if table.place(page) is :memory { places_in(word | hit_mark(page)) == places_in(word) }
+  claim if table.place(page) is :memory {
+    without_hits(word | hit_mark(page)) == without_hits(word)
+  }
 
   read_place(table, page)
-  unfold places_in(word)
-  unfold places_in(word | hit_mark(page))
+  unfold without_hits(word)
+  unfold without_hits(word | hit_mark(page))
+}
+
+proof fn same_entry_or_hit(word: u32, other: u32, page: Page) {
+  require without_hits(word) == without_hits(other)
+  claim entry_in(word, page) == entry_in(other, page)
+    or (word >> shift_of(page)) & (other >> shift_of(page)) & place_bits == in_memory
+
+  unfold without_hits(word)
+  unfold without_hits(other)
+}
+
+proof fn hits_move_nothing(table: PageTable, other: PageTable) {
+  require table.differs_by_hits(other)
+  claim every page: Page {
+    table.entry(page) == other.entry(page)
+      or (table.place(page) is :memory and other.place(page) is :memory)
+  } by {
+    unfold table.entry(page)
+    unfold other.entry(page)
+    if table.covers(page) {
+      same_entry_or_hit(table.words[word_of(page)], other.words[word_of(page)], page)
+      read_place(table, page)
+      read_place(other, page)
+    }
+  }
 }
