@@ -93,6 +93,7 @@ inline fn Machine.room_in_kernel(edit self, window_size: Int) -> Int {
   if @footprint.page_count <= @kernel.usable { return max_watched }
   if not @kernel.is_full() { return min(@kernel.usable - @kernel.in_use, max_watched) }
   if @kernel.victims_left() == 0 and window_size >= min_window {
+    if @kernel.is_watching() { @kernel.close_window(edit @table) }
     @kernel.open_window(window_size, edit @table)
   }
 

@@ -214,8 +214,8 @@ inline fn Machine.inflate(edit self, count: Pages) {
   while @kernel.usable > goal and not @kernel.is_full() {
     invariant @backing.can_discard(@kernel.usable - goal)
 
+    @backing.discard(@kernel.take_last_name(@kernel.usable - 1), edit @table)
     @kernel.inflate(1)
-    @backing.discard(@kernel.page_at(@kernel.usable), edit @table)
   }
 
   while @kernel.usable > goal {
@@ -223,8 +223,9 @@ inline fn Machine.inflate(edit self, count: Pages) {
 
     var buffer = [Page(0); max_watched]
     edit evicted = buffer[..min(@kernel.usable - goal, buffer.size)]
-    @kernel.inflate_by_evicting(edit evicted, edit @table)
+    @kernel.evict_all(edit evicted, edit @table)
     @swapped_twice += @backing.discard_evicted(evicted, edit @table)
+    @kernel.inflate(evicted.size)
   }
 }
 
@@ -286,6 +287,8 @@ pub fn Machine.free(edit self, page: Page) {
   if entry.has_frame() {
     slot = @kernel.free(page)
     @sampler.follow_free(slot, @kernel.in_use, entry.is_touched())
+  } else {
+    @kernel.free_swapped(page)
   }
 }
 
@@ -293,7 +296,11 @@ inline fn Machine.page_in(edit self, page: Page) {
   proved require @has_target()
 
   if @kernel.is_full() {
-    evicted = @kernel.replace(page, edit @table)
+    evicted = if @kernel.is_watching() {
+      @kernel.replace_watched(page)
+    } else {
+      @kernel.replace(page, edit @table)
+    }
 
     // The guest has to read a frame to write it out. If the host had swapped that frame, it now
     // reads it back only for the guest to put it on disk again.
