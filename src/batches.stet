@@ -109,6 +109,7 @@ inline fn Machine.room_in_host(edit self, window_size: Int) -> Int {
   // A freed frame can't be watched, since it may be renamed without any touch of its old page.
   has_freed_frames = @kernel.in_use < @backing.backed
   if @backing.victims_left() == 0 and window_size >= min_window and not has_freed_frames {
+    if @backing.is_watching() { @backing.close_window(edit @table) }
     @backing.open_window(window_size, edit @table)
   }
 
@@ -132,6 +133,7 @@ simd fn Machine.bring_in_queued(edit self) {
   @guest_faults += entries.count(Entry.is_in_guest_swap)
   if @backing.lineup.detail is :counts and @kernel.is_full() {
     @kernel.replace_all(pages)
+    @backing.rename_all(proof_only(@kernel.named.pages))
     return
   }
 

@@ -11,7 +11,45 @@ pub type Detail =
   | positions   // Also where each resident frame is. That's enough if none has to be made up for.
   | everything  // Both runs, and where every frame is.
 
-pub type Lineup { pub readonly detail: Detail, frames: List<Page>, positions: List<u32> }
+pub type Lineup {
+  pub readonly detail: Detail,
+  pub readonly frames: List<Page>,
+  positions: List<u32>,
+}
+
+// Whether all that it stores is true of a guest with these frames in memory and in swap.
+pub spec fn Lineup.lists(
+  self,
+  in_memory: SpecSet<Page>,
+  swapped: SpecSet<Page>,
+  resident: Int,
+  backed: Int,
+) -> Bool {
+  match @detail {
+    :counts => true
+    :residents => 0 <= resident <= @frames.size and every at in 0..resident {
+      in_memory.has(@frames[at]) and every earlier in 0..at { @frames[earlier] != @frames[at] }
+    }
+    :positions => @has_run(in_memory, 0, resident)
+    :everything => @has_run(in_memory, 0, resident) and @has_run(swapped, resident, backed)
+  }
+}
+
+// Whether the run has just these frames, and `positions` says where each one is.
+spec fn Lineup.has_run(self, frames: SpecSet<Page>, from: Int, to: Int) -> Bool {
+  0 <= from <= to <= @frames.size
+    and every at in from..to {
+      frames.has(@frames[at]) and @stored_position(@frames[at]) == at
+    }
+    and every frame: Page {
+      at = @stored_position(frame)
+      if frames.has(frame) { from <= at < to and @frames[at] == frame }
+    }
+}
+
+spec fn Lineup.stored_position(self, frame: Page) -> Int {
+  if Int(frame) < @positions.size { @positions[Int(frame)] } else { -1 }
+}
 
 pub fn Lineup.new(memory: Pages, page_count: Pages, detail: Detail) -> Lineup {
   Lineup {

@@ -166,7 +166,11 @@ pub inline fn PageTable.get(self, page: Page) -> Entry {
   Entry((@words[word_of(page)] >> shift_of(page)) & entry_mask)
 }
 
-pub inline fn PageTable.set(edit self, page: Page, entry: Entry) { @update(page, _ => entry) }
+pub inline fn PageTable.set(edit self, page: Page, entry: Entry) {
+  proved require entry.fits()
+
+  @update(page, _ => entry)
+}
 
 // Returns the entry that the page had.
 pub inline fn PageTable.update(
@@ -174,6 +178,8 @@ pub inline fn PageTable.update(
   page: Page,
   change: fn(Entry) -> Entry,
 ) -> ignorable Entry {
+  proved require change(@entry(page)).fits()
+
   before = @get(page)
   @flip(page, before, change(before))
   before

@@ -58,3 +58,21 @@ pub spec fn exchanged(pages: SpecSet<Page>, a: Page, b: Page) -> SpecSet<Page> {
 pub spec fn mirrored(page: Page, a: Page, b: Page) -> Page {
   if page == a { b } else if page == b { a } else { page }
 }
+
+pub spec fn with_all(pages: SpecSet<Page>, more: [Page]) -> SpecSet<Page> {
+  opaque
+
+  claim every page: Page { result.has(page) == (pages.has(page) or more.has(page)) }
+
+  pages.union(SpecSet.of(more))
+}
+
+pub spec fn without_all(pages: SpecSet<Page>, fewer: [Page]) -> SpecSet<Page> {
+  opaque
+
+  claim every page: Page {
+    result.has(page) == (pages.has(page) and not fewer.has(page))
+  }
+
+  pages.difference(SpecSet.of(fewer))
+}
