@@ -210,6 +210,8 @@ pub inline fn Backing.bring_in_all(edit self, frames: [Page], added: Size) {
   proved require every frame in frames { @place(frame) is not :memory and not @window.has(frame) }
   proved require added == frames.size - frames.count(frame => @swap.has(frame))
   claim @backed == old @backed + added
+  claim @resident == min(old @resident + frames.size, @limit)
+  claim @swap_outs == old @swap_outs + (if old @resident == @limit { frames.size } else { 0 })
   claim every frame: Page {
     if frames.has(frame) { @place(frame) is :memory } else { @has_kept(frame, old self) }
   }

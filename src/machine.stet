@@ -11,8 +11,9 @@ import cpu/simd512
 import ./backing { Backing }
 import ./kernel { Kernel }
 import ./lineup { Detail, Lineup }
-import ./page_table { Entry, PageTable, group_size, max_watched }
+import ./page_table { Entry, PageTable, Place, group_size, max_watched }
 import ./pages { Page, Pages, lookahead, max_pages }
+import ./roster
 import ./sampler { SampleSize, Sampler }
 import ./targets { Contract, Demand }
 
@@ -43,6 +44,9 @@ pub type Machine {
   pub readonly sampler: Sampler,
   queue: Queue = Queue {},
 
+  // The pages that the table already has in memory, though they may still have to be brought in.
+  pending: ProofOnly<SpecSet<Page>> = proof_only(SpecSet<Page>()),
+
   // A touch of a watched page wastes the windows, so they have to be a small part of the guest.
   slots_per_watched: Int = 256,
   listed_touches: List<Page> = [],  // The period's touches, unless `has_many_touches`.
@@ -61,12 +65,23 @@ pub type Machine {
   // The balloon leaves the guest its minimum, and that's the minimum which the host keeps for it.
   claim @kernel.usable >= @contract.minimum and @backing.minimum == @contract.minimum
 
-  // The host backs the kernel's first slots, and stops short of the balloon. So a ballooned frame
-  // is neither in the host's swap nor in the memory that the host swaps from.
+  // The host holds just the frames that have names, and those in the balloon have none. So a
+  // ballooned frame is neither in the host's swap nor in the memory that the host swaps from.
   claim @kernel.in_use <= @backing.backed <= @kernel.usable
+  claim @backing.backed == @kernel.named.pages.size
+  claim every frame: Page { @backing.holds(frame) == @kernel.named.has(frame) }
+
+  // The page table says where each page really is.
+  claim every page: Page { @is_tracked(page) }
+  claim every page: Page {
+    if @kernel.named.has(page) { @table.covers(page) }
+  }
+  claim @kernel.in_use == @backing.backed or (@footprint.has_frees and not @backing.is_watching())
 
   // The host only stores less for a guest whose driver and workload allow that.
-  claim allows(@backing.lineup.detail, @contract, @driver)
+  claim allows(@backing.lineup.detail, @contract, @driver, @footprint)
+  claim @table.size() == page_table.size_for(@footprint.page_count)
+  claim @backing.lineup.detail is :residents or @kernel.in_order is none
   claim @kernel.balloon() <= @driver.max_size and (@driver.reach() > 0 or @kernel.balloon() == 0)
   claim if @backing.lineup.detail is :counts {
     @backing.swap_outs == 0
@@ -74,17 +89,52 @@ pub type Machine {
       and if @has_target() { @has_reached_target() } else { @backing.backed == 0 }
   }
 
-spec fn allows(detail: Detail, contract: Contract, driver: Driver) -> Bool {
+spec fn allows(detail: Detail, contract: Contract, driver: Driver, footprint: Footprint) -> Bool {
   match detail {
     :counts => driver.reach() >= contract.memory - contract.minimum
     :residents => driver.reach() == 0
+      and not footprint.has_frees
+      and page_table.size_for(footprint.page_count) <= contract.memory
     :positions | :everything => true
   }
 }
 
 pub spec fn Machine.has_target(self) -> Bool { @targets.size > 0 }
 
-pub spec fn Machine.is_between_ticks(self) -> Bool { @sampler.is_between_periods() }
+// Where a page really is.
+spec fn Machine.place(self, page: Page) -> Place {
+  if @kernel.has_frame(page) { @backing.place(page) } else { @kernel.place(page) }
+}
+
+// Whether the page's entry is right, allowing for the two windows and for the queue.
+spec fn Machine.is_tracked(self, page: Page) -> Bool {
+  is_marked = @table.entry(page) == page_table.while_watched and not @pending.has(page)
+  if @kernel.window.has(page) {
+    is_marked
+      and not @backing.window.has(page)
+      and (not @kernel.has_frame(page) or @kernel.window.entry(page).place() == @place(page))
+  } else if @backing.window.has(page) {
+    is_marked and @kernel.has_frame(page)
+  } else {
+    @table.place(page) == if @pending.has(page) { :memory } else { @place(page) }
+  }
+}
+
+spec fn Machine.has_no_windows(self) -> Bool {
+  not @kernel.is_watching() and not @backing.is_watching()
+}
+
+// Each page that the guest has read from its swap has been counted, once.
+spec fn Machine.has_counted_faults(self) -> Bool { @guest_faults == @kernel.swap.reads }
+
+// Whether every touch so far has been dealt with in full.
+pub spec fn Machine.is_settled(self) -> Bool {
+  @has_no_windows() and @has_empty_queue() and @has_counted_faults()
+}
+
+pub spec fn Machine.is_between_ticks(self) -> Bool {
+  @is_settled() and @sampler.is_between_periods()
+}
 
 // Whether the balloon has done the whole job, so that all of the guest's frames fit in its target.
 pub spec fn Machine.has_reached_target(self) -> Bool { @kernel.usable <= @target() }
@@ -97,6 +147,8 @@ pub fn Machine.new(
   samples: SampleSize,
   seed: u64,
 ) -> Machine {
+  claim result.is_between_ticks()
+
   Machine.with_detail(
     first_detail(contract, driver, footprint),
     contract,
@@ -115,7 +167,7 @@ fn Machine.with_detail(
   samples: SampleSize,
   seed: u64,
 ) -> Machine {
-  proved require allows(detail, contract, driver)
+  proved require allows(detail, contract, driver, footprint)
 
   Contract { memory, minimum, .. } = contract
   lineup = Lineup.new(memory, footprint.page_count, detail)
@@ -135,7 +187,7 @@ fn Machine.with_detail(
 fn first_detail(contract: Contract, driver: Driver, footprint: Footprint) -> Detail {
   reach = driver.reach()
   if reach >= contract.memory - contract.minimum { return :counts }
-  reuses_frames = footprint.has_frees or footprint.page_count > contract.memory
+  reuses_frames = footprint.has_frees or page_table.size_for(footprint.page_count) > contract.memory
   if reach == 0 {
     return if reuses_frames { :positions } else { :residents }
   }
@@ -169,7 +221,8 @@ pub fn Machine.demand(self) -> Demand { Demand { contract: @contract, active: @s
 // Moves the balloon as far toward the target as its driver allows. The host swaps out the rest.
 pub simd fn Machine.set_target(edit self, target: Pages) {
   require @contract.minimum <= target <= @contract.memory
-  proved require not @needs_more_detail(target)
+  proved require @is_settled() and not @needs_more_detail(target)
+  claim @is_settled()
   claim @target() == target and @kernel.usable >= target
   claim @targets == old @targets + [target]
 
@@ -200,33 +253,56 @@ fn Machine.balloon_growth(self, target: Pages) -> Int {
 
 // The balloon takes the frames that were never used, then those that were freed, and then evicts.
 inline fn Machine.inflate(edit self, count: Pages) {
+  proved require @is_settled()
   proved require @kernel.usable - count >= @contract.minimum
   proved require count <= @driver.reach() and @kernel.balloon() + count <= @driver.max_size
   proved require @backing.can_discard(count - (@kernel.usable - @backing.backed))
-  claim @kernel.usable == old @kernel.usable - count
+  claim @is_settled() and @kernel.usable == old @kernel.usable - count
   claim if old @backing.swapped() == 0 { @backing.swapped() == 0 }
   claim if old @backing.swapped() == 0 or (old self).has_reached_target() {
     @backing.swap_outs == old @backing.swap_outs
   }
 
   goal = @kernel.usable - count
-  @kernel.inflate(min(count, @kernel.usable - @backing.backed))
+  @give_to_balloon(min(count, @kernel.usable - @backing.backed))
   while @kernel.usable > goal and not @kernel.is_full() {
-    invariant @backing.can_discard(@kernel.usable - goal)
+    invariant @is_settled() and @backing.can_discard(@kernel.usable - goal)
+    invariant goal <= @kernel.usable <= goal + count
+    invariant @kernel.usable == goal or @kernel.usable == @backing.backed
+    invariant if old @backing.swapped() == 0 { @backing.swapped() == 0 }
+    invariant if old @backing.swapped() == 0 or (old self).has_reached_target() {
+      @backing.swap_outs == old @backing.swap_outs
+    }
 
     @backing.discard(@kernel.take_last_name(@kernel.usable - 1), edit @table)
-    @kernel.inflate(1)
+    @give_to_balloon(1)
   }
 
   while @kernel.usable > goal {
-    invariant @backing.can_discard(@kernel.usable - goal)
+    invariant @is_settled() and @backing.can_discard(@kernel.usable - goal)
+    invariant goal <= @kernel.usable <= goal + count
+    invariant @kernel.usable == goal or @kernel.usable == @backing.backed
+    invariant if old @backing.swapped() == 0 { @backing.swapped() == 0 }
+    invariant if old @backing.swapped() == 0 or (old self).has_reached_target() {
+      @backing.swap_outs == old @backing.swap_outs
+    }
 
     var buffer = [Page(0); max_watched]
     edit evicted = buffer[..min(@kernel.usable - goal, buffer.size)]
     @kernel.evict_all(edit evicted, edit @table)
     @swapped_twice += @backing.discard_evicted(evicted, edit @table)
-    @kernel.inflate(evicted.size)
+    @give_to_balloon(evicted.size)
   }
+}
+
+// The balloon only takes frames that have no name. As this is a method, its caller has to prove the
+// machine's claims first, and so that the host has already dropped those frames.
+inline fn Machine.give_to_balloon(edit self, count: Pages) {
+  proved require count <= @kernel.usable - @backing.backed and not @kernel.is_watching()
+  proved require @kernel.usable - count >= @contract.minimum
+  proved require count <= @driver.reach() and @kernel.balloon() + count <= @driver.max_size
+
+  @kernel.inflate(count)
 }
 
 // Touches and frees have to be inside a period, and targets are set between periods.
@@ -238,6 +314,9 @@ pub fn Machine.begin_period(edit self) {
 
 // All the period's touches have to be of pages from `from` up to `to`.
 pub fn Machine.end_period(edit self, from: Pages, to: Pages) {
+  proved require @is_settled()
+  claim @is_between_ticks()
+
   @sampler.end_period(slot => {
     slot < @kernel.in_use and @table.get(@kernel.page_at(slot)).is_touched()
   })
@@ -267,9 +346,30 @@ fn Machine.count_touches(edit self, batch: [Page]) {
   }
 }
 
+// With several pages pending, only watched ones may be swapped out for them.
+spec fn Machine.can_bring_in(self, page: Page) -> Bool {
+  @pending.has(page)
+    and (@room() > 0
+      or (@has_no_windows() and every other: Page { other == page or not @pending.has(other) }))
+}
+
+spec fn Machine.has_brought_in(self, page: Page, earlier: Machine) -> Bool {
+  @place(page) is :memory
+    and @room() >= earlier.room() - 1
+    and @kernel.swap.reads == earlier.kernel.swap.reads + Int(earlier.place(page) is :guest_swap)
+    and (not @has_reached_target() or @backing.swap_outs == earlier.backing.swap_outs)
+    and every other: Page {
+      if other != page and @pending.has(other) { @place(other) == earlier.place(other) }
+    }
+}
+
 // Gets a page into memory, from wherever its entry says that it is.
 inline fn Machine.bring_in(edit self, page: Page, entry: Entry) {
-  proved require @has_target()
+  proved require @has_target() and @can_bring_in(page)
+  proved require entry.fits() and entry.place() == @place(page)
+  claim @has_brought_in(page, old self)
+  claim identical(@pending, old @pending.without(page))
+  claim @guest_faults == old @guest_faults + Int((old self).place(page) is :guest_swap)
 
   if not entry.has_frame() {
     @guest_faults += Int(entry.is_in_guest_swap())
@@ -277,11 +377,15 @@ inline fn Machine.bring_in(edit self, page: Page, entry: Entry) {
   } else if entry.is_in_host_swap() {
     @backing.read_back(page, edit @table)
   }
+
+  @pending = proof_only(@pending.without(page))
 }
 
 // Forgets a page, wherever it is. The host isn't told, and goes on backing the frame.
 pub fn Machine.free(edit self, page: Page) {
   require @footprint.has_frees
+  proved require @is_settled()
+  claim @is_settled()
 
   entry = @table.update(page, Entry.freed)
   if entry.has_frame() {
@@ -293,8 +397,11 @@ pub fn Machine.free(edit self, page: Page) {
 }
 
 inline fn Machine.page_in(edit self, page: Page) {
-  proved require @has_target()
+  proved require @has_target() and @can_bring_in(page)
+  proved require not @kernel.has_frame(page)
+  claim @has_brought_in(page, old self)
 
+  proof if @table.size() <= @kernel.usable { @has_a_frame_for(page) }
   if @kernel.is_full() {
     evicted = if @kernel.is_watching() {
       @kernel.replace_watched(page)
@@ -320,6 +427,9 @@ inline fn Machine.page_in(edit self, page: Page) {
 
 fn Machine.reuse_freed_frame(edit self, page: Page) {
   require @kernel.in_use < @backing.backed
+  proved require @has_target() and @can_bring_in(page)
+  proved require not @kernel.has_frame(page)
+  claim @has_brought_in(page, old self)
 
   frame = @kernel.page_at(@kernel.in_use)
   if @kernel.pass_name_on(page, @backing.backed) {
@@ -330,4 +440,12 @@ fn Machine.reuse_freed_frame(edit self, page: Page) {
 
   @kernel.load(page)
   if @backing.is_swapped(page) { @backing.read_back(page, edit @table) }
+}
+
+// A guest with a frame for each of its table's pages never has to evict one.
+proof fn Machine.has_a_frame_for(self, page: Page) {
+  require @table.size() <= @kernel.usable, @table.covers(page), not @kernel.has_frame(page)
+  claim not @kernel.is_full()
+
+  if @kernel.is_full() { roster.has_room(@kernel.named, page, @table.size()) }
 }

@@ -127,8 +127,11 @@ pub fn Entry.read_back_by_host(self) -> Entry {
 
 pub type PageTable { words: List<u32> }
 
+// A table has whole words, so it may have entries for a few more pages than it was asked for.
+pub fn size_for(page_count: Pages) -> Int { page_count.round_up(entries_per_word) }
+
 pub fn PageTable.new(page_count: Pages) -> PageTable {
-  claim result.size() == page_count.round_up(entries_per_word)
+  claim result.size() == size_for(page_count)
   claim every page: Page { result.place(page) is :nowhere }
 
   PageTable { words: List.filled(page_count.ceil_div(entries_per_word), u32(0)) }

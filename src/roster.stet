@@ -89,8 +89,13 @@ pub spec fn Roster.followed_by(self, more: [Page]) -> Roster {
 pub proof fn has_room(roster: Roster, missing: Page, end: Int) {
   require Int(missing) < end,
     not roster.has(missing),
-    every page in roster.pages { Int(page) < end }
+    every page: Page {
+      if roster.has(page) { Int(page) < end }
+    }
+
   claim roster.pages.size < end
+
+  prove every page in roster.pages { roster.has(page) }
 
   pigeonhole_in_range(roster.pages + [missing], page => Int(page), 0, end)
 }

@@ -63,10 +63,9 @@ pub fn Workload.rewind(edit self) {
 
 // Takes the current tick's steps, as one of the machine's periods.
 pub fn Workload.play(edit self, edit machine: Machine) {
-  proved require machine.is_between_ticks()
+  proved require machine.has_target() and machine.is_between_ticks()
   claim machine.is_between_ticks()
   claim machine.sampler.traps - old machine.sampler.traps <= machine.sampler.size
-  proved require machine.has_target()
   claim if machine.has_reached_target() {
     machine.backing.swap_outs == old machine.backing.swap_outs
   }
@@ -107,7 +106,8 @@ pub fn Workload.advance_to(edit self, tick: Int) {
 }
 
 simd fn take_step(step: Step, chunks: [Chunk], edit rng: random.Rng, edit machine: Machine) {
-  proved require machine.has_target()
+  proved require machine.has_target() and machine.is_settled()
+  claim machine.is_settled()
   claim if machine.has_reached_target() {
     machine.backing.swap_outs == old machine.backing.swap_outs
   }
@@ -132,7 +132,8 @@ simd fn take_step(step: Step, chunks: [Chunk], edit rng: random.Rng, edit machin
 
 // `fill` is told how many pages have been touched so far, and chooses the next ones.
 fn touch_in_batches(count: Int, edit machine: Machine, fill: fn(Int, edit [Page])) {
-  proved require machine.has_target()
+  proved require machine.has_target() and machine.is_settled()
+  claim machine.is_settled()
   claim if machine.has_reached_target() {
     machine.backing.swap_outs == old machine.backing.swap_outs
   }
