@@ -9,7 +9,7 @@ import ./lineup { Lineup }
 import ./page_table { Entry, PageTable, Place, max_watched }
 import ./pages { Page, Pages, lookahead }
 import ./roster { are_distinct }
-import ./swap { Swap, exchanged, mirrored, with_all, without_all }
+import ./swap { GuestWrites, Swap, exchanged, mirrored, with_all, without_all }
 import ./window { Window }
 
 const batch_size = 128
@@ -27,6 +27,7 @@ pub type Backing {
   pub readonly swap_outs: Int = 0,
   in_memory: ProofOnly<SpecSet<Page>> = proof_only(SpecSet<Page>()),
   pub readonly swap: ProofOnly<Swap> = proof_only(Swap.empty()),
+  pub readonly guest_writes: ProofOnly<GuestWrites> = proof_only(GuestWrites {}),
 }
   claim @resident <= @backed
   claim 1 <= @minimum <= @limit and @resident <= @limit
@@ -275,6 +276,20 @@ pub inline fn Backing.read_back(edit self, frame: Page, edit table: PageTable) {
   @make_resident(frame, false, edit table)
 }
 
+// These two are for proofs. Every write to the guest's swap has to be noted, before the host reads
+// the frame back for it, or the machine's counts wouldn't match.
+pub inline fn Backing.note_guest_write(edit self, frame: Page) {
+  @guest_writes = proof_only(
+    GuestWrites { all: @guest_writes.all + 1, twice: @guest_writes.twice + Int(@swap.has(frame)) },
+  )
+}
+
+pub inline fn Backing.note_guest_writes(edit self, count: Size) {
+  proved require @swapped() == 0
+
+  @guest_writes = proof_only(GuestWrites { ..@guest_writes, all: @guest_writes.all + count })
+}
+
 // For a frame that has no page, and so no entry to say whether it's swapped.
 pub inline fn Backing.is_swapped(self, frame: Page) -> Bool {
   claim if @holds(frame) and (@lineup.has_positions() or @swapped() == 0) {
@@ -411,10 +426,13 @@ pub simd fn Backing.discard_evicted(edit self, frames: [Page], edit table: PageT
   }
 
   claim @backed == old @backed - frames.size
+  claim @guest_writes.all == old @guest_writes.all + frames.size
+  claim @guest_writes.twice == old @guest_writes.twice + result
   claim @resident >= old @resident - frames.size and @swapped() <= old @swapped()
   claim if old @swapped() == 0 or old @backed <= @limit { @swap_outs == old @swap_outs }
 
   if @lineup.detail is :counts and @swapped() == 0 {
+    @note_guest_writes(frames.size)
     (@resident, @backed) = (@resident - frames.size, @backed - frames.size)
     @in_memory = proof_only(without_all(@in_memory, frames))
     return 0
@@ -425,6 +443,8 @@ pub simd fn Backing.discard_evicted(edit self, frames: [Page], edit table: PageT
   for frame in frames { @lineup.prefetch_second(frame) }
   for at, frame in frames {
     invariant @resident >= old @resident - at and @swapped() <= old @swapped()
+    invariant @guest_writes.all == old @guest_writes.all + at
+    invariant @guest_writes.twice == old @guest_writes.twice + read
     invariant table.size() == old table.size() and @backed == old @backed - at
     invariant if old @swapped() == 0 or old @backed <= @limit { @swap_outs == old @swap_outs }
     invariant every other: Page {
@@ -436,6 +456,7 @@ pub simd fn Backing.discard_evicted(edit self, frames: [Page], edit table: PageT
       @lineup.prefetch_first(@lineup.frame_at(@resident - lookahead))
     }
 
+    @note_guest_write(frame)
     if @is_swapped(frame) {
       @read_back(frame, edit table)
       read += 1

@@ -60,6 +60,9 @@ pub simd fn Machine.touch_all(edit self, batch: [Page]) {
   proved require @has_target() and @is_settled()
   claim @is_settled()
 
+  // No touch is left out, and so no fault is missed.
+  claim @served == old @served + batch and @touches == old @touches + batch.size
+
   // The host swaps nothing for a guest whose balloon has reached its target.
   claim if @has_reached_target() { @backing.swap_outs == old @backing.swap_outs }
 
@@ -69,12 +72,14 @@ pub simd fn Machine.touch_all(edit self, batch: [Page]) {
   var at = 0
   while at + group_size <= batch.size {
     invariant @has_valid_queue()
+    invariant @served == old @served + batch[..at]
     invariant if @has_reached_target() { @backing.swap_outs == old @backing.swap_outs }
 
     group = batch[at..at + group_size]
     var lookup = @table.look_up(group)
     if lookup.misses == 0 {
       @table.mark_hits(group, lookup)
+      @note_served(proof_only(group))
       at += group_size
       continue
     }
@@ -89,12 +94,20 @@ pub simd fn Machine.touch_all(edit self, batch: [Page]) {
     )
     if lookup.misses.count_ones() < size { @table.mark_hits(group, lookup) }
     @queue_misses(group, lookup.misses)
+    @note_served(proof_only(group[..size]))
     at += size
     if size < group_size { at += @unblock(group[size..]) }
   }
 
   @bring_in_queued()
   @touch_singly(batch[at..])
+}
+
+// For proofs. A touch has only been served if its page is in memory, or is pending.
+inline fn Machine.note_served(edit self, pages: ProofOnly<List<Page>>) {
+  proved require every page in pages { @place(page) is :memory or @pending.has(page) }
+
+  @served = proof_only(@served + pages)
 }
 
 inline fn without_first_bits(mask: u64, count: Int) -> u64 {
@@ -123,6 +136,9 @@ inline fn Machine.queue_misses(edit self, group: [Page], misses: u64) {
   }
 
   claim @has_valid_queue()
+  claim every at, page in group {
+    if has_bit(misses, at) or old @table.place(page) is :memory { @table.place(page) is :memory }
+  }
 
   var left = misses, size = @queue.size
   while left != 0 {
@@ -133,6 +149,11 @@ inline fn Machine.queue_misses(edit self, group: [Page], misses: u64) {
 
     invariant every page: Page { @is_tracked(page) }
     invariant @table.size() == old @table.size()
+    invariant every at, page in group {
+      if (has_bit(misses, at) and not has_bit(left, at)) or old @table.place(page) is :memory {
+        @table.place(page) is :memory
+      }
+    }
 
     page = group[masks.first_set_bit(left)]
     entry = @table.mark_touched(page)
@@ -149,7 +170,8 @@ inline fn Machine.queue_misses(edit self, group: [Page], misses: u64) {
 // that, and returns how many of the pages it had to touch.
 fn Machine.unblock(edit self, pages: [Page]) -> Int {
   proved require @has_target() and @has_valid_queue()
-  claim @has_valid_queue()
+  claim @has_valid_queue() and 0 <= result <= pages.size
+  claim @served == old @served + pages[..result]
   claim if @has_reached_target() { @backing.swap_outs == old @backing.swap_outs }
 
   @bring_in_queued()
@@ -225,6 +247,7 @@ simd fn Machine.bring_in_queued(edit self) {
   @guest_faults += entries.count(Entry.is_in_guest_swap)
   if @backing.lineup.detail is :counts and @kernel.is_full() {
     @kernel.replace_all(pages)
+    @backing.note_guest_writes(size)
     @backing.rename_all(proof_only(@kernel.named.pages))
     return
   }
@@ -283,17 +306,18 @@ inline fn Machine.bring_in_each_queued(edit self, size: Int) {
 
 simd fn Machine.touch_singly(edit self, pages: [Page]) {
   proved require @has_target() and @has_empty_queue() and @has_counted_faults()
-  claim @is_settled()
+  claim @is_settled() and @served == old @served + pages
   claim if @has_reached_target() { @backing.swap_outs == old @backing.swap_outs }
 
   if @kernel.is_watching() { @kernel.close_window(edit @table) }
   if @backing.is_watching() { @backing.close_window(edit @table) }
-  for page in pages {
-    invariant @is_settled()
+  for at, page in pages {
+    invariant @is_settled() and @served == old @served + pages[..at]
     invariant if @has_reached_target() { @backing.swap_outs == old @backing.swap_outs }
 
     entry = @table.mark_touched(page)
     @pending = proof_only(@pending.with_key(page))
     @bring_in(page, entry)
+    @note_served(proof_only([page]))
   }
 }

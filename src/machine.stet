@@ -46,6 +46,7 @@ pub type Machine {
 
   // The pages that the table already has in memory, though they may still have to be brought in.
   pending: ProofOnly<SpecSet<Page>> = proof_only(SpecSet<Page>()),
+  served: ProofOnly<List<Page>> = proof_only([]),  // Every touch so far. See `note_served`.
 
   // A touch of a watched page wastes the windows, so they have to be a small part of the guest.
   slots_per_watched: Int = 256,
@@ -77,6 +78,10 @@ pub type Machine {
     if @kernel.named.has(page) { @table.covers(page) }
   }
   claim @kernel.in_use == @backing.backed or (@footprint.has_frees and not @backing.is_watching())
+
+  // Each page that the guest swaps while the host has it swapped is counted once.
+  claim @backing.guest_writes.all == @kernel.swap_outs
+  claim @backing.guest_writes.twice == @swapped_twice
 
   // The host only stores less for a guest whose driver and workload allow that.
   claim allows(@backing.lineup.detail, @contract, @driver, @footprint)
@@ -411,6 +416,7 @@ inline fn Machine.page_in(edit self, page: Page) {
 
     // The guest has to read a frame to write it out. If the host had swapped that frame, it now
     // reads it back only for the guest to put it on disk again.
+    @backing.note_guest_write(evicted.page)
     if evicted.was_in_host_swap {
       @swapped_twice += 1
       @backing.read_back(evicted.page, edit @table)

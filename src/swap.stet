@@ -45,6 +45,9 @@ pub spec fn Swap.with_names_exchanged(self, a: Page, b: Page) -> Swap {
   Swap { ..self, pages: exchanged(@pages, a, b) }
 }
 
+// The guest's writes to its swap, and how many of them were of a frame that was in the host's.
+pub spec data GuestWrites { all: Int = 0, twice: Int = 0 }
+
 pub spec fn exchanged(pages: SpecSet<Page>, a: Page, b: Page) -> SpecSet<Page> {
   opaque
 
