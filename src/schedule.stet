@@ -6,6 +6,10 @@
 // Below this much effort in all, waking the other cores takes longer than the work does.
 const min_shared_effort = 20_000.0
 
+// This many can all start at once. `parallel.parts` gets a short tick going about 0.1 ms sooner
+// than `parallel_each` does, but shares more jobs less evenly.
+pub const few_jobs = 4
+
 // With more jobs than this, the order matters less than the cost of moving them.
 const max_ordered_jobs = 256
 

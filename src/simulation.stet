@@ -1,5 +1,6 @@
 // The balancer's loop. In each tick it sets the targets from the estimates so far, reclaims memory
 // down to them, and samples the guests while their workloads run.
+import parallel
 import random
 import ./machine { Driver, Machine }
 import ./pages { Pages }
@@ -107,10 +108,18 @@ fn run_guests(edit guests: [Guest], tick: Int, wanted: [Pages]) {
   efforts = guests.map(guest => guest.effort(wanted[guest.index]))
   if not schedule.is_worth_sharing(efforts) {
     for edit guest in guests { guest.run_tick(wanted[guest.index]) }
-    return
+  } else if guests.size <= schedule.few_jobs {
+    bounds = List.filled_by(guests.size + 1, at => at)
+    parallel.parts(edit guests, bounds, (at, edit part) => part[0].run_tick(wanted[at]))
+  } else {
+    run_longest_first(edit guests, wanted, schedule.places(efforts))
   }
+}
 
-  places = schedule.places(efforts)
+fn run_longest_first(edit guests: [Guest], wanted: [Pages], places: [Int]) {
+  proved require wanted.size == guests.size and every at, guest in guests { guest.index == at }
+  claim every at, guest in guests { guest.has_run((old guests)[at], wanted[at]) }
+
   schedule.arrange(edit guests, guest => places[guest.index])
   guests.parallel_each((_, edit guest) => guest.run_tick(wanted[guest.index]))
   schedule.arrange(edit guests, guest => guest.index)

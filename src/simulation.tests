@@ -171,6 +171,18 @@ test "a whole run agrees with plain machines that take one line at a time" (seed
   _ = checked_run(declarations, lines, 61 * stride + 20, seed)
 }
 
+// The later guests are busier, so the longest jobs aren't already first.
+test "busy guests agree with plain machines, whether they're few or are put in order" {
+  count = each(schedule.few_jobs, schedule.few_jobs + 2)
+  guests = List.filled_by(count, at => "guest g{at} memory={30 + at} speed={at}")
+  lines = List.filled_by(count, at => "0..3 g{at} random 0..200 {500 + 200 * at}")
+  simulation = checked_run("host 90\n{guests.join("\n")}", lines, 200, 1)
+  expect schedule.is_worth_sharing(
+    simulation.guests.map(guest => guest.effort(guest.machine.target()))
+  )
+  expect simulation.guests.map(guest => guest.name) == List.filled_by(count, at => "g{at}")
+}
+
 test "a large guest whose balloon cuts into its minimum starts over, and loses nothing" {
   // The balloon reaches the frames in use in tick 4, when the host has swapped most of them.
   declarations = "host 100\nguest g0 memory=262400 minimum=100 speed=65500"
