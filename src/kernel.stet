@@ -306,6 +306,14 @@ pub spec fn Kernel.has_replaced(self, earlier: Kernel, victim: Page, page: Page)
     and identical(@swap, earlier.swap.after_writing(victim).after_needing(page))
 }
 
+// Every write to the guest's swap is noted here, or `swap_outs` wouldn't match. So the guest only
+// ever writes out a frame that has a name, and never one that's in the balloon.
+spec fn after_writing_out(swap: Swap, page: Page, named: Roster) -> Swap {
+  require named.has(page) and not swap.has(page)
+
+  swap.after_writing(page)
+}
+
 // These two swap a page out, and give its frame to a page that has none.
 pub inline fn Kernel.replace_watched(edit self, page: Page) -> Evicted {
   proved require @victims_left() > 0 and not @has_frame(page) and not @window.has(page)
@@ -317,7 +325,7 @@ pub inline fn Kernel.replace_watched(edit self, page: Page) -> Evicted {
   slot = @window_start + at
   @slots.prefetch(slot + slot_lookahead)
   put(edit @slots, edit @slot_of, slot, page)
-  @swap = proof_only(@swap.after_writing(@named.pages[slot]).after_needing(page))
+  @swap = proof_only(after_writing_out(@swap, @window.pages[at], @named).after_needing(page))
   @named = proof_only(@named.with_page_at(slot, page))
   @hand = slot + 1
   @victims_taken += 1
@@ -336,7 +344,7 @@ pub inline fn Kernel.replace(edit self, page: Page, edit table: PageTable) -> Ev
   (victim, entry) = @choose_victim(edit table)
   table.set(victim, entry.swapped_by_guest())
   put(edit @slots, edit @slot_of, @hand, page)
-  @swap = proof_only(@swap.after_writing(victim).after_needing(page))
+  @swap = proof_only(after_writing_out(@swap, victim, @named).after_needing(page))
   @named = proof_only(@named.with_page_at(@hand, page))
   @hand += 1
   @swap_outs += 1
@@ -398,7 +406,7 @@ pub simd fn Kernel.evict_all(edit self, edit evicted: [Page], edit table: PageTa
 
     // The last page fills a victim's slot.
     put(edit @slots, edit @slot_of, hand, @slots[hand + is_victim * (in_use - hand)])
-    @swap = proof_only(if is_victim == 1 { @swap.after_writing(page) } else { @swap })
+    @swap = proof_only(if is_victim == 1 { after_writing_out(@swap, page, @named) } else { @swap })
     @named = proof_only(
       if is_victim == 1 { @named.exchanged(hand, in_use).without_last() } else { @named }
     )

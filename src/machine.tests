@@ -42,6 +42,18 @@ test "the host swaps what a small or a slow balloon leaves" {
   expect machine.swap_outs() == (15, 25)
 }
 
+// This is the one way for the host to swap in a tick whose balloon reaches its target.
+test "a late balloon costs the host a write, to read back a page that the guest evicts" {
+  var machine = full_machine(Driver { pages_per_tick: 40 })
+  machine.set_target(20)
+  expect machine.swap_outs() == (40, 40)
+  machine.set_target(20)
+  expect machine.kernel.usable == 20 and machine.swap_outs() == (80, 41)
+  machine.touch_range(0, 200)
+  machine.set_target(10)
+  expect machine.backing.swap_outs == 41
+}
+
 test "a higher target deflates the balloon at once" {
   var machine = full_machine(Driver { pages_per_tick: 10 })
   for _ in 0..4 { machine.set_target(60) }

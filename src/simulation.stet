@@ -49,6 +49,7 @@ pub fn Simulation.new(take scenario: Scenario, policy: Policy) -> Simulation {
   claim result.host == old scenario.host and result.guests.size == old scenario.guests.size
   claim every at, plan in old scenario.guests {
     result.guests[at].machine.contract == plan.contract
+      and (not policy.has_balloons or result.guests[at].machine.driver == plan.driver)
   }
 
   var guests = List<Guest>()
@@ -61,6 +62,7 @@ pub fn Simulation.new(take scenario: Scenario, policy: Policy) -> Simulation {
 // The workload has a generator of its own, so it touches the same pages under every policy.
 fn boot(take plan: scenario.Guest, index: Size, policy: Policy) -> Guest {
   claim result.index == index
+  claim if policy.has_balloons { result.machine.driver == old plan.driver }
   claim not result.machine.has_target() and result.machine.sampler.size == policy.samples
   claim result.machine.contract == old plan.contract
     and result.machine.target() == old plan.contract.minimum
@@ -78,7 +80,10 @@ pub fn Simulation.is_finished(self) -> Bool {
 
 pub fn Simulation.run_tick(edit self) {
   claim @host == old @host and @guests.size == old @guests.size
-  claim every at, guest in old @guests { @guests[at].machine.contract == guest.machine.contract }
+  claim every at, guest in old @guests {
+    @guests[at].machine.contract == guest.machine.contract
+      and @guests[at].machine.driver == guest.machine.driver
+  }
 
   // Of two guests with the same contract, the one that seemed idler never gets the larger target.
   claim every i, idler in old @guests {
@@ -95,25 +100,32 @@ pub fn Simulation.run_tick(edit self) {
     or every guest in @guests { guest.machine.target() == guest.machine.contract.memory }
 
   new_targets = targets.divide(@host, @guests.map(guest => guest.machine.demand()), @policy.tax)
-  run_guests(edit @guests, @ticks_done, new_targets)
+  for edit guest in @guests { guest.workload.advance_to(@ticks_done) }
+  run_guests(edit @guests, new_targets)
   @ticks_done += 1
 }
 
 // A guest never holds more than its target, so within a tick they don't affect each other.
-fn run_guests(edit guests: [Guest], tick: Int, wanted: [Pages]) {
+fn run_guests(edit guests: [Guest], wanted: [Pages]) {
   proved require wanted.size == guests.size and every at, guest in guests { guest.index == at }
   claim every at, guest in guests { guest.has_run((old guests)[at], wanted[at]) }
 
-  for edit guest in guests { guest.workload.advance_to(tick) }
   efforts = guests.map(guest => guest.effort(wanted[guest.index]))
   if not schedule.is_worth_sharing(efforts) {
     for edit guest in guests { guest.run_tick(wanted[guest.index]) }
   } else if guests.size <= schedule.few_jobs {
-    bounds = List.filled_by(guests.size + 1, at => at)
-    parallel.parts(edit guests, bounds, (at, edit part) => part[0].run_tick(wanted[at]))
+    run_together(edit guests, wanted)
   } else {
     run_longest_first(edit guests, wanted, schedule.places(efforts))
   }
+}
+
+fn run_together(edit guests: [Guest], wanted: [Pages]) {
+  proved require wanted.size == guests.size
+  claim every at, guest in guests { guest.has_run((old guests)[at], wanted[at]) }
+
+  bounds = List.filled_by(guests.size + 1, at => at)
+  parallel.parts(edit guests, bounds, (at, edit part) => part[0].run_tick(wanted[at]))
 }
 
 fn run_longest_first(edit guests: [Guest], wanted: [Pages], places: [Int]) {
@@ -129,6 +141,7 @@ fn run_longest_first(edit guests: [Guest], wanted: [Pages], places: [Int]) {
 spec fn Guest.has_run(self, earlier: Guest, target: Pages) -> Bool {
   @index == earlier.index
     and @machine.contract == earlier.machine.contract
+    and @machine.driver == earlier.machine.driver
     and @machine.sampler.size == earlier.machine.sampler.size
     and @machine.target() == target
     and @machine.targets == earlier.machine.targets + [target]
@@ -152,6 +165,8 @@ fn Guest.run_tick(edit self, target: Pages) {
 fn Guest.start_over(edit self) {
   proved require @machine.can_need_more_detail()
   claim @machine.backing.lineup.detail is :everything
+  claim @machine.contract == old @machine.contract and @machine.driver == old @machine.driver
+  claim @machine.sampler.size == old @machine.sampler.size
 
   // The new machine is given the same targets as the old one, in the same order.
   claim @machine.targets == old @machine.targets
