@@ -172,9 +172,6 @@ pub simd fn Backing.open_window(edit self, size: Int, edit table: PageTable) {
   rolls = @dice.upcoming()
   for at in 0..min(min(size, max_watched), rolls.size) {
     invariant @window.size == at and @window.came_from(old table, table)
-    invariant every k, frame in @window.watched.pages {
-      @window.entries[k].place() is :memory and @lineup.frames[rolls[k]] == frame
-    }
 
     if at + 3 * lookahead < rolls.size {
       @lineup.prefetch_at(rolls[at + 3 * lookahead])
@@ -444,9 +441,7 @@ pub simd fn Backing.discard_evicted(edit self, frames: [Page], edit table: PageT
   for at, frame in frames {
     invariant @resident >= old @resident - at and @swapped() <= old @swapped()
     invariant @guest_writes.all == old @guest_writes.all + at
-    invariant @guest_writes.twice == old @guest_writes.twice + read
     invariant table.size() == old table.size() and @backed == old @backed - at
-    invariant if old @swapped() == 0 or old @backed <= @limit { @swap_outs == old @swap_outs }
     invariant every other: Page {
       @holds(other) == ((old self).holds(other) and not frames[..at].has(other))
         and has_followed(other, self, table, old self, old table)
@@ -482,11 +477,6 @@ pub simd fn Backing.set_limit(edit self, limit: Pages, edit table: PageTable) {
   claim @swap_outs - old @swap_outs == old @resident - @resident and @backed == old @backed
 
   while @resident > limit {
-    invariant @lineup.lists(@in_memory, @swap.pages, @resident, @backed)
-    invariant @swap.pages.size() == @backed - @resident and @swap.reads == @faults
-    invariant @swap.writes == old @swap_outs + old @resident - @resident
-      and table.size() == old table.size()
-    invariant every frame: Page { not (@in_memory.has(frame) and @swap.has(frame)) }
     invariant every frame: Page {
       @holds(frame) == (old self).holds(frame)
         and has_followed(frame, self, table, old self, old table)

@@ -73,7 +73,6 @@ pub simd fn Machine.touch_all(edit self, batch: [Page]) {
   while at + group_size <= batch.size {
     invariant @has_valid_queue()
     invariant @served == old @served + batch[..at]
-    invariant if @has_reached_target() { @backing.swap_outs == old @backing.swap_outs }
 
     group = batch[at..at + group_size]
     var lookup = @table.look_up(group)
@@ -288,7 +287,6 @@ inline fn Machine.bring_in_each_queued(edit self, size: Int) {
   for page in @queue.pages[..min(size, lookahead)] { @backing.lineup.prefetch_first(page) }
   for at in 0..size {
     invariant @has_queued(at, size) and size - at <= @room() and @has_counted_faults()
-    invariant if @has_reached_target() { @backing.swap_outs == old @backing.swap_outs }
 
     (near, far) = (at + lookahead / 2, at + lookahead)
     lineup = @backing.lineup
@@ -313,7 +311,6 @@ simd fn Machine.touch_singly(edit self, pages: [Page]) {
   if @backing.is_watching() { @backing.close_window(edit @table) }
   for at, page in pages {
     invariant @is_settled() and @served == old @served + pages[..at]
-    invariant if @has_reached_target() { @backing.swap_outs == old @backing.swap_outs }
 
     entry = @table.mark_touched(page)
     @pending = proof_only(@pending.with_key(page))

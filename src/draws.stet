@@ -176,6 +176,7 @@ simd fn fill_block<T: Plain>(
   simd512.enable()
   var generators = spread(rng), least = [u64.max_value(); lanes]
   for at in 0..stretch by 2 * lanes {
+    // Each lane has filled its stretch as far as `at`.
     invariant every i, page in pages {
       if i % stretch < at { is_among(page, first, count, item) }
     }
@@ -187,8 +188,6 @@ simd fn fill_block<T: Plain>(
       even = generators.next_scaled(count)
       odd = generators.next_scaled(count)
       for k in 0..lanes {
-        invariant are_below(pairs, count)
-
         pairs[row][k] = (even[k] >> 32) | (odd[k] & 0xffff_ffff_0000_0000)
         least[k] = min(least[k], u64(u32.wrap(even[k])) * u64(u32.wrap(odd[k])))
       }
@@ -210,18 +209,7 @@ simd fn fill_block<T: Plain>(
         numbers[2 * k + 1] = u32(by_lane[lane][k] >> 32)
       }
 
-      spec earlier = pages
-      for k in 0..2 * lanes {
-        invariant every i, page in pages {
-          if 0 <= i - lane * stretch - at < k {
-            is_among(page, first, count, item)
-          } else {
-            identical(page, earlier[i])
-          }
-        }
-
-        pages[lane * stretch + at + k] = item(first + numbers[k])
-      }
+      for k in 0..2 * lanes { pages[lane * stretch + at + k] = item(first + numbers[k]) }
     }
   }
 

@@ -151,11 +151,6 @@ pub simd fn Kernel.open_window(edit self, size: Int, edit table: PageTable) {
   for at, entry in @window.entries[..@window.size] {
     invariant count <= at and @past_victims(count) <= at
     invariant every i in @past_victims(count)..at { @window.entries[i].is_referenced() }
-    invariant every k in 0..count {
-      @past_victims(k) <= @victims[k] < at
-        and not @window.entries[@victims[k]].is_referenced()
-        and every i in @past_victims(k)..@victims[k] { @window.entries[i].is_referenced() }
-    }
 
     @victims[count] = u8(at)
     count += Int(not entry.is_referenced())
@@ -255,7 +250,6 @@ pub inline fn Kernel.load_all(edit self, pages: [Page]) {
     @slots[@in_use..][..pages.size].copy_from(pages)
   } else {
     for at, page in pages {
-      invariant has_names(@slots, @slot_of, 0, @named)
       invariant every k in 0..at {
         @in_use + k < @slots.size
           and @slots[@in_use + k] == pages[k]

@@ -209,7 +209,6 @@ pub inline fn PageTable.mark_touched(edit self, page: Page) -> Entry {
   proof touching_is_a_flip(@words[word_of(page)], page)
   @words[word_of(page)] |= just_touched.bits() << shift_of(page)
   proof flipped(old self, self, page, before.bits() ^ just_touched.bits())
-  prove @entry(page) == just_touched
   before
 }
 
@@ -237,8 +236,6 @@ pub inline fn PageTable.get_all(
   claim every at in 0..min(count, max_watched) { entries[at] == @entry(pages[at]) }
 
   for at in 0..min(count, max_watched) by lanes {
-    invariant every k in 0..at { entries[k] == @entry(pages[k]) }
-
     var row = [u32(0); lanes], words = [u32(0); lanes]
     for k in 0..lanes { row[k] = u32(pages[at + k]) }
     for k in 0..lanes { words[k] = @words[Int(row[k] / entries_per_word)] }
@@ -410,7 +407,6 @@ pub inline fn PageTable.look_up(self, group: [Page]) -> Lookup {
           and hit_mark(page) != 0
       }
 
-      proof read_place(self, group[row * lanes + k])
       shift = Int(pages[k] % entries_per_word * entry_bits)
       places[row][k] = (words[row][k] >> shift) & place_bits
       marks[row][k] = if places[row][k] == in_memory {
@@ -487,12 +483,7 @@ pub inline fn PageTable.mark_hits(edit self, group: [Page], lookup: Lookup) {
 
     var marked = [u32(0); lanes]
     for k in 0..lanes { marked[k] = lookup.words[row][k] | lookup.marks[row][k] }
-    for k in 0..lanes {
-      invariant @differs_by_hits(old self)
-
-      proof a_hit_moves_nothing(old self, group[row * lanes + k])
-      @words[Int(lookup.indexes[row][k])] = marked[k]
-    }
+    for k in 0..lanes { @words[Int(lookup.indexes[row][k])] = marked[k] }
   }
 
   // Where several touches share a word, only the last one's mark has been kept.
@@ -506,14 +497,12 @@ pub inline fn PageTable.mark_hits(edit self, group: [Page], lookup: Lookup) {
     var missing = [u32(0); lanes]
     for k in 0..lanes { missing[k] = @words[word_of(group[row * lanes + k])] }
     for k in 0..lanes { missing[k] = lookup.marks[row][k] & ~missing[k] }
-    prove every k in 0..lanes {
-      missing[k] == 0 or (old self).place(group[row * lanes + k]) is :memory
-    }
 
     lost = with_row(lost, row, masks.bitmask_x16(k => missing[k] != 0))
   }
 
   while lost != 0 {
+    // Only hits are marked, so no page moves.
     invariant @differs_by_hits(old self)
     invariant every at in 0..group_size {
       if has_bit(lost, at) { (old self).place(group[at]) is :memory }

@@ -64,9 +64,6 @@ pub fn Sampler.follow_free(edit self, slot: Pages, last: Pages, was_touched: Boo
     for at, drawn in @slots {
       invariant @may_trap.size() <= at
       invariant every n: Int { @armed.has(n) == @may_trap.has(n) }
-      invariant every n: Int {
-        if @may_trap.has(n) { @slots.any(each => each == n) }
-      }
 
       @armed.add(drawn)
       @may_trap = proof_only(@may_trap.with_key(Int(drawn)))

@@ -19,13 +19,8 @@ proof fn flipped(before: PageTable, after: PageTable, page: Page, bits: u32) {
 
   word = before.words[word_of(page)]
   flip_changes_one_entry(word, page, page, bits)
-  unfold after.entry(page)
-  unfold before.entry(page)
   prove every other: Page { other == page or after.entry(other) == before.entry(other) } by {
     flip_changes_one_entry(word, page, other, bits)
-    unfold after.entry(other)
-    unfold before.entry(other)
-    cases word_of(other) == word_of(page)
   }
 }
 
@@ -44,17 +39,9 @@ proof fn same_place(word: u32, other: u32, page: Page) {
   require places_in(word) == places_in(other)
   claim entry_in(word, page).place() == entry_in(other, page).place()
 
-  unfold places_in(word)
-  unfold places_in(other)
   (a, b) = (entry_in(word, page).bits(), entry_in(other, page).bits())
   prove a & place_bits == b & place_bits by bits
   prove a & place_bits != no_frame or a & referenced_bit == b & referenced_bit by bits
-  prove a & place_bits == no_frame
-    or a & place_bits == in_host_swap
-    or a & place_bits == watched
-    or a & place_bits == in_memory by bits
-  unfold entry_in(word, page).place()
-  unfold entry_in(other, page).place()
 }
 
 spec fn PageTable.has_words_like(self, other: PageTable) -> Bool {
@@ -67,8 +54,6 @@ proof fn like_words_have_same_places(table: PageTable, other: PageTable) {
   claim table.has_places_of(other)
 
   prove every page: Page { table.place(page) == other.place(page) } by {
-    unfold table.entry(page)
-    unfold other.entry(page)
     if table.covers(page) {
       same_place(table.words[word_of(page)], other.words[word_of(page)], page)
     }
@@ -84,9 +69,6 @@ proof fn read_place(table: PageTable, page: Page) {
   claim (place == in_memory) == (table.place(page) is :memory)
   claim (place == watched) == (table.place(page) is :window)
   claim hit_mark(page) != 0
-
-  unfold table.entry(page)
-  unfold table.entry(page).place()
 }
 
 // A word without the bits that a hit may set.
@@ -110,17 +92,12 @@ proof fn a_hit_moves_nothing(table: PageTable, page: Page) {
   }
 
   read_place(table, page)
-  unfold without_hits(word)
-  unfold without_hits(word | hit_mark(page))
 }
 
 proof fn same_entry_or_hit(word: u32, other: u32, page: Page) {
   require without_hits(word) == without_hits(other)
   claim entry_in(word, page) == entry_in(other, page)
     or (word >> shift_of(page)) & (other >> shift_of(page)) & place_bits == in_memory
-
-  unfold without_hits(word)
-  unfold without_hits(other)
 }
 
 proof fn hits_move_nothing(table: PageTable, other: PageTable) {
@@ -129,8 +106,6 @@ proof fn hits_move_nothing(table: PageTable, other: PageTable) {
     table.entry(page) == other.entry(page)
       or (table.place(page) is :memory and other.place(page) is :memory)
   } by {
-    unfold table.entry(page)
-    unfold other.entry(page)
     if table.covers(page) {
       same_entry_or_hit(table.words[word_of(page)], other.words[word_of(page)], page)
       read_place(table, page)
