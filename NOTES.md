@@ -4,6 +4,7 @@
 - **Where do the workloads come from?** The spec names no format, so the program reads a text file of its own design.
 - **Who is "the idler"?** The balancer only knows what it sampled, so the idler is the guest with the lower estimate. Two guests whose real use differs by less than the sampling error can be ranked either way.
 - **What if the minimums add up to more than the host has?** Two of the rules below can't then both hold, so the scenario is refused.
+- **May the host swap in the tick in which a slow balloon catches up?** The guest may then evict a page that the host had already swapped, and to read it back the host may swap another, since the old target still applies. Rule 5 is taken to allow that, as a cost of the earlier shortfall.
 
 ## Rules that must always hold
 1. No guest is pushed below its guaranteed minimum: not by its target, not by its balloon, and not by the host's swapping.

@@ -95,25 +95,28 @@ The simulator needs up to 1 MB for each GiB that a guest holds, and 0.13 MB for 
 
 ## What's proved
 
-The command runs a fast machine, in src/machine.stet. src/plain has a plain one, which is easier to read. That the two give the same results is only tested. The fast machine's rules are proved of its counts of pages, and that those match the pages themselves is only tested too.
+These are proved of the fast machine in src/, which is the one that the command runs.
 
 - No guest is pushed below its minimum. Its target is at least that, its balloon leaves it at least that, and while it holds less than that, none of its pages are in the host's swap.
 - The targets never add up to more than the host has, and no guest holds more than its target.
-- Of two guests with the same memory, minimum and shares, the one with the lower estimate never gets the larger target. That the estimates follow real use is only tested.
+- Of two guests with the same memory, minimum and shares, the one with the lower estimate never gets the larger target.
 - Unless every guest's target is all of its memory, the targets leave less than a page per guest unassigned.
-- The host never keeps more of a guest's pages, in memory and in swap, than the balloon leaves the guest.
-- In the plain machine, ballooned pages are never written to swap. The guest never swaps one out, and the host keeps nothing for one, in memory or in swap. For the fast machine, only the count above is proved.
+- Ballooned pages are never written to swap, frame by frame. The guest only writes out frames that are outside the balloon, the host only writes out frames that it holds, and it has dropped a frame, from memory and from swap, before the balloon takes it.
+- A balloon only falls short of its target if it's at its `balloon` limit or has grown at its full `speed`. The host swaps nothing in a tick unless the balloon falls short in that tick, or did in the one before and left pages in the host's swap.
+- Sampling costs a guest at most `--samples` traps in each tick, however large or busy it is.
+- Each read and write of either layer's swap is counted once, and so is each page that the guest writes while the host has it swapped. Every touch that a machine is given finds its page in memory or brings it in, so no fault is missed.
+- A large guest for which the simulator stores less always starts over before it needs the rest, and is then given the same targets again, in the same order.
 
-The rules about targets are proved of the targets that are worked out. That each guest then gets its own is checked in every tick.
+The proofs follow each page through a record that only they keep, and show that the page table, both layers' lists of frames and the counts agree with it. For a guest whose balloon is always large and fast enough, the host keeps no list, and is proved never to swap at all.
+
+The proofs start from a scenario that has been read, and end at each guest's counts. They're about runs that don't panic: indexes, arithmetic and `require` lines that the compiler couldn't prove safe are checked at run time. They take the standard library's claims and parallel loops as given.
+
+src/plain has a plain machine, which is easier to read. It has its own proofs of the minimum, and that ballooned pages are never swapped.
 
 ## What's only tested
 
-- That the fast machine gives the plain one's results, on generated guests and on whole runs.
-- That a guest which stores less of the host's state starts over in time to get the same results. If it didn't, the program would stop with an error.
+- That the fast machine gives the plain one's results, on generated guests and on whole runs. So which page a layer chooses to swap, and which sampled frames trap, is only tested.
+- That starting over gives the same results, which also takes the workload touching the same pages again.
 - The exact targets, the guest's page replacement, and the order of a workload's steps, each against a plain model.
-- The counts of faults, writes and pages swapped twice.
-- That the host never swaps a guest whose balloon is large and fast enough.
-- That sampling costs at most one trap for each sample, and how accurate it is.
+- That the estimates follow real use, and the `used` that they're compared with.
 - Reading scenarios, however they're cut into pieces, renumbering their pages, and printing reports.
-
-Indexes and arithmetic that the compiler couldn't prove safe are checked at run time.

@@ -3,7 +3,8 @@
 //
 // The frames stand in a row of slots, which has three runs: those in use, the free ones from
 // `in_use`, and the balloon from `usable`. The clock's hand goes round the first. A frame has no
-// number, and goes by the name of the page that it holds, or held last.
+// number, and goes by the name of the page that it holds, or held last. It loses that name before
+// the balloon takes it.
 import cpu/simd
 import cpu/simd512
 import ./page_table { Entry, PageTable, Place, max_watched }
