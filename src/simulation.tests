@@ -37,6 +37,19 @@ test "even the highest tax doesn't keep a guest that wakes up starved" {
   expect finished(text, Policy { ..usual, tax: 99 }).targets() == [750, 750]
 }
 
+// Every page is sampled. In the last tick but one, the idler fills the 425 pages that it was left.
+test "a guest that wakes up doesn't overtake its busier twin" {
+  text = """
+    host 1300
+    guest idler memory=1000
+    guest busier memory=1000
+    0..32 busier touch 0..600
+    30..32 idler touch 0..450
+    """
+
+  expect finished(text, Policy { ..usual, samples: 1000 }).targets() == [650, 650]
+}
+
 test "only a run without balloons swaps pages twice" {
   text = "host 600\nguest a memory=1000\n0..10 a random 0..1200 5000"
   with_balloon = finished(text).guests[0].machine
