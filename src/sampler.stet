@@ -98,6 +98,9 @@ pub fn Sampler.end_period(edit self, is_touched: fn(Pages) -> Bool) {
   // A period costs no more traps than the size of the sample.
   claim 0 <= @traps - old @traps <= @size
 
+  // Guests are ranked by their estimates, so one never rises above what the samples showed.
+  claim @estimate <= old @estimate or @estimate * @size_drawn <= @usable * (@traps - old @traps)
+
   for at, slot in @slots {
     invariant @hits + (if @has_freed { @may_trap.size() } else { @slots.size - at }) <= @size
     invariant every n: Int { @armed.has(n) == @may_trap.has(n) }

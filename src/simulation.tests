@@ -50,6 +50,31 @@ test "a guest that wakes up doesn't overtake its busier twin" {
   expect finished(text, Policy { ..usual, samples: 1000 }).targets() == [650, 650]
 }
 
+// Every page is sampled, so a guest's traps are just the frames that it used. The first guest
+// touches some of the pages that the second does, and the third only competes with them.
+test "a twin that has never used more never gets the larger target" (seed: u64) {
+  tax = each(50, 75, 99)
+  var rng = random.new(seed)
+  var text = "host {rng.between(100, 250)}"
+  for name in ["a", "b", "c"] { text += "\nguest {name} memory=100" }
+  var busier = 0
+  for phase in 0..6 {
+    ticks = "{8 * phase}..{8 * phase + 8}"
+    if phase == 0 or rng.chance(0.3) { busier = rng.between(1, 100) }
+    text += "\n{ticks} b touch 0..{busier}\n{ticks} c touch 0..{rng.between(1, 100)}"
+    if rng.chance(0.6) { text += "\n{ticks} a touch 0..{rng.between(1, busier)}" }
+  }
+
+  var simulation = Simulation.new(scenario.parse(text), Policy { ..usual, tax })
+  while not simulation.is_finished() {
+    before = simulation.guests.map(guest => guest.machine.sampler.traps)
+    simulation.run_tick()
+    expect simulation.targets()[0] <= simulation.targets()[1]
+    used = simulation.guests.map(guest => guest.machine.sampler.traps - before[guest.index])
+    if used[0] > used[1] { return }
+  }
+}
+
 test "only a run without balloons swaps pages twice" {
   text = "host 600\nguest a memory=1000\n0..10 a random 0..1200 5000"
   with_balloon = finished(text).guests[0].machine
