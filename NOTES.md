@@ -2,7 +2,7 @@
 
 ## Open questions about the spec
 - **Where do the workloads come from?** The spec names no format, so the program reads a text file of its own design.
-- **Who is "the idler"?** The balancer only knows what it sampled, so the idler is the guest with the lower estimate. Two guests whose real use differs by less than the sampling error can be ranked either way.
+- **Who is "the idler"?** The balancer only knows what it sampled, so the idler is the guest with the lower estimate. That can be the one that's really busier: by the sampling error, for some ticks after their use changes, or while its balloon leaves it too little to show what it would use. The alternative is to rank guests by their real use, which a real host can't see.
 - **What if the minimums add up to more than the host has?** Two of the rules below can't then both hold, so the scenario is refused.
 - **May the host swap in the tick in which a slow balloon catches up?** The guest may then evict a page that the host had already swapped, and to read it back the host may swap another, since the old target still applies. Rule 5 is taken to allow that, as a cost of the earlier shortfall.
 
@@ -18,7 +18,8 @@
 ## Other rules
 - A target is a hard cap. Memory that one guest hasn't touched isn't lent to another, except as the tax lowers its target.
 - A guest counts as fully busy until it's sampled. Its estimate rises at once, and falls by a quarter of the gap in each tick.
-- Only pages outside the balloon are sampled. If all of the samples were used, the guest is credited with twice what the balloon leaves it, up to its memory, since it may be starved.
+- Only pages outside the balloon are sampled. If all of the samples were used, the guest may be starved, so it's credited with twice what the balloon leaves it, up to its memory. Credit is let off the tax, and falls as an estimate does.
+- A guest never gets more credit than one with the same memory, minimum and shares whose estimate is at least as high. So under a very high tax, a guest that wakes up among many such twins may pass only one of them in a tick.
 - A balloon takes the guest's free pages first, and then those that the guest's clock evicts. It deflates at once, whatever its `speed`.
 - If a balloon takes a resident page from a guest that the host has already swapped down to its minimum, the host reads another back to make up for it. That counts as a host fault.
 - The first touch of a page isn't a fault, and every eviction is a write, since pages aren't tracked as clean or dirty.

@@ -20,8 +20,8 @@ A host of 1280.0 MiB, with 2048.0 MiB promised to 4 guests
 
 Memory in MiB, averaged over the ticks
 guest   memory  minimum   used  estimate  target  resident  balloon  host swap
-web      512.0    128.0  126.9     204.0   313.6     302.1    198.4        0.0
-db       512.0    256.0  291.7     315.7   445.9     302.6     66.1        0.0
+web      512.0    128.0  126.9     153.7   313.6     302.1    198.4        0.0
+db       512.0    256.0  291.7     312.1   445.9     302.6     66.1        0.0
 batch    512.0     64.0  118.6     144.3   272.4     210.0    186.7      108.2
 legacy   512.0     64.0   75.2     112.0   248.1     215.1      0.0      296.9
 
@@ -54,7 +54,7 @@ Then see what the balloons and the tax are worth, or watch each tick:
 
 With no file it reads standard input. It exits with 1 for an invalid scenario, 2 for a wrong option or unreadable input, and 3 if output was lost.
 
-In the output, `used` is the different pages that the workload really touched in a tick, and `estimate` is what sampling made of that. `resident` is the host memory that the guest holds. A layer's `faults` are the pages that it read back from its swap, and its `writes` are those that it put there.
+In the output, `used` is the different pages that the workload really touched in a tick, and `estimate` is what sampling made of that, which can't see more than the balloon leaves the guest. `resident` is the host memory that the guest holds. A layer's `faults` are the pages that it read back from its swap, and its `writes` are those that it put there.
 
 ## Scenarios
 
@@ -99,7 +99,7 @@ These are proved of the fast machine in src/, which is the one that the command 
 
 - No guest is pushed below its minimum. Its target is at least that, its balloon leaves it at least that, and while it holds less than that, none of its pages are in the host's swap.
 - The targets never add up to more than the host has, and no guest holds more than its target.
-- Of two guests with the same memory, minimum and shares, the one with the lower estimate never gets the larger target.
+- Of two guests with the same memory, minimum and shares, the one with the lower estimate never gets the larger target. An estimate never rises above what the guest's samples showed.
 - Unless every guest's target is all of its memory, the targets leave less than a page per guest unassigned.
 - Ballooned pages are never written to swap, frame by frame. The guest only writes out frames that are outside the balloon, the host only writes out frames that it holds, and it has dropped a frame, from memory and from swap, before the balloon takes it.
 - A balloon only falls short of its target if it's at its `balloon` limit or has grown at its full `speed`. The host swaps nothing in a tick unless the balloon falls short in that tick, or did in the one before and left pages in the host's swap.

@@ -15,6 +15,7 @@ pub fn figures(machine: Machine) -> List<Int> {
     machine.backing.faults,
     machine.backing.swap_outs,
     machine.sampler.estimate,
+    machine.sampler.credit,
     machine.sampler.traps,
   ]
 }
@@ -32,6 +33,7 @@ pub fn plain_figures(machine: plain.Machine) -> List<Int> {
     machine.backing.faults,
     machine.backing.swap_outs,
     machine.sampler.estimate,
+    machine.sampler.credit,
     machine.sampler.traps,
   ]
 }

@@ -9,13 +9,14 @@ import random
 import cpu/simd
 import cpu/simd512
 import ./backing { Backing }
+import ./credit { Usage }
 import ./kernel { Kernel }
 import ./lineup { Detail, Lineup }
 import ./page_table { Entry, PageTable, Place, group_size, max_watched }
 import ./pages { Page, Pages, lookahead, max_pages }
 import ./roster
 import ./sampler { SampleSize, Sampler }
-import ./targets { Contract, Demand }
+import ./targets { Contract }
 
 // What a guest's balloon driver can do. A guest with no driver has a `max_size` of 0.
 pub data Driver { max_size: Pages = max_pages, pages_per_tick: Pages = max_pages }
@@ -221,7 +222,9 @@ pub fn Machine.in_full_detail(self) -> Machine {
 
 pub fn Machine.target(self) -> Pages { @backing.limit }
 
-pub fn Machine.demand(self) -> Demand { Demand { contract: @contract, active: @sampler.estimate } }
+pub fn Machine.usage(self) -> Usage {
+  Usage { contract: @contract, estimate: @sampler.estimate, credit: @sampler.credit }
+}
 
 // Moves the balloon as far toward the target as its driver allows. The host swaps out the rest.
 pub simd fn Machine.set_target(edit self, target: Pages) {

@@ -29,7 +29,7 @@ const idle_and_busy_summary = """
   Memory in MiB, averaged over the ticks
   guest  memory  minimum  used  estimate  target  resident  balloon  host swap
   idle      2.0      0.5   0.0       1.0     1.3       0.0      0.7        0.0
-  busy      2.0      0.0   2.0       2.0     1.7       1.7      0.3        0.0
+  busy      2.0      0.0   2.0       1.8     1.7       1.7      0.3        0.0
 
   Paging, in pages
   guest  touches  traps  guest faults  guest writes  host faults  host writes  swapped twice
@@ -84,7 +84,7 @@ test "the tax and the sample's size can be set" with scenarios {
   with_tool(() => {
     // In the last tick the busy guest still has half of the host, and 7 of its touches trap.
     rows = run_command("--timeline --tax 0 --samples 7", input: idle_and_busy).stdout.lines()
-    expect rows[8].starts_with("3,busy,512,512,384,384,128,0,512,7,")
+    expect rows[8].starts_with("3,busy,512,424,384,384,128,0,512,7,")
   })
 }
 

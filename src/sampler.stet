@@ -23,6 +23,7 @@ pub type Sampler {
   armed: BitSet = BitSet.new(),  // Once a frame is freed, the slots whose frames may still trap.
   hits: Pages = 0,
   pub readonly estimate: Pages,
+  pub readonly credit: Pages,  // The estimate, with an allowance for a guest that may be starved.
   pub readonly traps: Int = 0,
   may_trap: ProofOnly<SpecSet<Int>> = proof_only(SpecSet<Int>()),  // `armed`, for proofs to count.
 }
@@ -40,7 +41,7 @@ pub spec fn Sampler.is_between_periods(self) -> Bool {
 
 // A guest counts as fully busy until it has been sampled.
 pub fn Sampler.new(memory: Pages, size: SampleSize, take rng: random.Rng) -> Sampler {
-  Sampler { memory, size, rng, estimate: memory }
+  Sampler { memory, size, rng, estimate: memory, credit: memory }
 }
 
 // Picks one frame from each of `size` equal stretches of the frames outside the balloon. That never
@@ -114,17 +115,17 @@ pub fn Sampler.end_period(edit self, is_touched: fn(Pages) -> Bool) {
     if not @has_freed or @armed.remove(slot) { @hits += Int(is_touched(slot)) }
   }
 
-  @estimate = smoothed(@estimate, observed(@hits, @size_drawn, @usable, @memory))
+  observed = part(@usable, @hits, @size_drawn)
+  @estimate = smoothed(@estimate, observed)
+
+  // A guest that used all that it had may have wanted more, which no sample can show. It's credited
+  // with twice as much, or else the tax would treat the memory that it's starved of as idle.
+  @credit =
+    smoothed(@credit, if @hits == @size_drawn { min(2 * @usable, @memory) } else { observed })
   @traps += @hits
   @hits = 0
   @has_freed = false
   @slots.clear()
-}
-
-// A guest that used all that it had may have wanted more, which no sample can show. It's credited
-// with twice as much, or else the tax would treat the memory that it's starved of as idle.
-fn observed(hits: Pages, drawn: Pages, usable: Pages, memory: Pages) -> Pages {
-  if hits == drawn { min(2 * usable, memory) } else { part(usable, hits, drawn) }
 }
 
 fn part(whole: Pages, numerator: Pages, denominator: Pages) -> Pages {

@@ -50,5 +50,5 @@ test "a guest that uses all that the balloon leaves it is credited with twice th
   (busy, expected) = each((200, 400), (198, 198))
   var sampler = Sampler.new(1000, 100, random.new(1))
   for _ in 0..30 { sampler.run_period(number => number < busy, balloon: 800) }
-  expect sampler.estimate == expected
+  expect (sampler.estimate, sampler.credit) == (busy, expected)
 }

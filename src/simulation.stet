@@ -2,12 +2,13 @@
 // down to them, and samples the guests while their workloads run.
 import parallel
 import random
+import ./credit
 import ./machine { Driver, Machine }
 import ./pages { Pages }
 import ./sampler { SampleSize }
 import ./scenario { Scenario }
 import ./schedule
-import ./targets { Demand, Tax }
+import ./targets { Tax }
 import ./workload { Workload }
 
 pub data Policy { tax: Tax, samples: SampleSize, seed: u64, has_balloons: Bool }
@@ -99,7 +100,8 @@ pub fn Simulation.run_tick(edit self) {
   claim @host - @guests.sum(guest => guest.machine.target()) < @guests.size
     or every guest in @guests { guest.machine.target() == guest.machine.contract.memory }
 
-  new_targets = targets.divide(@host, @guests.map(guest => guest.machine.demand()), @policy.tax)
+  demands = credit.demands(@guests.map(guest => guest.machine.usage()))
+  new_targets = targets.divide(@host, demands, @policy.tax)
   for edit guest in @guests { guest.workload.advance_to(@ticks_done) }
   run_guests(edit @guests, new_targets)
   @ticks_done += 1

@@ -182,8 +182,8 @@ fn checked_run(declarations: Str, lines: [Text], page_count: Pages, seed: u64) -
 
   while not simulation.is_finished() {
     tick = simulation.ticks_done
-    plain_targets =
-      targets.divide(plan.host, models.map(model => model.machine.demand()), usual.tax)
+    demands = credit.demands(models.map(model => model.machine.usage()))
+    plain_targets = targets.divide(plan.host, demands, usual.tax)
     simulation.run_tick()
     expect simulation.targets() == plain_targets
     for index, guest in simulation.guests {

@@ -5,11 +5,12 @@
 // the fast one in the folder above.
 import random
 import ./backing { Backing }
+import ../credit { Usage }
 import ./kernel { Kernel }
 import ../machine { Driver }
 import ../pages { Frame, Page, Pages }
 import ./sampler { SampleSize, Sampler }
-import ../targets { Contract, Demand }
+import ../targets { Contract }
 
 pub type Machine {
   pub readonly contract: Contract,
@@ -50,7 +51,9 @@ pub fn Machine.new(
 
 pub fn Machine.target(self) -> Pages { @backing.limit }
 
-pub fn Machine.demand(self) -> Demand { Demand { contract: @contract, active: @sampler.estimate } }
+pub fn Machine.usage(self) -> Usage {
+  Usage { contract: @contract, estimate: @sampler.estimate, credit: @sampler.credit }
+}
 
 // Moves the balloon as far toward the target as its driver allows. The host swaps out the rest.
 pub fn Machine.set_target(edit self, target: Pages) {

@@ -18,12 +18,13 @@ pub type Sampler {
   armed: BitSet = BitSet.new(),  // The frames of the sample that haven't trapped yet.
   hits: Pages = 0,
   pub readonly estimate: Pages,
+  pub readonly credit: Pages,  // The estimate, with an allowance for a guest that may be starved.
   pub readonly traps: Int = 0,
 }
 
 // A guest counts as fully busy until it has been sampled.
 pub fn Sampler.new(memory: Pages, size: SampleSize, take rng: random.Rng) -> Sampler {
-  Sampler { memory, size, rng, estimate: memory }
+  Sampler { memory, size, rng, estimate: memory, credit: memory }
 }
 
 // Picks one frame from each of `size` equal stretches of the frames outside the balloon. That never
@@ -47,16 +48,19 @@ pub inline fn Sampler.touch(edit self, frame: Frame) {
 
 pub fn Sampler.end_period(edit self) {
   @estimate = smoothed(@estimate, @observed())
+  @credit = smoothed(@credit, @credited())
   @traps += @hits
   @hits = 0
   for frame in @sample { @armed.remove(Int(frame)) }
   @sample.clear()
 }
 
+fn Sampler.observed(self) -> Pages { part(@usable, @hits, @sample.size) }
+
 // A guest that used all that it had may have wanted more, which no sample can show. It's credited
 // with twice as much, or else the tax would treat the memory that it's starved of as idle.
-fn Sampler.observed(self) -> Pages {
-  if @hits == @sample.size { min(2 * @usable, @memory) } else { part(@usable, @hits, @sample.size) }
+fn Sampler.credited(self) -> Pages {
+  if @hits == @sample.size { min(2 * @usable, @memory) } else { @observed() }
 }
 
 fn part(whole: Pages, numerator: Pages, denominator: Pages) -> Pages {

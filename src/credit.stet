@@ -1,0 +1,69 @@
+// Decides how many of each guest's pages are let off the tax on idle memory.
+//
+// A guest that may be starved asks for more credit than its samples showed. That's only a guess, so
+// it mustn't put the guest ahead of a twin, one with the same contract, that was seen to use more.
+import ./pages { Pages }
+import ./targets { Contract, Demand }
+
+// What the sampler has found of a guest.
+pub data Usage { contract: Contract, estimate: Pages, credit: Pages }
+
+pub spec fn Usage.is_idler_twin_of(self, other: Usage) -> Bool {
+  @contract == other.contract and @estimate <= other.estimate
+}
+
+// Gives each guest the least credit among itself and the twins that are at least as busy.
+pub fn demands(usages: [Usage]) -> List<Demand> {
+  claim result.size == usages.size
+  claim every i, usage in usages { result[i].contract == usage.contract }
+  claim every i, idler in usages {
+    every j, busier in usages {
+      if idler.is_idler_twin_of(busier) { result[i].active <= result[j].active }
+    }
+  }
+
+  // A guest's credit is only cut for the sake of such a twin, and never raised.
+  claim every i, usage in usages {
+    result[i].active <= usage.credit
+      and usages.any(twin => usage.is_idler_twin_of(twin) and result[i].active == twin.credit)
+  }
+
+  var order = List.filled_by(usages.size, at => at)
+  order.sort_by(at => usages[at].rank())
+  var all = usages.map(usage => Demand { contract: usage.contract, active: usage.credit })
+  prove every a in 0..order.size {
+    every b in a + 1..order.size { order[a] != order[b] }
+  }
+
+  prove every a in 0..order.size {
+    every b in a..order.size { usages[order[a]].rank() <= usages[order[b]].rank() }
+  }
+
+  prove every i in 0..usages.size { order.has(i) }
+  for place in 1..order.size {
+    invariant every later in place..order.size {
+      all[order[later]].active == usages[order[later]].credit
+    }
+
+    invariant every i, usage in usages { all[i].active <= usage.credit }
+    invariant every a in 0..min(place, order.size) {
+      every b in 0..min(place, order.size) {
+        if usages[order[a]].is_idler_twin_of(usages[order[b]]) {
+          all[order[a]].active <= all[order[b]].active
+        }
+      }
+    }
+
+    (busier, idler) = (order[place - 1], order[place])
+    if usages[busier].contract == usages[idler].contract {
+      all[idler].active = min(all[idler].active, all[busier].active)
+    }
+  }
+
+  all
+}
+
+// Puts twins together, with the busiest first. Of equally busy ones, the least credit comes first.
+fn Usage.rank(self) -> (Int, Int, Int, Int, Int) {
+  (@contract.memory, @contract.minimum, @contract.shares, -@estimate, @credit)
+}

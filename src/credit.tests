@@ -1,0 +1,15 @@
+fn usage(estimate: Pages, credit: Pages, memory: Pages = 1000) -> Usage {
+  Usage { contract: Contract { memory, minimum: 1, shares: 1 }, estimate, credit }
+}
+
+fn credits(usages: [Usage]) -> List<Pages> { demands(usages).map(demand => demand.active) }
+
+test "a starved guest's credit stops at that of a busier twin" {
+  expect credits([usage(425, 850), usage(600, 600), usage(100, 100)]) == [600, 600, 100]
+  expect credits([usage(425, 850), usage(425, 425)]) == [425, 425]
+}
+
+test "an idler twin, or a busier guest with another contract, doesn't hold it back" {
+  expect credits([usage(425, 850), usage(424, 424)]) == [850, 424]
+  expect credits([usage(425, 850), usage(600, 600, memory: 999)]) == [850, 600]
+}
