@@ -54,6 +54,14 @@ test "a late balloon costs the host a write, to read back a page that the guest 
   expect machine.backing.swap_outs == 41
 }
 
+test "the host doesn't swap for a late balloon if the target has risen" {
+  var machine = full_machine(Driver { pages_per_tick: 40 })
+  machine.set_target(1)
+  expect machine.swap_outs() == (40, 59)
+  machine.set_target(30)
+  expect machine.kernel.usable == 30 and machine.swap_outs() == (70, 59)
+}
+
 test "a higher target deflates the balloon at once" {
   var machine = full_machine(Driver { pages_per_tick: 10 })
   for _ in 0..4 { machine.set_target(60) }
