@@ -248,6 +248,9 @@ pub simd fn Machine.set_target(edit self, target: Pages) {
     @backing.swap_outs == old @backing.swap_outs
   }
 
+  // Nothing is swapped out of a guest that holds less than its target.
+  claim if old @backing.resident < target { @backing.swap_outs == old @backing.swap_outs }
+
   growth = @balloon_growth(target)
   if growth < 0 { @kernel.deflate(-growth) } else { @inflate(growth) }
   @backing.set_limit(target, edit @table)

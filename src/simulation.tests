@@ -103,7 +103,7 @@ fn SmallGuest.lines(self, name: Str) -> Text {
     """
 }
 
-test "the guests fit in the host, and keep their minimums" (
+test "the guests fit in the host, keep their minimums, and are only swapped at their targets" (
   guests: SmallGuests,
   spare: Few,
   tax: Tax,
@@ -113,6 +113,7 @@ test "the guests fit in the host, and keep their minimums" (
   for index, guest in guests { text += "\n{guest.lines("g{index}")}" }
   var simulation = Simulation.new(scenario.parse(text), Policy { ..usual, tax, samples: 5 })
   while not simulation.is_finished() {
+    before = simulation.guests.map(guest => guest.machine.backing)
     simulation.run_tick()
     expect simulation.targets().sum() <= host
     expect simulation.guests.sum(guest => guest.machine.backing.resident) <= host
@@ -121,6 +122,9 @@ test "the guests fit in the host, and keep their minimums" (
       minimum = 1 + guests[index].minimum
       expect machine.target() >= minimum and machine.kernel.usable >= minimum
       expect machine.backing.resident >= minimum or machine.backing.swapped() == 0
+      if max(before[index].resident, machine.backing.resident) < machine.target() {
+        expect machine.backing.swap_outs == before[index].swap_outs
+      }
     }
   }
 
