@@ -4,14 +4,14 @@
 - **Where do the workloads come from?** The spec names no format, so the program reads a text file of its own design.
 - **Who is "the idler"?** The balancer only knows what it sampled, so the idler is the guest with the lower estimate. That can be the one that's really busier: by the sampling error, for some ticks after their use changes, or while its balloon leaves it too little to show what it would use. The alternative is to rank guests by their real use, which a real host can't see.
 - **What if the minimums add up to more than the host has?** Two of the rules below can't then both hold, so the scenario is refused.
-- **May the host swap in the tick in which a slow balloon catches up?** The guest may then evict a page that the host had already swapped, and to read it back the host may swap another, since the old target still applies. Rule 5 is taken to allow that, as a cost of the earlier shortfall.
+- **May the host swap in the tick in which a slow balloon catches up?** The guest may then evict a page that the host had already swapped, and if it holds all of its target, the host has to swap another to read that one back. Rule 5 is taken to allow that, as a cost of the earlier shortfall. The alternative is to let the guest go a page over its target.
 
 ## Rules that must always hold
 1. No guest is pushed below its guaranteed minimum: not by its target, not by its balloon, and not by the host's swapping.
 2. The targets never add up to more than the host has, and no guest holds more than its target.
 3. Of two otherwise equal guests, the idler never gets the larger target.
 4. Ballooned pages are never written to swap, by the guest or by the host.
-5. The host swaps only when the balloon couldn't do the job.
+5. The host swaps only when the balloon couldn't do the job, and never a guest that holds less than its target.
 6. Sampling is cheap: it costs a fixed number of traps, however large or busy the guest is.
 7. Every fault, and every page that's swapped twice, is counted once.
 

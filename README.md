@@ -29,11 +29,11 @@ Paging, in pages
 guest      touches  traps  guest faults  guest writes  host faults  host writes  swapped twice
 web      6,499,712  2,123        99,245       550,864            0            0              0
 db      15,000,000  3,660        30,970        30,970            0            0              0
-batch    6,514,688  2,068             3        43,810       55,328       78,770         22,064
+batch    6,514,688  2,068             3        43,810       55,327       78,772         22,064
 legacy   3,812,992    869        13,926        22,118      105,786      185,860         13,130
-(all)   31,827,392  8,720       144,144       647,762      161,114      264,630         35,194
+(all)   31,827,392  8,720       144,144       647,762      161,113      264,632         35,194
 
-Pages read from or written to swap: 1,217,650
+Pages read from or written to swap: 1,217,651
 Pages needlessly swapped twice: 35,194, which wasted 5.78% of that traffic
 Touches that trapped for sampling: 0.03%
 ```
@@ -102,7 +102,7 @@ These are proved of the fast machine in src/, which is the one that the command 
 - Of two guests with the same memory, minimum and shares, the one with the lower estimate never gets the larger target. An estimate never rises above what the guest's samples showed.
 - Unless every guest's target is all of its memory, the targets leave less than a page per guest unassigned.
 - Ballooned pages are never written to swap, frame by frame. The guest only writes out frames that are outside the balloon, the host only writes out frames that it holds, and it has dropped a frame, from memory and from swap, before the balloon takes it.
-- A balloon only falls short of its target if it's at its `balloon` limit or has grown at its full `speed`. The host swaps nothing in a tick unless the balloon falls short in that tick, or did in the one before and left pages in the host's swap.
+- A balloon only falls short of its target if it's at its `balloon` limit or has grown at its full `speed`. The host swaps nothing in a tick unless the balloon falls short in that tick, or did in the one before and left pages in the host's swap. Setting a target makes the host swap nothing of a guest that holds less than that.
 - Sampling costs a guest at most `--samples` traps in each tick, however large or busy it is.
 - Each read and write of either layer's swap is counted once, and so is each page that the guest writes while the host has it swapped. Every touch that a machine is given finds its page in memory or brings it in, so no fault is missed.
 - A large guest for which the simulator stores less always starts over before it needs the rest, and is then given the same targets again, in the same order.
@@ -116,6 +116,7 @@ src/plain has a plain machine, which is easier to read. It has its own proofs of
 ## What's only tested
 
 - That the fast machine gives the plain one's results, on generated guests and on whole runs. So which page a layer chooses to swap, and which sampled frames trap, is only tested.
+- That a guest's own touches only make the host swap once the guest holds all of its target.
 - That starting over gives the same results, which also takes the workload touching the same pages again.
 - The exact targets, the guest's page replacement, and the order of a workload's steps, each against a plain model.
 - That the estimates follow real use, and the `used` that they're compared with.

@@ -384,7 +384,8 @@ pub inline fn Backing.discard(edit self, frame: Page, edit table: PageTable) {
       and has_followed(other, self, table, old self, old table)
   }
 
-  claim @resident >= old @resident - 1 and @swapped() <= old @swapped()
+  claim old @resident - 1 <= @resident <= old @resident and @swapped() <= old @swapped()
+  claim if old @place(frame) is :memory and old @resident > @minimum { @resident < old @resident }
   claim @backed == old @backed - 1 and @swap_outs == old @swap_outs
 
   var position: Pages = @lineup.position_of(frame, @resident) else @resident
@@ -425,8 +426,10 @@ pub simd fn Backing.discard_evicted(edit self, frames: [Page], edit table: PageT
   claim @backed == old @backed - frames.size
   claim @guest_writes.all == old @guest_writes.all + frames.size
   claim @guest_writes.twice == old @guest_writes.twice + result
-  claim @resident >= old @resident - frames.size and @swapped() <= old @swapped()
-  claim if old @swapped() == 0 or old @backed <= @limit { @swap_outs == old @swap_outs }
+  claim old @resident - frames.size <= @resident <= old @resident and @swapped() <= old @swapped()
+  claim if old @swapped() == 0 or old @backed <= @limit or old @resident < @limit {
+    @swap_outs == old @swap_outs
+  }
 
   if @lineup.detail is :counts and @swapped() == 0 {
     @note_guest_writes(frames.size)
@@ -439,7 +442,7 @@ pub simd fn Backing.discard_evicted(edit self, frames: [Page], edit table: PageT
   for frame in frames { @lineup.prefetch_first(frame) }
   for frame in frames { @lineup.prefetch_second(frame) }
   for at, frame in frames {
-    invariant @resident >= old @resident - at and @swapped() <= old @swapped()
+    invariant old @resident - at <= @resident <= old @resident and @swapped() <= old @swapped()
     invariant @guest_writes.all == old @guest_writes.all + at
     invariant table.size() == old table.size() and @backed == old @backed - at
     invariant every other: Page {

@@ -251,6 +251,8 @@ pub simd fn Machine.set_target(edit self, target: Pages) {
   // Nothing is swapped out of a guest that holds less than its target.
   claim if old @backing.resident < target { @backing.swap_outs == old @backing.swap_outs }
 
+  // A higher target applies at once, since the balloon may make the host read pages back.
+  if target > @target() { @backing.set_limit(target, edit @table) }
   growth = @balloon_growth(target)
   if growth < 0 { @kernel.deflate(-growth) } else { @inflate(growth) }
   @backing.set_limit(target, edit @table)
@@ -274,12 +276,17 @@ inline fn Machine.inflate(edit self, count: Pages) {
     @backing.swap_outs == old @backing.swap_outs
   }
 
+  claim @backing.resident <= old @backing.resident
+  claim if old @backing.resident < @target() { @backing.swap_outs == old @backing.swap_outs }
+
   goal = @kernel.usable - count
   @give_to_balloon(min(count, @kernel.usable - @backing.backed))
   while @kernel.usable > goal and not @kernel.is_full() {
     invariant @is_settled() and @backing.can_discard(@kernel.usable - goal)
     invariant goal <= @kernel.usable <= goal + count
     invariant @kernel.usable == goal or @kernel.usable == @backing.backed
+    invariant @backing.resident <= old @backing.resident
+    invariant if old @backing.resident < @target() { @backing.swap_outs == old @backing.swap_outs }
     invariant if old @backing.swapped() == 0 { @backing.swapped() == 0 }
     invariant if old @backing.swapped() == 0 or (old self).has_reached_target() {
       @backing.swap_outs == old @backing.swap_outs
@@ -293,6 +300,8 @@ inline fn Machine.inflate(edit self, count: Pages) {
     invariant @is_settled() and @backing.can_discard(@kernel.usable - goal)
     invariant goal <= @kernel.usable <= goal + count
     invariant @kernel.usable == goal or @kernel.usable == @backing.backed
+    invariant @backing.resident <= old @backing.resident
+    invariant if old @backing.resident < @target() { @backing.swap_outs == old @backing.swap_outs }
     invariant if old @backing.swapped() == 0 { @backing.swapped() == 0 }
     invariant if old @backing.swapped() == 0 or (old self).has_reached_target() {
       @backing.swap_outs == old @backing.swap_outs

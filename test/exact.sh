@@ -26,7 +26,7 @@ for guest in full none over slow floor small; do
   echo "10..16 $guest random 0..1900M 200000"
 done >> guests
 printf '18 over free 0..900M\n18 slow free 100M..1G\n' >> guests
-check '957310071 13191' guests
+check '1122225020 13191' guests
 check '3267808481 12749' guests --no-balloons --seed 2
 
 # A trace of many pieces, in which one guest's pages lie together and the other's are scattered.

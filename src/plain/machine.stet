@@ -60,6 +60,8 @@ pub fn Machine.set_target(edit self, target: Pages) {
   require @contract.minimum <= target <= @contract.memory
   claim @target() == target and @kernel.usable >= target
 
+  // A higher target applies at once, since the balloon may make the host read pages back.
+  if target > @target() { @backing.set_limit(target) }
   wanted = min(@contract.memory - target, @driver.max_size)
   if wanted < @kernel.balloon() {
     @kernel.deflate(@kernel.balloon() - wanted)
