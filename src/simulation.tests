@@ -1,3 +1,4 @@
+import tasks
 import ./comparing
 import ./pages { Page }
 import ./plain/machine as plain
@@ -87,6 +88,14 @@ test "a workload touches the same pages under every policy" {
   text = "host 600\nguest a memory=1000\n0..10 a random 0..1200 1000"
   other = Policy { ..usual, tax: 0, samples: 7, has_balloons: false }
   expect finished(text).guests[0].machine.used == finished(text, other).guests[0].machine.used
+}
+
+test "a huge guest with a small workload is simulated in little memory" {
+  driver = each("", "balloon=0", "speed=1M")
+  last_step = each("touch 0", "free 0")
+  text = "host 15T\nguest a memory=15T {driver}\n0..3 a touch 0..10\n0..3 a {last_step}"
+  expect tasks.isolated(limits: tasks.Limits { memory: 1 << 20 }, () => finished(text).ticks_done)
+    == 3
 }
 
 type Few = Int where 0 <= it <= 12
