@@ -329,7 +329,7 @@ inline fn Machine.give_to_balloon(edit self, count: Pages) {
 pub fn Machine.begin_period(edit self) {
   proved require @sampler.is_between_periods()
 
-  @sampler.begin_period(@kernel.usable)
+  @sampler.begin_period(@kernel.usable, @footprint.page_count)
 }
 
 // All the period's touches have to be of pages from `from` up to `to`.

@@ -18,7 +18,7 @@ pub type Sampler {
   rng: random.Rng,
   usable: Pages = 0,  // How many frames the sample was drawn from.
   size_drawn: Pages = 0,
-  slots: List<u32> = [],  // Every slot of the kernel's that a frame of the sample has been in.
+  slots: List<u32> = [],  // Every slot that a frame of the sample which may trap has been in.
   has_freed: Bool = false,
   armed: BitSet = BitSet.new(),  // Once a frame is freed, the slots whose frames may still trap.
   hits: Pages = 0,
@@ -46,7 +46,10 @@ pub fn Sampler.new(memory: Pages, size: SampleSize, take rng: random.Rng) -> Sam
 
 // Picks one frame from each of `size` equal stretches of the frames outside the balloon. That never
 // picks a frame twice, and is more accurate than free picks when the busy frames lie together.
-pub fn Sampler.begin_period(edit self, usable: Pages) {
+//
+// A workload of `page_count` pages fills no more slots than that. Picks beyond them can't trap, and
+// aren't kept, so that `armed` doesn't grow with memory that the guest was only promised.
+pub fn Sampler.begin_period(edit self, usable: Pages, page_count: Pages) {
   proved require @is_between_periods()
 
   @usable = usable
@@ -54,7 +57,8 @@ pub fn Sampler.begin_period(edit self, usable: Pages) {
   var start = 0
   for stretch in 0..@size_drawn {
     end = part(usable, stretch + 1, @size_drawn)
-    @slots.push(u32(@rng.between(start, end - 1)))
+    slot = @rng.between(start, end - 1)
+    if slot < page_count { @slots.push(u32(slot)) }
     start = end
   }
 }

@@ -1,6 +1,6 @@
 // Runs one period, in which the guest touches each frame that `is_busy` picks.
 fn Sampler.run_period(edit self, is_busy: fn(Int) -> Bool, balloon: Pages = 0) {
-  @begin_period(@memory - balloon)
+  @begin_period(@memory - balloon, @memory)
   @end_period(slot => is_busy(slot))
 }
 
