@@ -99,7 +99,7 @@ These are proved of the fast machine in src/, which is the one that the command 
 
 - No guest is pushed below its minimum. Its target is at least that, its balloon leaves it at least that, and while it holds less than that, none of its pages are in the host's swap.
 - The targets never add up to more than the host has, and no guest holds more than its target.
-- Of two guests with the same memory, minimum and shares, the one with the lower estimate never gets the larger target. An estimate never rises above what the guest's samples showed.
+- Of two guests with the same memory, minimum and shares, the one with the lower estimate never gets the larger target. An estimate is never below what the latest samples showed, and never rises above that: the share of them that trapped, of the memory outside the balloon.
 - Unless every guest's target is all of its memory, the targets leave less than a page per guest unassigned.
 - Ballooned pages are never written to swap, frame by frame. The guest only writes out frames that are outside the balloon, the host only writes out frames that it holds, and it has dropped a frame, from memory and from swap, before the balloon takes it.
 - A balloon only falls short of its target if it's at its `balloon` limit or has grown at its full `speed`. The host swaps nothing in a tick unless the balloon falls short in that tick, or did in the one before and left pages in the host's swap. Setting a target makes the host swap nothing of a guest that holds less than that.

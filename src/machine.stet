@@ -329,6 +329,10 @@ inline fn Machine.give_to_balloon(edit self, count: Pages) {
 pub fn Machine.begin_period(edit self) {
   proved require @sampler.is_between_periods()
 
+  // The estimate will be a share of just the frames that are outside the balloon.
+  claim @sampler.usable == @kernel.usable
+    and @sampler.size_drawn == min(@sampler.size, @kernel.usable)
+
   @sampler.begin_period(@kernel.usable, @footprint.page_count)
 }
 

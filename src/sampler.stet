@@ -16,8 +16,8 @@ pub type Sampler {
   memory: Pages,
   pub readonly size: SampleSize,
   rng: random.Rng,
-  usable: Pages = 0,  // How many frames the sample was drawn from.
-  size_drawn: Pages = 0,
+  pub readonly usable: Pages = 0,  // How many frames the sample was drawn from.
+  pub readonly size_drawn: Pages = 0,
   slots: List<u32> = [],  // Every slot that a frame of the sample which may trap has been in.
   has_freed: Bool = false,
   armed: BitSet = BitSet.new(),  // Once a frame is freed, the slots whose frames may still trap.
@@ -105,6 +105,9 @@ pub fn Sampler.end_period(edit self, is_touched: fn(Pages) -> Bool) {
 
   // Guests are ranked by their estimates, so one never rises above what the samples showed.
   claim @estimate <= old @estimate or @estimate * @size_drawn <= @usable * (@traps - old @traps)
+
+  // Nor is it ever below that, rounded down, so a busy guest can't pass for an idle one.
+  claim (@estimate + 1) * @size_drawn > @usable * (@traps - old @traps)
 
   for at, slot in @slots {
     invariant @hits + (if @has_freed { @may_trap.size() } else { @slots.size - at }) <= @size
