@@ -480,13 +480,6 @@ pub simd fn Backing.set_limit(edit self, limit: Pages, edit table: PageTable) {
   claim @swap_outs - old @swap_outs == old @resident - @resident and @backed == old @backed
 
   while @resident > limit {
-    invariant every frame: Page {
-      @holds(frame) == (old self).holds(frame)
-        and has_followed(frame, self, table, old self, old table)
-    }
-
-    invariant @swap.writes == @swap_outs
-
     count = min(@resident - limit, batch_size)
     var positions = [u32(0); batch_size]
     for at in 0..count {
@@ -507,8 +500,6 @@ pub simd fn Backing.set_limit(edit self, limit: Pages, edit table: PageTable) {
     for at, position in positions[..count] {
       invariant @lineup.lists(@in_memory, @swap.pages, @resident, @backed)
       invariant @swap.pages.size() == @backed - @resident and @swap.reads == @faults
-      invariant @swap.writes == old @swap_outs + old @resident - @resident
-        and table.size() == old table.size()
       invariant every frame: Page { not (@in_memory.has(frame) and @swap.has(frame)) }
       invariant every frame: Page {
         @holds(frame) == (old self).holds(frame)

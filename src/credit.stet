@@ -31,21 +31,14 @@ pub fn demands(usages: [Usage]) -> List<Demand> {
   var order = List.filled_by(usages.size, at => at)
   order.sort_by(at => usages[at].rank())
   var all = usages.map(usage => Demand { contract: usage.contract, active: usage.credit })
-  prove every a in 0..order.size {
-    every b in a + 1..order.size { order[a] != order[b] }
-  }
-
-  prove every a in 0..order.size {
-    every b in a..order.size { usages[order[a]].rank() <= usages[order[b]].rank() }
-  }
-
-  prove every i in 0..usages.size { order.has(i) }
   for place in 1..order.size {
     invariant every later in place..order.size {
       all[order[later]].active == usages[order[later]].credit
     }
 
     invariant every i, usage in usages { all[i].active <= usage.credit }
+
+    // The guests that are done are in the right order among themselves.
     invariant every a in 0..min(place, order.size) {
       every b in 0..min(place, order.size) {
         if usages[order[a]].is_idler_twin_of(usages[order[b]]) {

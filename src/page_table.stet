@@ -388,7 +388,6 @@ pub inline fn PageTable.look_up(self, group: [Page]) -> Lookup {
     for k in 0..lanes { pages[k] = u32(group[row * lanes + k]) }
     for k in 0..lanes { indexes[row][k] = pages[k] / entries_per_word }
     for k in 0..lanes { words[row][k] = @words[Int(indexes[row][k])] }
-    spec (earlier_places, earlier_marks) = (places, marks)
     prove every k in 0..lanes { pages[k] == u32(group[row * lanes + k]) }
     prove every k in 0..lanes { indexes[row][k] == word_of(group[row * lanes + k]) }
     prove every k in 0..lanes {
@@ -396,10 +395,6 @@ pub inline fn PageTable.look_up(self, group: [Page]) -> Lookup {
     }
 
     for k in 0..lanes {
-      invariant every done in 0..row {
-        places[done] == earlier_places[done] and marks[done] == earlier_marks[done]
-      }
-
       invariant every j in 0..k {
         page = group[row * lanes + j]
         (places[row][j] == watched) == (@place(page) is :window)
@@ -479,8 +474,6 @@ pub inline fn PageTable.mark_hits(edit self, group: [Page], lookup: Lookup) {
   claim every page: Page { @place(page) is :memory or @entry(page) == old @entry(page) }
 
   for row in 0..rows {
-    invariant @differs_by_hits(old self)
-
     var marked = [u32(0); lanes]
     for k in 0..lanes { marked[k] = lookup.words[row][k] | lookup.marks[row][k] }
     for k in 0..lanes { @words[Int(lookup.indexes[row][k])] = marked[k] }

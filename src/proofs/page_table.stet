@@ -41,7 +41,6 @@ proof fn same_place(word: u32, other: u32, page: Page) {
 
   (a, b) = (entry_in(word, page).bits(), entry_in(other, page).bits())
   prove a & place_bits == b & place_bits by bits
-  prove a & place_bits != no_frame or a & referenced_bit == b & referenced_bit by bits
 }
 
 spec fn PageTable.has_words_like(self, other: PageTable) -> Bool {
