@@ -2,6 +2,7 @@
 
 ## Open questions about the spec
 - **Where do the workloads come from?** The spec names no format, so the program reads a text file of its own design.
+- **Should a run start at the first tick that's named?** It starts at 0 and simulates every tick, so a trace whose ticks are Unix times takes a quarter of an hour or more to reach its first line. Starting later would change the averages, and the estimates that the guests begin with.
 - **Who is "the idler"?** The balancer only knows what it sampled, so the idler is the guest with the lower estimate. That can be the one that's really busier: by the sampling error, for some ticks after their use changes, or while its balloon leaves it too little to show what it would use. The alternative is to rank guests by their real use, which a real host can't see.
 - **What if the minimums add up to more than the host has?** Two of the rules below can't then both hold, so the scenario is refused.
 - **May the host swap in the tick in which a slow balloon catches up?** The guest may then evict a page that the host had already swapped, and if it holds all of its target, the host has to swap another to read that one back. Rule 5 is taken to allow that, as a cost of the earlier shortfall. The alternative is to let the guest go a page over its target.

@@ -52,7 +52,7 @@ Then see what the balloons and the tax are worth, or watch each tick:
 | `--no-balloons` | | Reclaims only by host swapping. |
 | `--timeline` | | Prints a row of CSV for each guest in each tick, in pages, in place of the summary. |
 
-With no file it reads standard input. It exits with 1 for an invalid scenario, 2 for a wrong option or unreadable input, and 3 if output was lost.
+With no file it reads standard input. It exits with 1 for an invalid scenario, 2 for a wrong option or unreadable input, and 3 if output was lost. A closed pipe ends it quietly with 141, and memory that can't be allocated with 102.
 
 In the output, `used` is the different pages that the workload really touched in a tick, and `estimate` is what sampling made of that, which can't see more than the balloon leaves the guest. `resident` is the host memory that the guest holds. A layer's `faults` are the pages that it read back from its swap, and its `writes` are those that it put there.
 
@@ -118,6 +118,7 @@ src/plain has a plain machine, which is easier to read. It has its own proofs of
 - That the fast machine gives the plain one's results, on generated guests and on whole runs. So which page a layer chooses to swap, and which sampled frames trap, is only tested.
 - That a guest's own touches only make the host swap once the guest holds all of its target.
 - That starting over gives the same results, which also takes the workload touching the same pages again.
+- That a starved guest's credit gets it its memory back.
 - The exact targets, the guest's page replacement, and the order of a workload's steps, each against a plain model.
 - That the estimates follow real use, and the `used` that they're compared with.
 - Reading scenarios, however they're cut into pieces, renumbering their pages, and printing reports.
