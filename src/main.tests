@@ -314,3 +314,53 @@ test "a run can end at the highest tick that can be named" with scenarios {
 
   with_tool(() => { expect timeline_rows(text) == rows })
 }
+
+type Few = Int where 0 <= it <= 9
+type Name = a | b | c
+
+table Work | words: Str {
+  single   | "touch 7"
+  range    | "touch 0..12"
+  random   | "random 0..30 20"
+  nothing  | "random 0 0"
+  free     | "free 4..9"
+}
+
+data Line { tick: Few, more_ticks: Few, guest: Name, work: Work }
+type Lines = List<Line> where 1 <= it.size <= 8
+
+fn shifted_scenario(lines: [Line], shift: Int) -> Text {
+  var text = "host 20\nguest a memory=10\nguest b memory=10 speed=1\nguest c memory=16 balloon=0"
+  for line in lines {
+    from = shift + line.tick
+    end = if line.more_ticks == 0 { "" } else { "..{from + line.more_ticks + 1}" }
+    text += "\n{from}{end} {line.guest.name} {line.work.words}"
+  }
+
+  text
+}
+
+test "a run has just the ticks that its lines span, and shifting them changes only their numbers" (
+  lines: Lines,
+) with scenarios {
+  first = lines.map(line => line.tick).min() else panic("there are no lines")
+  last = lines.map(line => line.tick + line.more_ticks).max() else panic("there are no lines")
+  count = last - first + 1
+  start = each(1, 1_700_000_000, Int.max_value() - count)
+  from_zero = shifted_scenario(lines, -first)
+  later = shifted_scenario(lines, start - first)
+  with_tool(() => {
+    summary = run_command("", input: later)
+    expect summary.stdout.lines()[1].starts_with("{count} tick")
+    expect summary == run_command("", input: from_zero)
+
+    rows = timeline_rows(from_zero)
+    expect rows.lines().size == count * Name.all.size
+    var renumbered = ""
+    for at, row in rows.lines() {
+      renumbered += "{start + at / Name.all.size}{row[row.find_or_end(',')..]}\n"
+    }
+
+    expect timeline_rows(later) == renumbered
+  })
+}

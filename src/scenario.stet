@@ -21,6 +21,9 @@ pub type Scenario { pub readonly host: Pages, pub readonly guests: List<Guest> }
   // The host can keep all of its guarantees at once.
   claim @guests.sum(guest => guest.contract.minimum) <= @host
 
+  // A step's ticks are counted from the start of the run, which has none before the first step.
+  claim @guests.any(guest => guest.steps.any(step => step.ticks.from == 0))
+
 pub fn Scenario.into_guests(take self) -> List<Guest> { take @guests }
 
 // `line` is none if the fault is in the scenario as a whole.

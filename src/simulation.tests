@@ -166,15 +166,16 @@ fn PlainGuest.run_tick(edit self, tick: Int, target: Pages) -> Int {
   touched.size
 }
 
-// Mostly single touches, in roughly the order of their ticks.
-fn random_line(edit rng: random.Rng, name: Str, tick: Int, stride: Int) -> Text {
+// Mostly single touches, in roughly the order of their ticks, which begin at `start`.
+fn random_line(edit rng: random.Rng, name: Str, elapsed: Int, stride: Int, start: Int = 0) -> Text {
+  tick = start + elapsed
   page = stride * rng.below(60)
   match rng.below(40) {
     0 => "{tick}..{tick + 3} {name} random {page}..{page + 20} {rng.below(100)}"
     1 => "{tick} {name} touch {page}..{page + 9}"
     2 => "{tick}..{tick + 2} {name} touch {page}"
     3 => "{tick} {name} free {page}..{page + 3}"
-    4 => "{rng.below(10)} {name} touch {4 * page}K"
+    4 => "{start + rng.below(10)} {name} touch {4 * page}K"
     else => "{tick} {name} touch {page}"
   }
 }
@@ -193,8 +194,11 @@ fn checked_run(declarations: Str, lines: [Text], page_count: Pages, seed: u64) -
     PlainGuest { steps, machine, rng: workload_rng }
   })
 
-  while not simulation.is_finished() {
-    tick = simulation.ticks_done
+  named = models.flat_map(model => model.steps.map(step => step.ticks))
+  first = named.map(ticks => ticks.from).min() else panic("there are no lines")
+  end = named.map(ticks => ticks.to).max() else panic("there are no lines")
+  for tick in first..end {
+    expect not simulation.is_finished()
     demands = credit.demands(models.map(model => model.machine.usage()))
     plain_targets = targets.divide(plan.host, demands, usual.tax)
     simulation.run_tick()
@@ -205,6 +209,7 @@ fn checked_run(declarations: Str, lines: [Text], page_count: Pages, seed: u64) -
     }
   }
 
+  expect simulation.is_finished()
   simulation
 }
 
@@ -218,7 +223,11 @@ test "a whole run agrees with plain machines that take one line at a time" (seed
 
   var rng = random.new(seed)
   stride = each(1, 50)
-  lines = List.filled_by(600, at => random_line(edit rng, "g{rng.below(3)}", at / 60, stride))
+  start = each(0, 1_700_000_000)
+  lines = List.filled_by(600, at => {
+    random_line(edit rng, "g{rng.below(3)}", at / 60, stride, start)
+  })
+
   _ = checked_run(declarations, lines, 61 * stride + 20, seed)
 }
 
@@ -235,13 +244,14 @@ test "busy guests agree with plain machines, whether they're few or are put in o
 }
 
 test "a large guest whose balloon cuts into its minimum starts over, and loses nothing" {
-  // The balloon reaches the frames in use in tick 4, when the host has swapped most of them.
+  // The balloon reaches the frames in use after 4 ticks, when the host has swapped most of them.
   declarations = "host 100\nguest g0 memory=262400 minimum=100 speed=65500"
+  start = each(0, 3, 1_700_000_000)
   lines: List<Text> = [
-    "0..8 g0 random 0..600 500",
-    "2 g0 free 0..50",
-    "3 g0 touch 7",
-    "6 g0 touch 9",
+    "{start}..{start + 8} g0 random 0..600 500",
+    "{start + 2} g0 free 0..50",
+    "{start + 3} g0 touch 7",
+    "{start + 6} g0 touch 9",
   ]
   expect Simulation.new(scenario.parse("{declarations}\n{lines[0]}"), usual).guests[0].machine
     .can_need_more_detail()
