@@ -2,7 +2,6 @@
 
 ## Open questions about the spec
 - **Where do the workloads come from?** The spec names no format, so the program reads a text file of its own design.
-- **Should a run start at the first tick that's named?** It starts at 0 and simulates every tick, so a trace whose ticks are Unix times takes a quarter of an hour or more to reach its first line. Starting later would change the averages, and the estimates that the guests begin with.
 - **Who is "the idler"?** The balancer only knows what it sampled, so the idler is the guest with the lower estimate. That can be the one that's really busier: by the sampling error, for some ticks after their use changes, or while its balloon leaves it too little to show what it would use. The alternative is to rank guests by their real use, which a real host can't see.
 - **May a guest that wakes up be slowed by its twins?** It might be idler than any equal guest that was seen to use more, so its credit stops at theirs. Among 30 such twins it took 7 ticks to get its memory back, or 27 at a tax of 99%, against 2 and 6 with no such stop. The alternative is to raise the twins' credit to match, at the other guests' expense.
 - **What if the minimums add up to more than the host has?** Two of the rules below can't then both hold, so the scenario is refused.
@@ -16,6 +15,7 @@
 5. The host swaps only when the balloon couldn't do the job, and never a guest that holds less than its target.
 6. Sampling is cheap: it costs a fixed number of traps, however large or busy the guest is.
 7. Every fault, and every page that's swapped twice, is counted once.
+8. Adding the same number to every tick of a scenario changes nothing in the output but the timeline's `tick` column, and the ticks before the first cost no time or memory.
 
 ## Other rules
 - A target is a hard cap. Memory that one guest hasn't touched isn't lent to another, except as the tax lowers its target.

@@ -69,7 +69,16 @@ guest old memory=768M balloon=256M speed=16M
 21     old touch  4711              # One page, as in a recorded trace.
 ```
 
-A size or an address is a number of 4 KiB pages, or of bytes if it ends in `K`, `M`, `G` or `T`. A range leaves out its end. Addresses are the guest's virtual ones, so a workload may be larger than the guest's memory. A guest's lines run in the file's order within a tick, and the run lasts from tick 0 to the last tick that's named.
+A size or an address is a number of 4 KiB pages, or of bytes if it ends in `K`, `M`, `G` or `T`. A range leaves out its end. Addresses are the guest's virtual ones, so a workload may be larger than the guest's memory. A guest's lines run in the file's order within a tick.
+
+The run lasts from the lowest tick that any line names to the highest, so ticks can be Unix times, or come from the middle of a longer recording. Every guest begins at that first tick, empty and counted as fully busy until it's sampled, even if its own lines come later or it has none. The summary counts and averages only the run's ticks, and the timeline gives them the scenario's own numbers.
+
+Empty ticks between the first and the last still run and count, since idle time is real. A run's time grows with that span, so ticks shouldn't be finer than the balancer's period. To get idle ticks before the work starts, name the tick to start from in a line that does nothing:
+
+```text
+0 a random 0 0                      # No touches, so ticks 0 to 2 are idle.
+3 a touch  0..4
+```
 
 | A guest's setting | Default | Meaning |
 |-|-|-|
@@ -120,5 +129,6 @@ src/plain has a plain machine, which is easier to read. It has its own proofs of
 - That starting over gives the same results, which also takes the workload touching the same pages again.
 - That a starved guest's credit gets it its memory back.
 - The exact targets, the guest's page replacement, and the order of a workload's steps, each against a plain model.
+- That a run has just the ticks that its lines span, and that adding the same number to every tick changes only the timeline's `tick` column. Finding the lowest tick among the lines that were read, and counting their ticks from it, is proved.
 - That the estimates follow real use, and the `used` that they're compared with.
 - Reading scenarios, however they're cut into pieces, renumbering their pages, and printing reports.

@@ -50,7 +50,7 @@ pub fn timeline<E>(edit run: Simulation, print: fn([u8]) fails E) {
   print("tick,guest,{columns.join(",")}\n")
   var earlier = List.filled(run.guests.size, List.filled(Count.all.size, 0))
   while not run.is_finished() {
-    tick = run.ticks_done
+    tick = run.first_tick + run.ticks_done
     run.run_tick()
     for index, guest in run.guests {
       var row = "{tick},{guest.name}"

@@ -17,12 +17,20 @@ pub data Guest {
   chunks: List<Chunk> = [],
 }
 
-pub type Scenario { pub readonly host: Pages, pub readonly guests: List<Guest> }
+spec fn Guest.begins_step_at(self, tick: Int) -> Bool {
+  @steps.any(step => step.ticks.from == tick)
+}
+
+pub type Scenario {
+  pub readonly host: Pages,
+  pub readonly guests: List<Guest>,
+  pub readonly first_tick: Int,  // The lowest that any line names, which is where the run starts.
+}
   // The host can keep all of its guarantees at once.
   claim @guests.sum(guest => guest.contract.minimum) <= @host
 
   // A step's ticks are counted from the start of the run, which has none before the first step.
-  claim @guests.any(guest => guest.steps.any(step => step.ticks.from == 0))
+  claim @guests.any(guest => guest.begins_step_at(0))
 
 pub fn Scenario.into_guests(take self) -> List<Guest> { take @guests }
 
@@ -114,12 +122,42 @@ pub fn Draft.finish(take self) -> Scenario {
     }
   })
 
+  first_tick = lowest_tick(guests)
+  spec earliest = guests.find_where(guest => guest.begins_step_at(first_tick)) else 0
+  for index, edit guest in guests {
+    invariant guests[earliest].begins_step_at(if earliest < index { 0 } else { first_tick })
+
+    guest.count_ticks_from(first_tick)
+  }
+
   guaranteed = guests.sum(guest => guest.contract.minimum)
   if guaranteed > host {
     fail invalid("the minimums add up to {guaranteed} pages, but the host has only {host}")
   }
 
-  Scenario { host, guests }
+  Scenario { host, guests, first_tick }
+}
+
+fn lowest_tick(guests: [Guest]) -> Int {
+  claim guests.any(guest => guest.begins_step_at(result))
+  claim guests.all(guest => guest.steps.all(step => step.ticks.from >= result))
+
+  guests.filter_map(guest => guest.steps.min_by(step => step.ticks.from)?.ticks.from).min()
+    else panic("a scenario with no workload has been refused")
+}
+
+// Renumbers the steps' ticks, so that `first_tick` becomes 0.
+fn Guest.count_ticks_from(edit self, first_tick: Int) {
+  proved require @steps.all(step => step.ticks.from >= first_tick)
+  claim @steps.size == old @steps.size
+  claim every at, given in old @steps {
+    first_tick + @steps[at].ticks.from == given.ticks.from
+      and first_tick + @steps[at].ticks.to == given.ticks.to
+  }
+
+  for edit step in @steps {
+    step.ticks = Span { from: step.ticks.from - first_tick, to: step.ticks.to - first_tick }
+  }
 }
 
 fn Draft.add_line(edit self, words: [Str]) {

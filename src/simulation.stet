@@ -32,6 +32,7 @@ pub type Simulation {
   pub readonly host: Pages,
   pub readonly policy: Policy,
   pub readonly guests: List<Guest>,
+  pub readonly first_tick: Int,  // Only for reports, since the workloads count from 0.
   pub readonly ticks_done: Int = 0,
 }
   claim @guests.sum(guest => guest.machine.contract.minimum) <= @host
@@ -48,16 +49,17 @@ pub type Simulation {
 
 pub fn Simulation.new(take scenario: Scenario, policy: Policy) -> Simulation {
   claim result.host == old scenario.host and result.guests.size == old scenario.guests.size
+  claim result.first_tick == old scenario.first_tick and result.ticks_done == 0
   claim every at, plan in old scenario.guests {
     result.guests[at].machine.contract == plan.contract
       and (not policy.has_balloons or result.guests[at].machine.driver == plan.driver)
   }
 
   var guests = List<Guest>()
-  host = scenario.host
+  (host, first_tick) = (scenario.host, scenario.first_tick)
   for index, plan in take scenario.into_guests() { guests.push(boot(plan, index, policy)) }
 
-  Simulation { host, policy, guests }
+  Simulation { host, policy, guests, first_tick }
 }
 
 // The workload has a generator of its own, so it touches the same pages under every policy.
