@@ -52,3 +52,18 @@ guest b memory=1G
 0..40 b random 0..1G 500000
 END
 check '2511118878 5466' late
+
+# Putting the same digits before every tick changes only the timeline's first column. A run that
+# spent any time or memory on each of the ticks before its first would never get there.
+check_shifted() {
+  high=17000000000000000
+  awk -v high=$high '/^[0-9]/ {
+    ends = split($1, tick, /\.\./)
+    $1 = sprintf("%s%02d", high, tick[1]) (ends == 2 ? sprintf("..%s%02d", high, tick[2]) : "")
+  } 1' "$2" > shifted
+  "$PROGRAM" --timeline shifted > out
+  test "$(sed -n "1p; s/^${high}0\{0,1\}//p" out | cksum)" = "$1"
+}
+
+check_shifted '2461913240 3427' trace
+check_shifted '2511118878 5466' late
