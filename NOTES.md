@@ -1,16 +1,12 @@
 # Notes
 
 ## Open questions about the spec
-- **Where do the workloads come from?** The spec names no format, so the program reads a text file of its own design.
-- **Who is "the idler"?** The balancer only knows what it sampled, so the idler is the guest with the lower estimate. That can be the one that's really busier: by the sampling error, for some ticks after their use changes, or while its balloon leaves it too little to show what it would use. The alternative is to rank guests by their real use, which a real host can't see.
-- **May a guest that wakes up be slowed by its twins?** It might be idler than any equal guest that was seen to use more, so its credit stops at theirs. Among 30 such twins it took 7 ticks to get its memory back, or 27 at a tax of 99%, against 2 and 6 with no such stop. The alternative is to raise the twins' credit to match, at the other guests' expense.
-- **What if the minimums add up to more than the host has?** Two of the rules below can't then both hold, so the scenario is refused.
-- **May the host swap in the tick in which a slow balloon catches up?** The guest may then evict a page that the host had already swapped, and if it holds all of its target, the host has to swap another to read that one back. Rule 5 is taken to allow that, as a cost of the earlier shortfall. The alternative is to let the guest go a page over its target.
+None.
 
 ## Rules that must always hold
 1. No guest is pushed below its guaranteed minimum: not by its target, not by its balloon, and not by the host's swapping.
 2. The targets never add up to more than the host has, and no guest holds more than its target.
-3. Of two otherwise equal guests, the idler never gets the larger target.
+3. Of two otherwise equal guests, the idler never gets the larger target. The idler is the one with the lower estimate.
 4. Ballooned pages are never written to swap, by the guest or by the host.
 5. The host swaps only when the balloon couldn't do the job, and never a guest that holds less than its target.
 6. Sampling is cheap: it costs a fixed number of traps, however large or busy the guest is.
@@ -18,11 +14,14 @@
 8. Adding the same number to every tick of a scenario changes nothing in the output but the timeline's `tick` column, and the ticks before the first cost no time or memory.
 
 ## Other rules
+- Workloads come from a text file, in the format that README.md gives.
+- A scenario whose minimums add up to more than the host has is refused.
 - A target is a hard cap. Memory that one guest hasn't touched isn't lent to another, except as the tax lowers its target.
 - A guest counts as fully busy until it's sampled. Its estimate rises at once, and falls by a quarter of the gap in each tick.
 - Only pages outside the balloon are sampled. If all of the samples were used, the guest may be starved, so it's credited with twice what the balloon leaves it, up to its memory. Credit is let off the tax, and falls as an estimate does.
-- A guest never gets more credit than one with the same memory, minimum and shares whose estimate is at least as high.
+- A guest never gets more credit than one with the same memory, minimum and shares whose estimate is at least as high. So a guest that wakes may be slowed by its twins.
 - A balloon takes the guest's free pages first, and then those that the guest's clock evicts. It deflates at once, whatever its `speed`.
+- The host may swap a guest that holds all of its target in the tick in which its slow balloon catches up, to read back a page that the guest evicts. Rule 5 allows that, as a cost of the earlier shortfall.
 - If a balloon takes a resident page from a guest that the host has already swapped down to its minimum, the host reads another back to make up for it. That counts as a host fault.
 - The first touch of a page isn't a fault, and every eviction is a write, since pages aren't tracked as clean or dirty.
 - The host can't see that a guest has freed a page, and keeps it until the balloon takes it.

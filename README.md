@@ -56,6 +56,11 @@ With no file it reads standard input. It exits with 1 for an invalid scenario, 2
 
 In the output, `used` is the different pages that the workload really touched in a tick, and `estimate` is what sampling made of that, which can't see more than the balloon leaves the guest. `resident` is the host memory that the guest holds. A layer's `faults` are the pages that it read back from its swap, and its `writes` are those that it put there.
 
+The balancer only knows what it sampled, which has two limits for twins, or guests with the same memory, minimum and shares:
+
+- **The idler is the one with the lower estimate, and that can be the one that's really busier:** by the sampling error, for some ticks after their use changes, or while its balloon leaves it too little to show what it would use.
+- **A guest that wakes may be slowed by its twins,** since its target can't pass that of one whose estimate is higher. Among 30 twins, one took 7 ticks to get its memory back, or 27 at a tax of 99%.
+
 ## Scenarios
 
 ```text
