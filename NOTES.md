@@ -12,11 +12,17 @@ None.
 6. Sampling is cheap: it costs a fixed number of traps, however large or busy the guest is.
 7. Every fault, and every page that's swapped twice, is counted once.
 8. Adding the same number to every tick of a scenario changes nothing in the output but the timeline's `tick` column, and the ticks before the first cost no time or memory.
+9. With `--lend`, a guest's target is never below both its due and its need. So lending never takes a page that it holds, and after a recall it has at least its due in the next tick. Rules 1 to 8 hold with `--lend` too.
+10. Without `--lend`, a guest's headroom changes nothing in the output, and lending costs no time.
 
 ## Other rules
 - Workloads come from a text file, in the format that README.md gives.
 - A scenario whose minimums add up to more than the host has is refused.
-- A target is a hard cap. Memory that one guest hasn't touched isn't lent to another, except as the tax lowers its target.
+- A target is a hard cap within its tick, even with `--lend`. Without that option, memory that one guest hasn't touched isn't lent to another, except as the tax lowers its target.
+- A headroom of 0 is refused with or without `--lend`. One that exceeds the guest's memory is reported as it was given.
+- A guest's due comes from the estimates and credits of the run that lends, so it isn't the target that a run without `--lend` would show.
+- Twins' needs are compared by the estimates from the tick before, as their credits are. Twins with equal estimates get the same need.
+- A guest that runs out needs all of its memory whether or not it had lent any, but that's only a recall if it had.
 - A guest counts as fully busy until it's sampled. Its estimate rises at once, and falls by a quarter of the gap in each tick.
 - Only pages outside the balloon are sampled. If all of the samples were used, the guest may be starved, so it's credited with twice what the balloon leaves it, up to its memory. Credit is let off the tax, and falls as an estimate does.
 - A guest never gets more credit than one with the same memory, minimum and shares whose estimate is at least as high. So a guest that wakes may be slowed by its twins.
