@@ -1,4 +1,5 @@
 // Reads a scenario: the host, its guests and their workloads. README.md has the format.
+import ./lending { Headroom }
 import ./machine { Driver }
 import ./packing
 import ./pages { Pages, max_pages, page_bytes }
@@ -13,6 +14,7 @@ pub data Guest {
   name: Text,
   contract: Contract,
   driver: Driver,
+  headroom: Headroom,
   steps: List<Step> = [],
   chunks: List<Chunk> = [],
 }
@@ -192,7 +194,7 @@ pub fn parse_step(words: [Str]) -> Step? {
   }
 }
 
-type Setting = memory | minimum | shares | balloon | speed
+type Setting = memory | minimum | shares | balloon | speed | headroom
 
 fn parse_guest(name: Str, words: [Str]) -> Guest {
   if not name.bytes.all(byte => byte.is_letter() or byte.is_digit() or byte is '-' | '_' | '.') {
@@ -203,7 +205,7 @@ fn parse_guest(name: Str, words: [Str]) -> Guest {
   for word in words {
     (key, some(value)) = word.cut('=') else fail invalid("expected NAME=VALUE, but got `{word}`")
     setting = Setting.from_name(key)
-      else fail invalid("`{key}` isn't one of memory, minimum, shares, balloon and speed")
+      else fail invalid("`{key}` isn't one of memory, minimum, shares, balloon, speed and headroom")
 
     if given.has(setting) { fail invalid("`{key}` is given twice") }
     given[setting] = value
@@ -221,7 +223,10 @@ fn parse_guest(name: Str, words: [Str]) -> Guest {
     pages_per_tick: size_or(given.get(:speed), max_pages),
   }
 
-  Guest { name, contract: Contract { memory, minimum, shares }, driver }
+  headroom = Headroom.of(size_or(given.get(:headroom), lending.default_headroom(memory)))
+    else fail invalid("a guest needs a `headroom` of at least a page")
+
+  Guest { name, contract: Contract { memory, minimum, shares }, driver, headroom }
 }
 
 fn parse_action(words: [Str]) -> Action {

@@ -2,7 +2,7 @@ const sample = """
   # Comments and blank lines are skipped.
 
   host 1G
-  guest web memory=512M minimum=8K shares=2000 balloon=1M speed=16  # 16 pages
+  guest web memory=512M minimum=8K shares=2000 headroom=2M balloon=1M speed=16  # 16 pages
   guest db-1 memory=1T
   0..10 web touch 0..1M
   3 db-1 random 0..5 99
@@ -16,6 +16,7 @@ test "it reads every part of the format" {
     name: "web",
     contract: Contract { memory: 131_072, minimum: 2, shares: 2000 },
     driver: Driver { max_size: 256, pages_per_tick: 16 },
+    headroom: 512,
     steps: [step(0, 10, :touch, 0, 256), step(4, 5, :free, 7, 8)],
   }
 
@@ -23,12 +24,25 @@ test "it reads every part of the format" {
     name: "db-1",
     contract: Contract { memory: 1 << 28, minimum: 1, shares: 1000 },
     driver: Driver {},
+    headroom: 1 << 23,
     steps: [step(3, 4, :random(99), 0, 5)],
   }
 }
 
 fn step(start: Int, end: Int, action: Action, from: Int, to: Int) -> Step {
   Step { ticks: Span { from: start, to: end }, action, pages: Span { from, to } }
+}
+
+fn headroom_of(settings: Str) -> Headroom {
+  parse("host 9\nguest a {settings}\n0 a touch 0").guests[0].headroom
+}
+
+test "the default headroom is a 32nd of the memory, rounded up to a page" {
+  expect [1, 32, 33, max_pages].map(memory => headroom_of("memory={memory}")) == [1, 1, 2, 1 << 27]
+}
+
+test "a headroom may exceed the guest's memory" {
+  expect headroom_of("memory=8 headroom={max_pages}") == max_pages
 }
 
 fn refusal(text: Str) -> Invalid? {
@@ -76,6 +90,11 @@ const bad_lines: List<(Text, Text)> = [
   ("guest b memory=9223372036854775807T", "too large"),
   ("guest b memory=1 shares=0", "shares go from"),
   ("guest b memory=1 shares=1000001", "shares go from"),
+  ("guest b memory=1 headroom=0", "`headroom` of at least a page"),
+  ("guest b memory=1 headroom=0K", "`headroom` of at least a page"),
+  ("guest b memory=1 headroom=6K", "whole number of 4K pages"),
+  ("guest b memory=1 headroom=16T", "too large"),
+  ("guest b memory=1 headroom=1 headroom=1", "given twice"),
   ("0 b touch 0", "no guest named `b`"),
   ("0 a poke 0", "expected `touch PAGES`"),
   ("0 a touch 0 5", "expected `touch PAGES`"),
