@@ -1,6 +1,7 @@
 // Lends the memory that a guest is due, but doesn't hold, to the guests that need it.
 import ./credit { Usage }
 import ./pages { Pages, max_pages }
+import ./targets { Contract, Demand, Tax }
 
 // The room to grow that a guest keeps when it lends. With none, it would run out in every tick.
 pub type Headroom = Int where 1 <= it <= max_pages
@@ -22,6 +23,61 @@ pub fn Standing.own_need(self) -> Pages {
   } else {
     contract.memory
   }
+}
+
+// A guest's target for one tick, and what it came from. `due` is its target if nothing is lent.
+pub data Grant { due: Pages, need: Pages, target: Pages }
+
+pub fn Grant.lent(self) -> Pages { max(@due - @target, 0) }
+
+pub fn Grant.borrowed(self) -> Pages { max(@target - @due, 0) }
+
+// `held` is what the guest holds at the end of the tick.
+pub fn Grant.is_recalled(self, held: Pages) -> Bool { @lent() > 0 and held >= @target }
+
+// Returns a grant for each guest, in the same order.
+pub fn divide(host: Pages, guests: [Standing], tax: Tax) -> List<Grant> {
+  proved require guests.sum(guest => guest.usage.contract.minimum) <= host
+  claim result.size == guests.size
+  claim result.sum(grant => grant.target) <= host
+  claim every i, guest in guests {
+    guest.usage.contract.minimum <= result[i].target <= guest.usage.contract.memory
+  }
+
+  // A target is never below both the guest's due and its need.
+  claim every i, guest in guests {
+    result[i].target >= min(result[i].due, result[i].need) and result[i].need >= guest.own_need()
+  }
+
+  // Of two guests with the same contract, the idler never gets the larger target.
+  claim every i, idler in guests {
+    every j, busier in guests {
+      if idler.usage.is_idler_twin_of(busier.usage) { result[i].target <= result[j].target }
+    }
+  }
+
+  // Nobody goes short while memory is left over, apart from less than a page for each guest.
+  claim host - result.sum(grant => grant.target) < guests.size
+    or every i, guest in guests { result[i].target == guest.usage.contract.memory }
+
+  demands = credit.demands(guests.map(guest => guest.usage))
+  dues = targets.divide(host, demands, tax)
+  needed = needs(guests)
+  is_scarce = needed.sum() > host
+  bounded = List.filled_by(guests.size, at => bound(demands[at], needed[at], is_scarce))
+  given = targets.divide(host, bounded, tax)
+  List.filled_by(guests.size, at => Grant { due: dues[at], need: needed[at], target: given[at] })
+}
+
+// A need is the most that a guest gets if the needs don't all fit in the host, or else the least.
+fn bound(demand: Demand, need: Pages, is_scarce: Bool) -> Demand {
+  contract = if is_scarce {
+    Contract { ..demand.contract, memory: need }
+  } else {
+    Contract { ..demand.contract, minimum: need }
+  }
+
+  Demand { ..demand, contract }
 }
 
 // Gives each guest the greatest need among itself and the twins that are at least as idle.

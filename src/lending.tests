@@ -1,4 +1,5 @@
-import ./targets { Contract }
+import random
+import ./plain/lending as plain
 
 const usual = Contract { memory: 100, minimum: 10, shares: 1000 }
 
@@ -34,4 +35,67 @@ test "a busier twin, or an idler guest with another contract, doesn't raise it" 
   )
 
   expect needs([guest(20, estimate: 1), guest(60, contract: other)]) == [25, 65]
+}
+
+// Two busy guests that aren't twins. Each is due half of the host, and the second has run out.
+fn lender_and_borrower(host: Pages, held: Pages) -> List<Grant> {
+  lender = guest(held, estimate: 100, contract: Contract { ..usual, memory: 99 })
+  divide(host, [lender, guest(100, estimate: 100)], 75)
+}
+
+test "if the needs don't fit in the host, nobody gets more than its need" {
+  expect lender_and_borrower(100, held: 15)
+    == [Grant { due: 50, need: 20, target: 20 }, Grant { due: 50, need: 100, target: 80 }]
+}
+
+test "if the needs fit, nobody gets less than its need" {
+  expect lender_and_borrower(120, held: 15).map(grant => grant.target) == [20, 100]
+  expect lender_and_borrower(150, held: 15).map(grant => grant.target) == [50, 100]
+}
+
+test "a guest that needs its due lends nothing" {
+  expect lender_and_borrower(100, held: each(45, 70)).map(grant => grant.target) == [50, 50]
+}
+
+test "only a guest that has lent is recalled, once it holds its target" {
+  lender = Grant { due: 50, need: 20, target: 20 }
+  borrower = Grant { due: 50, need: 100, target: 80 }
+  expect (lender.lent(), lender.borrowed(), borrower.lent(), borrower.borrowed()) == (30, 0, 0, 30)
+  expect [19, 20, 21].map(held => lender.is_recalled(held)) == [false, true, true]
+  expect not borrower.is_recalled(80) and not Grant { ..lender, due: 20 }.is_recalled(20)
+}
+
+test "the largest guests don't overflow" {
+  contract = Contract { memory: max_pages, minimum: 1, shares: 1 }
+  guests = [guest(0, 0, contract), guest(max_pages, 1, contract), guest(max_pages, 1, contract)]
+  expect divide(max_pages, guests, 99).map(grant => grant.target)
+    == [5, (max_pages - 5) / 2, (max_pages - 5) / 2]
+}
+
+// There are only three contracts and a few estimates, so that twins and ties are common.
+fn random_guests(edit rng: random.Rng) -> List<Standing> {
+  contracts = List.filled_by(3, _ => {
+    memory = rng.between(1, 16)
+    Contract { memory, minimum: rng.between(1, memory.ceil_div(2)), shares: rng.between(1, 4) }
+  })
+
+  List.filled_by(rng.between(1, 6), _ => {
+    contract = contracts[rng.below(3)]
+    memory = contract.memory
+    estimate = memory * rng.below(4) / 3
+    Standing {
+      usage: Usage { contract, estimate, credit: rng.between(estimate, memory) },
+      headroom: rng.between(1, 4),
+      held: rng.between(0, rng.between(0, memory)),
+      last_target: if rng.chance(0.9) { rng.between(contract.minimum, memory) } else { none },
+    }
+  })
+}
+
+test "it agrees with the plain model" (seed: u64, tax: Tax) {
+  var rng = random.new(seed)
+  guests = random_guests(edit rng)
+  least = guests.sum(guest => guest.usage.contract.minimum)
+  host = rng.between(least, guests.sum(guest => guest.usage.contract.memory) + 1)
+  expect divide(host, guests, tax) == plain.divide(host, guests, tax)
 }
