@@ -3,6 +3,7 @@
 import parallel
 import random
 import ./credit
+import ./lending { Grant, Headroom, Standing }
 import ./machine { Driver, Machine }
 import ./pages { Pages }
 import ./sampler { SampleSize }
@@ -11,11 +12,18 @@ import ./schedule
 import ./targets { Tax }
 import ./workload { Workload }
 
-pub data Policy { tax: Tax, samples: SampleSize, seed: u64, has_balloons: Bool }
+pub data Policy {
+  tax: Tax,
+  samples: SampleSize,
+  seed: u64,
+  has_balloons: Bool,
+  lends: Bool = false,
+}
 
 pub type Guest {
   index: Size,  // Its place in the scenario.
   pub readonly name: Text,
+  pub readonly headroom: Headroom,
   pub readonly machine: Machine,
   workload: Workload,
   past_targets: List<u32> = [],  // Only kept while the machine may have to start over.
@@ -34,6 +42,7 @@ pub type Simulation {
   pub readonly guests: List<Guest>,
   pub readonly first_tick: Int,  // Only for reports, since the workloads count from 0.
   pub readonly ticks_done: Int = 0,
+  pub readonly grants: List<Grant> = [],  // Each guest's in the latest tick, if the policy lends.
 }
   claim @guests.sum(guest => guest.machine.contract.minimum) <= @host
   claim every at, guest in @guests { guest.index == at }
@@ -74,7 +83,7 @@ fn boot(take plan: scenario.Guest, index: Size, policy: Policy) -> Guest {
   workload = Workload.new(take plan.steps, take plan.chunks, random.new(seeds.next()))
   driver = if policy.has_balloons { plan.driver } else { Driver { max_size: 0 } }
   machine = Machine.new(plan.contract, driver, workload.footprint, policy.samples, seeds.next())
-  Guest { index, name: plan.name, machine, workload }
+  Guest { index, name: plan.name, headroom: plan.headroom, machine, workload }
 }
 
 pub fn Simulation.is_finished(self) -> Bool {
@@ -102,11 +111,25 @@ pub fn Simulation.run_tick(edit self) {
   claim @host - @guests.sum(guest => guest.machine.target()) < @guests.size
     or every guest in @guests { guest.machine.target() == guest.machine.contract.memory }
 
-  demands = credit.demands(@guests.map(guest => guest.machine.usage()))
-  new_targets = targets.divide(@host, demands, @policy.tax)
+  new_targets = if @policy.lends {
+    @grants = lending.divide(@host, @guests.map(guest => guest.standing(@ticks_done)), @policy.tax)
+    @grants.map(grant => grant.target)
+  } else {
+    demands = credit.demands(@guests.map(guest => guest.machine.usage()))
+    targets.divide(@host, demands, @policy.tax)
+  }
+
   for edit guest in @guests { guest.workload.advance_to(@ticks_done) }
   run_guests(edit @guests, new_targets)
   @ticks_done += 1
+}
+
+// What the guest has in the host's memory and swap, which includes the pages that it has freed.
+pub fn Guest.held(self) -> Pages { @machine.backing.backed }
+
+fn Guest.standing(self, ticks_done: Int) -> Standing {
+  last_target = if ticks_done > 0 { @machine.target() } else { none }
+  Standing { usage: @machine.usage(), headroom: @headroom, held: @held(), last_target }
 }
 
 // A guest never holds more than its target, so within a tick they don't affect each other.

@@ -1,6 +1,7 @@
 import tasks
 import ./comparing
 import ./pages { Page }
+import ./plain/lending as plain_lending
 import ./plain/machine as plain
 import ./workload { Span, Step }
 
@@ -54,7 +55,7 @@ test "a guest that wakes up doesn't overtake its busier twin" {
 // Every page is sampled, so a guest's traps are just the frames that it used. The first guest
 // touches some of the pages that the second does, and the third only competes with them.
 test "a twin that has never used more never gets the larger target" (seed: u64) {
-  tax = each(50, 75, 99)
+  (tax, lends) = (each(50, 75, 99), each(false, true))
   var rng = random.new(seed)
   var text = "host {rng.between(100, 250)}"
   for name in ["a", "b", "c"] { text += "\nguest {name} memory=100" }
@@ -66,7 +67,7 @@ test "a twin that has never used more never gets the larger target" (seed: u64) 
     if rng.chance(0.6) { text += "\n{ticks} a touch 0..{rng.between(1, busier)}" }
   }
 
-  var simulation = Simulation.new(scenario.parse(text), Policy { ..usual, tax })
+  var simulation = Simulation.new(scenario.parse(text), Policy { ..usual, tax, lends })
   while not simulation.is_finished() {
     before = simulation.guests.map(guest => guest.machine.sampler.traps)
     simulation.run_tick()
@@ -120,7 +121,8 @@ test "the guests fit in the host, keep their minimums, and are only swapped at t
   host = guests.sum(guest => 1 + guest.minimum) + spare
   var text = "host {host}"
   for index, guest in guests { text += "\n{guest.lines("g{index}")}" }
-  var simulation = Simulation.new(scenario.parse(text), Policy { ..usual, tax, samples: 5 })
+  policy = Policy { ..usual, tax, samples: 5, lends: each(false, true) }
+  var simulation = Simulation.new(scenario.parse(text), policy)
   while not simulation.is_finished() {
     before = simulation.guests.map(guest => guest.machine.backing)
     simulation.run_tick()
@@ -138,6 +140,51 @@ test "the guests fit in the host, keep their minimums, and are only swapped at t
   }
 
   expect simulation.ticks_done == 18
+}
+
+const lending_policy = Policy { ..usual, lends: true }
+
+test "lending gives a busy guest the memory that the others don't hold" {
+  text = """
+    host 1000
+    guest busy memory=1000
+    guest a memory=1000
+    guest b memory=1000
+    0..40 busy touch 0..900
+    0..40 a touch 0..16
+    0..40 b touch 0..16
+    """
+
+  expect finished(text).targets()[0] < 900
+
+  // The busy guest only has to read back what didn't fit in its third of the host in the first
+  // tick.
+  expect finished(text, lending_policy).guests[0].machine.guest_faults == 900 - 333
+}
+
+test "lending takes no page that a guest holds, and a recall gets it its due" (
+  guests: SmallGuests,
+  spare: Few,
+  tax: Tax,
+) {
+  var text = "host {guests.sum(guest => 1 + guest.minimum) + spare + 10}"
+  for index, guest in guests { text += "\n{guest.lines("g{index}")}" }
+  text += "\nguest waking memory=30\n{spare}..18 waking touch 0..9"
+  policy = Policy { ..lending_policy, tax, samples: 5, has_balloons: each(false, true) }
+  var simulation = Simulation.new(scenario.parse(text), policy)
+  while not simulation.is_finished() {
+    before = copy simulation
+    simulation.run_tick()
+    demands = credit.demands(before.guests.map(guest => guest.machine.usage()))
+    for index, due in targets.divide(before.host, demands, tax) {
+      backing = before.guests[index].machine.backing
+      held = backing.resident + backing.swapped()
+      expect simulation.targets()[index] >= min(due, held)
+      if before.ticks_done == 0 or held >= before.targets()[index] {
+        expect simulation.targets()[index] >= due
+      }
+    }
+  }
 }
 
 // Replays one guest's lines a touch at a time on a plain machine, whose pages aren't packed.
@@ -166,6 +213,11 @@ fn PlainGuest.run_tick(edit self, tick: Int, target: Pages) -> Int {
   touched.size
 }
 
+fn PlainGuest.standing(self, headroom: Headroom, is_first_tick: Bool) -> Standing {
+  last_target = if is_first_tick { none } else { @machine.target() }
+  Standing { usage: @machine.usage(), headroom, held: @machine.backing.backed, last_target }
+}
+
 // Mostly single touches, in roughly the order of their ticks, which begin at `start`.
 fn random_line(edit rng: random.Rng, name: Str, elapsed: Int, stride: Int, start: Int = 0) -> Text {
   tick = start + elapsed
@@ -181,9 +233,15 @@ fn random_line(edit rng: random.Rng, name: Str, elapsed: Int, stride: Int, start
 }
 
 // Runs a scenario whose guests are g0, g1 and so on, and compares every tick with plain machines.
-fn checked_run(declarations: Str, lines: [Text], page_count: Pages, seed: u64) -> Simulation {
+fn checked_run(
+  declarations: Str,
+  lines: [Text],
+  page_count: Pages,
+  seed: u64,
+  lends: Bool = false,
+) -> Simulation {
   plan = scenario.parse("{declarations}\n{lines.join("\n")}")
-  var simulation = Simulation.new(plan, Policy { ..usual, seed, samples: 9 })
+  var simulation = Simulation.new(plan, Policy { ..usual, seed, samples: 9, lends })
   var models = List.filled_by(plan.guests.size, index => {
     var seeds = random.stream(seed, index)
     workload_rng = random.new(seeds.next())
@@ -200,8 +258,18 @@ fn checked_run(declarations: Str, lines: [Text], page_count: Pages, seed: u64) -
   for tick in first..end {
     expect not simulation.is_finished()
     demands = credit.demands(models.map(model => model.machine.usage()))
-    plain_targets = targets.divide(plan.host, demands, usual.tax)
+    var plain_targets = targets.divide(plan.host, demands, usual.tax)
     simulation.run_tick()
+    if lends {
+      standings = List.filled_by(models.size, index => {
+        models[index].standing(plan.guests[index].headroom, tick == first)
+      })
+
+      grants = plain_lending.divide(plan.host, standings, usual.tax)
+      expect simulation.grants == grants
+      plain_targets = grants.map(grant => grant.target)
+    }
+
     expect simulation.targets() == plain_targets
     for index, guest in simulation.guests {
       expect guest.machine.used == models[index].run_tick(tick, plain_targets[index])
@@ -231,12 +299,32 @@ test "a whole run agrees with plain machines that take one line at a time" (seed
   _ = checked_run(declarations, lines, 61 * stride + 20, seed)
 }
 
+// Each guest begins at its own time, and fills its memory slowly, so it has some to lend until
+// then.
+test "a whole run that lends agrees with plain machines and the plain model" (seed: u64) {
+  var rng = random.new(seed)
+  declarations = """
+    host {rng.between(40, 200)}
+    guest g0 memory=60
+    guest g1 memory=60 balloon=0 headroom=7
+    guest g2 memory=60 speed=4 headroom={rng.between(1, 70)}
+    guest g3 memory=50 minimum=12 shares=2000 balloon=20
+    """
+
+  start = each(0, 1_700_000_000)
+  lines = List.filled_by(200, at => {
+    random_line(edit rng, "g{rng.below(1 + at / 50)}", at / 12, 1, start)
+  })
+
+  _ = checked_run(declarations, lines, 240, seed, lends: true)
+}
+
 // The later guests are busier, so the longest jobs aren't already first.
 test "busy guests agree with plain machines, whether they're few or are put in order" {
   count = each(schedule.few_jobs, schedule.few_jobs + 2)
   guests = List.filled_by(count, at => "guest g{at} memory={30 + at} speed={at}")
   lines = List.filled_by(count, at => "0..3 g{at} random 0..200 {500 + 200 * at}")
-  simulation = checked_run("host 90\n{guests.join("\n")}", lines, 200, 1)
+  simulation = checked_run("host 90\n{guests.join("\n")}", lines, 200, 1, each(false, true))
   expect schedule.is_worth_sharing(
     simulation.guests.map(guest => guest.effort(guest.machine.target()))
   )
@@ -255,7 +343,7 @@ test "a large guest whose balloon cuts into its minimum starts over, and loses n
   ]
   expect Simulation.new(scenario.parse("{declarations}\n{lines[0]}"), usual).guests[0].machine
     .can_need_more_detail()
-  machine = checked_run(declarations, lines, 600, 1).guests[0].machine
+  machine = checked_run(declarations, lines, 600, 1, each(false, true)).guests[0].machine
   expect machine.backing.lineup.detail is :everything
 }
 
