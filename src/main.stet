@@ -24,13 +24,14 @@ data Options {
   samples: SampleSize = 100,  // pages to sample in each guest in each tick
   seed: u64 = 1,              // seeds the workloads, the samples and the host's swapping
   no_balloons: Bool,          // reclaim only by host swapping
+  lend: Bool,                 // lend the memory that a guest doesn't hold to the others
   timeline: Bool,             // print every tick as CSV, in place of the summary
 }
 
 Options is cli.Cli { file as "SCENARIO", tax as "--tax PERCENT" }
 
 fn Options.policy(self) -> Policy {
-  Policy { tax: @tax, samples: @samples, seed: @seed, has_balloons: not @no_balloons }
+  Policy { tax: @tax, samples: @samples, seed: @seed, has_balloons: not @no_balloons, lends: @lend }
 }
 
 fn report_error(exit_code: u8, message: Str) -> u8 {

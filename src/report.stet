@@ -1,5 +1,6 @@
 // What the command prints about a run.
 import unicode { Align }
+import ./lending { Grant }
 import ./pages { page_bytes }
 import ./simulation { Guest, Simulation }
 
@@ -15,6 +16,9 @@ type Count =
   | host_faults
   | host_writes
   | swapped_twice
+
+// What lending did for a guest in one tick.
+type Loan = need | lent | borrowed | recalls
 
 fn Amount.of(self, guest: Guest) -> Int {
   machine = guest.machine
@@ -41,12 +45,22 @@ fn Count.of(self, guest: Guest) -> Int {
   }
 }
 
+fn Loan.of(self, guest: Guest, grant: Grant) -> Int {
+  match self {
+    :need => grant.need
+    :lent => grant.lent()
+    :borrowed => grant.borrowed()
+    :recalls => Int(grant.is_recalled(guest.held()))
+  }
+}
+
 fn Count.total(self, run: Simulation) -> Int { run.guests.sum(guest => @of(guest)) }
 
 // Runs the simulation to its end, and prints a row of CSV for each guest in each tick. A guest's
 // name can't hold anything that would need quotes.
 pub fn timeline<E>(edit run: Simulation, print: fn([u8]) fails E) {
-  columns = Amount.all.map(amount => amount.name) + Count.all.map(count => count.name)
+  var columns = Amount.all.map(amount => amount.name) + Count.all.map(count => count.name)
+  if run.policy.lends { columns += Loan.all.map(loan => loan.name) }
   print("tick,guest,{columns.join(",")}\n")
   var earlier = List.filled(run.guests.size, List.filled(Count.all.size, 0))
   while not run.is_finished() {
@@ -58,6 +72,10 @@ pub fn timeline<E>(edit run: Simulation, print: fn([u8]) fails E) {
       for count in Count.all {
         so_far = count.of(guest)
         row.add(",{so_far - replace(edit earlier[index][Int(count)], so_far)}")
+      }
+
+      if run.policy.lends {
+        for loan in Loan.all { row.add(",{loan.of(guest, run.grants[index])}") }
       }
 
       print("{row}\n")
