@@ -533,3 +533,113 @@ test "a headroom of 0 is refused, with or without lending" with scenarios {
       == CommandResult { exit_code: 1, stderr }
   })
 }
+
+test "a summary has a table of what was lent" with scenarios {
+  text = """
+    host 16M
+    guest busy memory=16M
+    guest idle1 memory=16M
+    guest idle2 memory=16M
+    0..20 busy random 0..14M 16000
+    0..20 idle1 random 0..256K 300
+    0..20 idle2 random 0..256K 300
+    """
+
+  summary = """
+    A host of 16.0 MiB, with 48.0 MiB promised to 3 guests
+    20 ticks, idle tax 75%, balloons on
+
+    Memory in MiB, averaged over the ticks
+    guest  memory  minimum  used  estimate  target  resident  balloon  host swap
+    busy     16.0      0.0  13.8      13.9    14.0      13.6      2.0        0.0
+    idle1    16.0      0.0   0.2       2.6     1.0       0.2     15.0        0.0
+    idle2    16.0      0.0   0.2       2.6     1.0       0.3     15.0        0.0
+
+    Paging, in pages
+    guest  touches  traps  guest faults  guest writes  host faults  host writes  swapped twice
+    busy   320,000  1,918         8,835         8,835            0            0              0
+    idle1    6,000    635             0             0            0            0              0
+    idle2    6,000    633             0             0            0            0              0
+    (all)  332,000  3,186         8,835         8,835            0            0              0
+
+    Lending, in MiB averaged over the ticks
+    guest  headroom  need  lent  borrowed  recalls
+    busy        0.5  14.6   0.0       5.6        0
+    idle1       0.5   1.5   2.8       0.0        0
+    idle2       0.5   1.5   2.8       0.0        0
+
+    Pages read from or written to swap: 17,670
+    Pages needlessly swapped twice: 0, which wasted 0.00% of that traffic
+    Touches that trapped for sampling: 0.96%
+
+    """
+
+  with_tool(() => {
+    expect run_command("--lend", input: text) == CommandResult { stdout: summary }
+  })
+}
+
+test "lending works with the other options, and with a headroom above the memory" with scenarios {
+  text = """
+    host 6M
+    guest a memory=4M
+    guest keeps memory=3M headroom=8M
+    guest lends memory=5M headroom=64K
+    0..8 a touch 0..4M
+    0..8 keeps touch 0..128K
+    0..8 lends touch 0..128K
+    5..8 lends touch 0..1M
+    """
+
+  summary = """
+    A host of 6.0 MiB, with 12.0 MiB promised to 3 guests
+    8 ticks, idle tax 0%, balloons off
+
+    Memory in MiB, averaged over the ticks
+    guest  memory  minimum  used  estimate  target  resident  balloon  host swap
+    a         4.0      0.0   4.0       4.0     2.6       2.6      0.0        1.4
+    keeps     3.0      0.0   0.1       1.1     2.6       0.1      0.0        0.0
+    lends     5.0      0.0   0.5       1.9     0.8       0.4      0.0        0.1
+
+    Paging, in pages
+    guest  touches  traps  guest faults  guest writes  host faults  host writes  swapped twice
+    a        8,192    800             0             0        4,120        4,512              0
+    keeps      256     35             0             0            0            0              0
+    lends    1,024     72             0             0          208          208              0
+    (all)    9,472    907             0             0        4,328        4,720              0
+
+    Lending, in MiB averaged over the ticks
+    guest  headroom  need  lent  borrowed  recalls
+    a           0.1   4.0   0.0       0.6        0
+    keeps       8.0   3.0   0.0       0.6        0
+    lends       0.1   1.5   1.3       0.0        1
+
+    Pages read from or written to swap: 9,048
+    Pages needlessly swapped twice: 0, which wasted 0.00% of that traffic
+    Touches that trapped for sampling: 9.58%
+
+    """
+
+  with_tool(() => {
+    expect run_command("--lend --tax 0 --no-balloons", input: text)
+      == CommandResult { stdout: summary }
+  })
+}
+
+test "a recall in the run's last tick is counted" with scenarios {
+  start = "host 100\nguest a memory=100\nguest b memory=90 headroom=5\n0..2 a touch 0..80\n"
+  with_tool(() => {
+    summary = run_command("--lend", input: "{start}0 b touch 0..10\n1 b touch 10..40").stdout
+    expect summary.contains("\nb           0.0   0.2   0.1       0.0        1\n")
+  })
+}
+
+// `a` always needs the whole host. `b` fills its one page of headroom in every other tick.
+test "the summary counts all of a guest's recalls, with commas" with scenarios {
+  var text = "host 5000\nguest a memory=5000 headroom=5000\nguest b memory=4000 headroom=1"
+  for tick in 0..2002 { text += "\n{tick} b touch {tick}" }
+  with_tool(() => {
+    lines = run_command("--lend --tax 0 --samples 1", input: text).stdout.lines()
+    expect lines[lines.size - 5].starts_with("b ") and lines[lines.size - 5].ends_with(" 1,001")
+  })
+}

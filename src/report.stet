@@ -86,11 +86,22 @@ pub fn timeline<E>(edit run: Simulation, print: fn([u8]) fails E) {
 // Runs the simulation to its end, and describes the whole run.
 pub fn summary(edit run: Simulation) -> Text {
   var sums = List.filled(run.guests.size, List.filled(Amount.all.size, 0))
+  var loans = List.filled(run.guests.size, List.filled(Loan.all.size, 0))
   while not run.is_finished() {
     run.run_tick()
     for index, guest in run.guests {
       for amount in Amount.all { sums[index][Int(amount)] += amount.of(guest) }
     }
+
+    for index, grant in run.grants {
+      for loan in Loan.all { loans[index][Int(loan)] += loan.of(run.guests[index], grant) }
+    }
+  }
+
+  lending_section: Text = if run.policy.lends {
+    "Lending, in MiB averaged over the ticks\n{lending_table(run, loans)}\n"
+  } else {
+    ""
   }
 
   """
@@ -100,7 +111,7 @@ pub fn summary(edit run: Simulation) -> Text {
     {memory_table(run, sums)}
     Paging, in pages
     {paging_table(run)}
-    {costs(run)}
+    {lending_section}{costs(run)}
 
     """
 }
@@ -138,6 +149,20 @@ fn paging_table(run: Simulation) -> Text {
   }
 
   rows.push(totals)
+  aligned(headings, rows)
+}
+
+fn lending_table(run: Simulation, sums: [List<Int>]) -> Text {
+  var headings: List<Text> = ["guest", "headroom"]
+  var rows: List<List<Text>> = run.guests.map(guest => [guest.name, mebibytes(guest.headroom)])
+  for loan in Loan.all {
+    headings.push(loan.name)
+    for index, edit row in rows {
+      sum = sums[index][Int(loan)]
+      row.push(if loan is :recalls { sum.with_commas() } else { mebibytes(sum, run.ticks_done) })
+    }
+  }
+
   aligned(headings, rows)
 }
 
