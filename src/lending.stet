@@ -17,6 +17,8 @@ pub data Standing { usage: Usage, headroom: Headroom, held: Pages, last_target: 
 
 // What a guest needs, leaving its twins aside.
 pub fn Standing.own_need(self) -> Pages {
+  claim @usage.contract.minimum <= result <= @usage.contract.memory
+
   contract = @usage.contract
   if @last_target is some(target) and @held < target {
     (@held + @headroom).clamp(contract.minimum, contract.memory)
@@ -42,11 +44,29 @@ pub fn divide(host: Pages, guests: [Standing], tax: Tax) -> List<Grant> {
   claim result.sum(grant => grant.target) <= host
   claim every i, guest in guests {
     guest.usage.contract.minimum <= result[i].target <= guest.usage.contract.memory
+      and result[i].due <= guest.usage.contract.memory
+  }
+
+  // A guest's due is its target if nothing is lent.
+  claim every i, due in targets.divide(
+    host,
+    credit.demands(guests.map(guest => guest.usage)),
+    tax,
+  ) {
+    result[i].due == due
   }
 
   // A target is never below both the guest's due and its need.
+  claim every grant in result { grant.target >= min(grant.due, grant.need) }
   claim every i, guest in guests {
-    result[i].target >= min(result[i].due, result[i].need) and result[i].need >= guest.own_need()
+    guest.own_need() <= result[i].need <= guest.usage.contract.memory
+  }
+
+  // Nobody gets more than its need while another gets less.
+  claim if result.sum(grant => grant.need) > host {
+    every grant in result { grant.target <= grant.need }
+  } else {
+    every grant in result { grant.target >= grant.need }
   }
 
   // Of two guests with the same contract, the idler never gets the larger target.
@@ -64,20 +84,49 @@ pub fn divide(host: Pages, guests: [Standing], tax: Tax) -> List<Grant> {
   dues = targets.divide(host, demands, tax)
   needed = needs(guests)
   is_scarce = needed.sum() > host
-  bounded = List.filled_by(guests.size, at => bound(demands[at], needed[at], is_scarce))
+  bounded = bound_all(demands, needed, is_scarce)
+  prove if is_scarce {
+    bounded.sum(demand => demand.contract.minimum) == demands.sum(demand => demand.contract.minimum)
+  }
+
+  prove if is_scarce {
+    bounded.sum(demand => demand.contract.memory) == needed.sum()
+  }
+
+  prove if not is_scarce {
+    bounded.sum(demand => demand.contract.minimum) == needed.sum()
+  }
+
   given = targets.divide(host, bounded, tax)
+  proof if is_scarce { targets.caps_only_free_memory(host, demands, bounded, tax) }
   List.filled_by(guests.size, at => Grant { due: dues[at], need: needed[at], target: given[at] })
 }
 
 // A need is the most that a guest gets if the needs don't all fit in the host, or else the least.
-fn bound(demand: Demand, need: Pages, is_scarce: Bool) -> Demand {
-  contract = if is_scarce {
-    Contract { ..demand.contract, memory: need }
-  } else {
-    Contract { ..demand.contract, minimum: need }
+fn bound_all(demands: [Demand], needed: [Pages], is_scarce: Bool) -> List<Demand> {
+  proved require needed.size == demands.size
+  proved require every i, demand in demands {
+    demand.contract.minimum <= needed[i] <= demand.contract.memory
   }
 
-  Demand { ..demand, contract }
+  claim result.size == demands.size
+  claim every i, demand in demands {
+    result[i].active == demand.active
+      and result[i].contract.shares == demand.contract.shares
+      and result[i].contract.minimum
+        == (if is_scarce { demand.contract.minimum } else { needed[i] })
+      and result[i].contract.memory == (if is_scarce { needed[i] } else { demand.contract.memory })
+  }
+
+  List.filled_by(demands.size, at => {
+    contract = if is_scarce {
+      Contract { ..demands[at].contract, memory: needed[at] }
+    } else {
+      Contract { ..demands[at].contract, minimum: needed[at] }
+    }
+
+    Demand { ..demands[at], contract }
+  })
 }
 
 // Gives each guest the greatest need among itself and the twins that are at least as idle.
@@ -102,6 +151,21 @@ fn needs(guests: [Standing]) -> List<Pages> {
   order.sort_by(at => guests[at].rank())
   var all = guests.map(guest => guest.own_need())
   for place in 1..order.size {
+    invariant every later in place..order.size {
+      all[order[later]] == guests[order[later]].own_need()
+    }
+
+    invariant every i, guest in guests { all[i] >= guest.own_need() }
+
+    // The guests that are done are in the right order among themselves.
+    invariant every a in 0..min(place, order.size) {
+      every b in 0..min(place, order.size) {
+        if guests[order[a]].usage.is_idler_twin_of(guests[order[b]].usage) {
+          all[order[a]] <= all[order[b]]
+        }
+      }
+    }
+
     (idler, busier) = (order[place - 1], order[place])
     if guests[idler].usage.contract == guests[busier].usage.contract {
       all[busier] = max(all[busier], all[idler])

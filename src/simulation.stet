@@ -50,6 +50,12 @@ pub type Simulation {
   // The targets never add up to more than the host has.
   claim @guests.sum(guest => guest.machine.target()) <= @host
 
+  // The targets that the guests were given are the ones that were granted.
+  claim if @policy.lends and @ticks_done > 0 {
+    @grants.size == @guests.size
+      and every at, guest in @guests { guest.machine.target() == @grants[at].target }
+  }
+
   // Sampling costs a guest at most `samples` traps for each tick, whatever its size and workload.
   claim every guest in @guests {
     guest.machine.targets.size == @ticks_done and guest.machine.sampler.size == @policy.samples
@@ -61,6 +67,7 @@ pub fn Simulation.new(take scenario: Scenario, policy: Policy) -> Simulation {
   claim result.first_tick == old scenario.first_tick and result.ticks_done == 0
   claim every at, plan in old scenario.guests {
     result.guests[at].machine.contract == plan.contract
+      and result.guests[at].headroom == plan.headroom
       and (not policy.has_balloons or result.guests[at].machine.driver == plan.driver)
   }
 
@@ -73,7 +80,7 @@ pub fn Simulation.new(take scenario: Scenario, policy: Policy) -> Simulation {
 
 // The workload has a generator of its own, so it touches the same pages under every policy.
 fn boot(take plan: scenario.Guest, index: Size, policy: Policy) -> Guest {
-  claim result.index == index
+  claim result.index == index and result.headroom == old plan.headroom
   claim if policy.has_balloons { result.machine.driver == old plan.driver }
   claim not result.machine.has_target() and result.machine.sampler.size == policy.samples
   claim result.machine.contract == old plan.contract
@@ -95,6 +102,7 @@ pub fn Simulation.run_tick(edit self) {
   claim every at, guest in old @guests {
     @guests[at].machine.contract == guest.machine.contract
       and @guests[at].machine.driver == guest.machine.driver
+      and @guests[at].headroom == guest.headroom
   }
 
   // Of two guests with the same contract, the one that seemed idler never gets the larger target.
@@ -111,17 +119,68 @@ pub fn Simulation.run_tick(edit self) {
   claim @host - @guests.sum(guest => guest.machine.target()) < @guests.size
     or every guest in @guests { guest.machine.target() == guest.machine.contract.memory }
 
-  new_targets = if @policy.lends {
-    @grants = lending.divide(@host, @guests.map(guest => guest.standing(@ticks_done)), @policy.tax)
-    @grants.map(grant => grant.target)
-  } else {
-    demands = credit.demands(@guests.map(guest => guest.machine.usage()))
-    targets.divide(@host, demands, @policy.tax)
+  // A guest's due is the target that it gets if the policy doesn't lend.
+  claim every at, due in (old self).dues() {
+    due == if @policy.lends { @grants[at].due } else { @guests[at].machine.target() }
   }
 
+  // A target is never below both the due and the need, and a need leaves the guest its headroom.
+  claim if @policy.lends {
+    every at, guest in old @guests {
+      @guests[at].machine.target() >= min(@grants[at].due, @grants[at].need)
+        and @grants[at].need >= min(guest.held() + guest.headroom, guest.machine.contract.memory)
+    }
+  }
+
+  // So lending never takes a page that a guest has in the host's memory or swap.
+  claim if @policy.lends {
+    every at, guest in old @guests {
+      @guests[at].machine.target()
+        >= min(@grants[at].due, guest.machine.backing.resident + guest.machine.backing.swapped())
+    }
+  }
+
+  // A guest has at least its due in the first tick, and in the tick after a recall.
+  claim if @policy.lends {
+    every at, guest in old @guests {
+      if old @ticks_done == 0 or (old @grants)[at].is_recalled(guest.held()) {
+        @guests[at].machine.target() >= @grants[at].due
+      }
+    }
+  }
+
+  grants = if @policy.lends { @next_grants() } else { [] }
+  new_targets = if @policy.lends { grants.map(grant => grant.target) } else { @dues() }
+  prove @host - new_targets.sum() < @guests.size
+    or every at, guest in @guests { new_targets[at] == guest.machine.contract.memory }
   for edit guest in @guests { guest.workload.advance_to(@ticks_done) }
   run_guests(edit @guests, new_targets)
+  prove @guests.sum(guest => guest.machine.target()) == new_targets.sum()
+  @grants = grants
   @ticks_done += 1
+}
+
+// The next tick's targets if nothing is lent.
+fn Simulation.dues(self) -> List<Pages> {
+  targets.divide(@host, credit.demands(@guests.map(guest => guest.machine.usage())), @policy.tax)
+}
+
+fn Simulation.next_grants(self) -> List<Grant> {
+  claim result.size == @guests.size
+  claim every at, due in @dues() { result[at].due == due }
+  claim every at, guest in @guests {
+    result[at].need >= min(guest.held() + guest.headroom, guest.machine.contract.memory)
+  }
+
+  claim every at, guest in @guests {
+    if @ticks_done == 0 or guest.held() >= guest.machine.target() {
+      result[at].need == guest.machine.contract.memory
+    }
+  }
+
+  standings = @guests.map(guest => guest.standing(@ticks_done))
+  prove standings.map(guest => guest.usage) == @guests.map(guest => guest.machine.usage())
+  lending.divide(@host, standings, @policy.tax)
 }
 
 // What the guest has in the host's memory and swap, which includes the pages that it has freed.
@@ -167,6 +226,7 @@ fn run_longest_first(edit guests: [Guest], wanted: [Pages], places: [Int]) {
 // Whether this is the same guest as `earlier`, after one more tick with the given target.
 spec fn Guest.has_run(self, earlier: Guest, target: Pages) -> Bool {
   @index == earlier.index
+    and @headroom == earlier.headroom
     and @machine.contract == earlier.machine.contract
     and @machine.driver == earlier.machine.driver
     and @machine.sampler.size == earlier.machine.sampler.size

@@ -54,10 +54,14 @@ pub fn divide(host: Pages, demands: [Demand], tax: Tax) -> List<Pages> {
     demand.contract.minimum <= result[i] <= demand.contract.memory
   }
 
-  // Of two guests with the same contract, the idler never gets the larger target.
+  // Of two guests with the same shares, the idler never gets the larger target, unless it was
+  // promised a higher minimum or more memory.
   claim every i, idler in demands {
     every j, busier in demands {
-      if idler.contract == busier.contract and idler.active <= busier.active {
+      if idler.contract.shares == busier.contract.shares
+          and idler.contract.minimum <= busier.contract.minimum
+          and idler.contract.memory <= busier.contract.memory
+          and idler.active <= busier.active {
         result[i] <= result[j]
       }
     }
@@ -70,6 +74,41 @@ pub fn divide(host: Pages, demands: [Demand], tax: Tax) -> List<Pages> {
   level = highest_level(host, demands, tax)
   proof if level < top_level { next_level_adds_a_page_each(demands, level, tax) }
   demands.map(demand => demand.target_at(level, tax))
+}
+
+// Whether this is `other` with no more memory, and nothing else changed.
+pub spec fn Demand.is_capped(self, other: Demand) -> Bool {
+  @active == other.active
+    and @contract.shares == other.contract.shares
+    and @contract.minimum == other.contract.minimum
+    and @contract.memory <= other.contract.memory
+}
+
+// Capping guests only leaves more for the others, so a guest loses nothing that's below its own
+// cap.
+pub proof fn caps_only_free_memory(host: Pages, demands: [Demand], capped: [Demand], tax: Tax) {
+  require demands.sum(demand => demand.contract.minimum) <= host
+  require capped.sum(demand => demand.contract.minimum) <= host
+  require capped.size == demands.size and every i, demand in capped { demand.is_capped(demands[i]) }
+  claim every i, demand in capped {
+    divide(host, capped, tax)[i] >= min(divide(host, demands, tax)[i], demand.contract.memory)
+  }
+
+  level = highest_level(host, demands, tax)
+  capped_level = highest_level(host, capped, tax)
+  if capped_level < level {
+    total_is_no_more(capped, capped_level + 1, demands, level, tax)
+  }
+}
+
+proof fn total_is_no_more(capped: [Demand], low: Level, demands: [Demand], high: Level, tax: Tax) {
+  require low <= high
+  require capped.size == demands.size and every i, demand in capped { demand.is_capped(demands[i]) }
+  claim total_at(capped, low, tax) <= total_at(demands, high, tax)
+
+  if capped.size > 0 {
+    total_is_no_more(capped[..capped.size - 1], low, demands[..demands.size - 1], high, tax)
+  }
 }
 
 // Finds the highest level whose targets fit in the host, by bisection.
