@@ -140,10 +140,12 @@ pub fn Simulation.run_tick(edit self) {
     }
   }
 
-  // A guest has at least its due in the first tick, and in the tick after a recall.
+  // A guest has at least its due in the first tick, and after it runs out or is recalled.
   claim if @policy.lends {
     every at, guest in old @guests {
-      if old @ticks_done == 0 or (old @grants)[at].is_recalled(guest.held()) {
+      if old @ticks_done == 0
+          or guest.held() >= guest.machine.target()
+          or (old @grants)[at].is_recalled(guest.held()) {
         @guests[at].machine.target() >= @grants[at].due
       }
     }
