@@ -3,13 +3,30 @@
 set -eux
 
 # Every tick's targets have to fit in the host, and every guest has to stay within its bounds.
-check_timeline() {
-  "$PROGRAM" scenario --timeline > timeline
+check_bounds() {
   awk -F, -v host="$1" -v minimum="$2" -v rows="$3" '
     NR == 1 { next }
     { total[$1] += $5 }
     total[$1] > host || $5 < minimum || $6 > $5 || ($6 < minimum && $8 > 0) { print; bad = 1 }
     END { exit bad || NR != rows + 1 }' timeline
+}
+
+# A guest that lends keeps its need and all that it held, and lends nothing just after a recall.
+check_loans() {
+  awk -F, '
+    NR == 1 { next }
+    $17 > 0 && ($5 < $16 || $5 <= held[$2] || recalled[$2]) { print; bad = 1 }
+    $19 != ($17 > 0 && $6 + $8 >= $5) { print; bad = 1 }
+    { held[$2] = $6 + $8; recalled[$2] = $19 }
+    END { exit bad }' timeline
+}
+
+check_timeline() {
+  "$PROGRAM" scenario --timeline > timeline
+  check_bounds "$@"
+  "$PROGRAM" scenario --timeline --lend > timeline
+  check_bounds "$@"
+  check_loans
 }
 
 cat > scenario <<END
@@ -37,3 +54,14 @@ awk 'BEGIN {
   for (i = 0; i < 500000; i++) print int(i / 100) " a touch " (i * 7919) % 6007 "G"
 }' > scenario
 check_timeline 1000 100 5000
+
+# A great many twins, of which the later ones wake when they have lent their memory.
+awk 'BEGIN {
+  print "host 400000"
+  for (g = 0; g < 20000; g++) {
+    print "guest g" g " memory=64 minimum=2 headroom=" 1 + g % 3
+    print (g < 10000 ? 0 : 2 + g % 4) "..8 g" g " touch 0.." 30 + g % 30
+  }
+}' > scenario
+check_timeline 400000 2 160000
+grep -q ',1$' timeline

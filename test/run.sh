@@ -2,13 +2,15 @@
 # Tests the output and exit codes of the built program, $PROGRAM. It runs in an empty folder.
 set -eux
 
-office="$(dirname "$0")/../examples/office.txt"
+examples="$(dirname "$0")/../examples"
+office="$examples/office.txt"
+example=$office
 
-# Prints the number that follows a label in the summary of the example.
+# Prints the number that follows a label in the summary of $example.
 figure() {
   label=$1
   shift
-  "$PROGRAM" "$office" "$@" > out
+  "$PROGRAM" "$example" "$@" > out
   sed -n "s/^$label: \([0-9,]*\).*/\1/p" out | tr -d ,
 }
 
@@ -18,6 +20,15 @@ twice='Pages needlessly swapped twice'
 test "$(figure "$traffic")" -lt "$(figure "$traffic" --tax 0)"
 test "$(figure "$traffic")" -lt "$(figure "$traffic" --no-balloons)"
 test "$(figure "$twice")" -lt "$(figure "$twice" --no-balloons)"
+
+# Lending saves or costs what README.md says.
+example="$examples/lending.txt"
+test "$(figure "$traffic") $(figure "$traffic" --lend)" = '36456819 1104004'
+example="$examples/waking.txt"
+test "$(figure "$traffic") $(figure "$traffic" --lend)" = '415828 1768134'
+sed 's/memory=768M/& headroom=400M/' "$example" > roomy
+example=roomy
+test "$(figure "$traffic" --lend)" = 359898
 
 # Guests run on several cores, which mustn't change the result.
 "$PROGRAM" "$office" > first
