@@ -50,6 +50,7 @@ Then see what the balloons and the tax are worth, or watch each tick:
 | `--samples N` | 100 | Pages sampled in each guest in each tick. Each traps at most once. |
 | `--seed N` | 1 | The same scenario, options and seed give the same output. |
 | `--no-balloons` | | Reclaims only by host swapping. |
+| `--lend` | | Lends the memory that a guest doesn't hold to the others. See [Lending](#lending). |
 | `--timeline` | | Prints a row of CSV for each guest in each tick, in pages, in place of the summary. |
 
 With no file it reads standard input. It exits with 1 for an invalid scenario, 2 for a wrong option or unreadable input, and 3 if output was lost. A closed pipe ends it quietly with 141, and memory that can't be allocated with 102.
@@ -60,6 +61,55 @@ The balancer only knows what it sampled, which has two limits for twins, or gues
 
 - **The idler is the one with the lower estimate, and that can be the one that's really busier:** by the sampling error, for some ticks after their use changes, or while its balloon leaves it too little to show what it would use.
 - **A guest that wakes may be slowed by its twins,** since its target can't pass that of one whose estimate is higher. Among 30 twins, one took 7 ticks to get its memory back, or 27 at a tax of 99%.
+
+## Lending
+
+In examples/lending.txt, three guests of 1G share a host of 1G. One keeps using 900M, and the others 16M each. That all fits, yet the busy guest takes 18,198,600 faults, while 368 MiB lies empty inside the others' targets. With `--lend` it takes 552,002:
+
+    ./balloon examples/lending.txt --lend
+
+```text
+A host of 1024.0 MiB, with 3072.0 MiB promised to 3 guests
+60 ticks, idle tax 75%, balloons on
+
+Memory in MiB, averaged over the ticks
+guest  memory  minimum   used  estimate  target  resident  balloon  host swap
+busy   1024.0      0.0  888.2     892.2   918.2     890.6    105.8        0.0
+idle1  1024.0      0.0   15.9      66.4    52.9      16.0    971.1        0.0
+idle2  1024.0      0.0   15.9      66.4    52.9      16.0    971.1        0.0
+
+Paging, in pages
+guest     touches  traps  guest faults  guest writes  host faults  host writes  swapped twice
+busy   60,000,000  5,746       552,002       552,002            0            0              0
+idle1   1,200,000  1,956             0             0            0            0              0
+idle2   1,200,000  1,953             0             0            0            0              0
+(all)  62,400,000  9,655       552,002       552,002            0            0              0
+
+Lending, in MiB averaged over the ticks
+guest  headroom   need   lent  borrowed  recalls
+busy       32.0  934.9    0.0     294.4        0
+idle1      32.0   64.3  147.2       0.0        0
+idle2      32.0   64.3  147.2       0.0        0
+
+Pages read from or written to swap: 1,104,004
+Pages needlessly swapped twice: 0, which wasted 0.00% of that traffic
+Touches that trapped for sampling: 0.02%
+```
+
+Each tick's targets are then set like this:
+
+1. A guest's **due** is the target that the usual rules give it, from this run's estimates and credits.
+2. What it **holds** is its `resident` plus its `host swap` at the end of the tick before, so freed pages count until the balloon takes them.
+3. Its **need** is what it holds plus its `headroom`, but at least its minimum and at most its memory. In the run's first tick, or if it has run out by holding its last target or more, it needs all of its memory.
+4. Its need is raised to that of any twin whose estimate is no higher than its own, whatever their headroom.
+5. The host is divided as usual, by shares, credit and tax. But if the needs add up to more than the host has, no target is above its guest's need, and otherwise none is below it.
+
+A guest has `lent` the amount by which its target is below its due, or `borrowed` the amount by which it's above. A **recall** is a tick in which a guest has lent something, and which it ends holding its target or more. A guest with many recalls wants more headroom. The timeline has four more columns: `need`, `lent` and `borrowed` in pages, and `recalls`, which is 0 or 1.
+
+Lending has two limits:
+
+- **A lender that wakes pages for one tick before it gets its memory back, which can cost more than the loan saved.** Its target is still a hard cap within the tick. In examples/waking.txt, `--lend` raises the pages read from or written to swap from 415,828 to 1,768,134. With `headroom=400M` for the guest that wakes, they're 359,898.
+- **A guest can't lend what an idler twin needs,** since the idler mustn't get the larger target. So a twin that filled its memory and then went idle keeps its busier twins from lending that much, however little they hold.
 
 ## Scenarios
 
@@ -92,6 +142,7 @@ Empty ticks between the first and the last still run and count, since idle time 
 | `shares` | 1000 | Its weight against the others, from 1 to 1000000. |
 | `balloon` | no limit | The most that its balloon can hold. 0 means that it has no driver. |
 | `speed` | no limit | The most that its balloon can grow in a tick. |
+| `headroom` | a 32nd of `memory`, rounded up to a page | The room to grow that it keeps when it lends. It's at least a page, may exceed `memory`, and has no effect without `--lend`. |
 
 The host, each guest and the pages that each workload covers have to be below 16T.
 
@@ -109,12 +160,13 @@ The simulator needs up to 1 MB for each GiB that a guest holds, and 0.13 MB for 
 
 ## What's proved
 
-These are proved of the fast machine in src/, which is the one that the command runs.
+These are proved of the fast machine in src/, which is the one that the command runs, with or without `--lend`.
 
 - No guest is pushed below its minimum. Its target is at least that, its balloon leaves it at least that, and while it holds less than that, none of its pages are in the host's swap.
 - The targets never add up to more than the host has, and no guest holds more than its target.
 - Of two guests with the same memory, minimum and shares, the one with the lower estimate never gets the larger target. An estimate is never below what the latest samples showed, and never rises above that: the share of them that trapped, of the memory outside the balloon.
 - Unless every guest's target is all of its memory, the targets leave less than a page per guest unassigned.
+- With `--lend`, a guest's target is never below both its due and its need, and its need is at least what it holds plus its headroom, up to its memory. So lending never takes a page that it holds. It has at least its due in the first tick, and in the tick after it runs out or is recalled. Without `--lend`, its target is just its due.
 - Ballooned pages are never written to swap, frame by frame. The guest only writes out frames that are outside the balloon, the host only writes out frames that it holds, and it has dropped a frame, from memory and from swap, before the balloon takes it.
 - A balloon only falls short of its target if it's at its `balloon` limit or has grown at its full `speed`. The host swaps nothing in a tick unless the balloon falls short in that tick, or did in the one before and left pages in the host's swap. Setting a target makes the host swap nothing of a guest that holds less than that.
 - Sampling costs a guest at most `--samples` traps in each tick, however large or busy it is.
@@ -134,6 +186,7 @@ src/plain has a plain machine, which is easier to read. It has its own proofs of
 - That starting over gives the same results, which also takes the workload touching the same pages again.
 - That a starved guest's credit gets it its memory back.
 - The exact targets, the guest's page replacement, and the order of a workload's steps, each against a plain model.
+- That lending gives a borrower the memory that the others don't need. The exact needs and the targets that they lead to are compared with a plain model, and what's reported as lent, borrowed and recalled with examples.
 - That a run has just the ticks that its lines span, and that adding the same number to every tick changes only the timeline's `tick` column. Finding the lowest tick among the lines that were read, and counting their ticks from it, is proved.
 - That the estimates follow real use, and the `used` that they're compared with.
 - Reading scenarios, however they're cut into pieces, renumbering their pages, and printing reports.
