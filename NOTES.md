@@ -1,12 +1,13 @@
 # Notes
 
 ## Open questions about the spec
-None.
+- **Should a `limit` below the guest's `minimum` be refused?** The ticket doesn't say, and no run could keep both rule 1 and rule 11. It's refused for now, and so is `limit=0`.
+- **Are guests that differ only in their limits still twins?** For now they are, since the ticket has the host divided as before but for the limit. So they still cap each other's credit and raise each other's need, and a limit lets the idler get ahead only as rule 3 says.
 
 ## Rules that must always hold
 1. No guest is pushed below its guaranteed minimum: not by its target, not by its balloon, and not by the host's swapping.
 2. The targets never add up to more than the host has, and no guest holds more than its target.
-3. Of two otherwise equal guests, the idler never gets the larger target. The idler is the one with the lower estimate.
+3. Of two otherwise equal guests, the idler never gets the larger target. The idler is the one with the lower estimate. If their limits differ, the idler only gets the larger target while the busier one's target is its limit.
 4. Ballooned pages are never written to swap, by the guest or by the host.
 5. The host swaps only when the balloon couldn't do the job, and never a guest that holds less than its target.
 6. Sampling is cheap: it costs a fixed number of traps, however large or busy the guest is.
@@ -14,15 +15,18 @@ None.
 8. Adding the same number to every tick of a scenario changes nothing in the output but the timeline's `tick` column, and the ticks before the first cost no time or memory.
 9. With `--lend`, a guest's target is never below both its due and its need. So lending never takes a page that it holds, and after a recall it has at least its due in the next tick. Rules 1 to 8 hold with `--lend` too.
 10. Without `--lend`, a guest's headroom changes nothing in the output, and lending costs no time.
+11. A guest never holds more of the host's memory than its limit, whatever the options. Its target, its due and its need are never above that.
+12. A limit at or above the guest's memory changes nothing in the output.
 
 ## Other rules
 - Workloads come from a text file, in the format that README.md gives.
 - A scenario whose minimums add up to more than the host has is refused.
+- A limit is on what's resident, so a guest's pages in the host's swap don't count toward it.
 - A target is a hard cap within its tick, even with `--lend`. Without that option, memory that one guest hasn't touched isn't lent to another, except as the tax lowers its target.
 - A headroom of 0 is refused with or without `--lend`. One that exceeds the guest's memory is reported as it was given.
 - A guest's due comes from the estimates and credits of the run that lends, so it isn't the target that a run without `--lend` would show.
-- Twins' needs are compared by the estimates from the tick before, as their credits are. Twins with equal estimates get the same need.
-- A guest that runs out needs all of its memory whether or not it had lent any, but that's only a recall if it had.
+- Twins' needs are compared by the estimates from the tick before, as their credits are. Twins with equal estimates get the same need, as far as their limits allow.
+- A guest that runs out needs all of its memory, up to its limit, whether or not it had lent any, but that's only a recall if it had.
 - A guest counts as fully busy until it's sampled. Its estimate rises at once, and falls by a quarter of the gap in each tick.
 - Only pages outside the balloon are sampled. If all of the samples were used, the guest may be starved, so it's credited with twice what the balloon leaves it, up to its memory. Credit is let off the tax, and falls as an estimate does.
 - A guest never gets more credit than one with the same memory, minimum and shares whose estimate is at least as high. So a guest that wakes may be slowed by its twins.
