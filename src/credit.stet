@@ -1,7 +1,7 @@
 // Decides how many of each guest's pages are let off the tax on idle memory.
 //
 // A guest that may be starved asks for more credit than its samples showed. That's only a guess, so
-// it mustn't put the guest ahead of a twin, one with the same contract, that was seen to use more.
+// it mustn't put the guest ahead of a twin that was seen to use more.
 import ./pages { Pages }
 import ./targets { Contract, Demand }
 
@@ -9,7 +9,7 @@ import ./targets { Contract, Demand }
 pub data Usage { contract: Contract, estimate: Pages, credit: Pages }
 
 pub spec fn Usage.is_idler_twin_of(self, other: Usage) -> Bool {
-  @contract == other.contract and @estimate <= other.estimate
+  @contract.is_twin_of(other.contract) and @estimate <= other.estimate
 }
 
 // Gives each guest the least credit among itself and the twins that are at least as busy.
@@ -48,7 +48,7 @@ pub fn demands(usages: [Usage]) -> List<Demand> {
     }
 
     (busier, idler) = (order[place - 1], order[place])
-    if usages[busier].contract == usages[idler].contract {
+    if usages[busier].contract.is_twin_of(usages[idler].contract) {
       all[idler].active = min(all[idler].active, all[busier].active)
     }
   }

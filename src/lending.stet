@@ -120,9 +120,9 @@ fn bound_all(demands: [Demand], needed: [Pages], is_scarce: Bool) -> List<Demand
 
   List.filled_by(demands.size, at => {
     contract = if is_scarce {
-      Contract { ..demands[at].contract, memory: needed[at] }
+      Contract { ..demands[at].contract, memory: needed[at], limit: needed[at] }
     } else {
-      Contract { ..demands[at].contract, minimum: needed[at] }
+      Contract { ..demands[at].contract, minimum: needed[at], limit: demands[at].contract.memory }
     }
 
     Demand { ..demands[at], contract }
@@ -167,7 +167,7 @@ fn needs(guests: [Standing]) -> List<Pages> {
     }
 
     (idler, busier) = (order[place - 1], order[place])
-    if guests[idler].usage.contract == guests[busier].usage.contract {
+    if guests[idler].usage.contract.is_twin_of(guests[busier].usage.contract) {
       all[busier] = max(all[busier], all[idler])
     }
   }

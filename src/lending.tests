@@ -1,7 +1,7 @@
 import random
 import ./plain/lending as plain
 
-const usual = Contract { memory: 100, minimum: 10, shares: 1000 }
+const usual = Contract { memory: 100, minimum: 10, limit: 100, shares: 1000 }
 
 fn guest(held: Pages, estimate: Pages = 0, contract: Contract = usual) -> Standing {
   usage = Usage { contract, estimate, credit: estimate }
@@ -29,7 +29,7 @@ test "a need is raised to that of a twin that's no busier, whatever its headroom
 test "a busier twin, or an idler guest with another contract, doesn't raise it" {
   expect needs([guest(20), guest(60, estimate: 1)]) == [25, 65]
   other = each(
-    Contract { ..usual, memory: 99 },
+    Contract { ..usual, memory: 99, limit: 99 },
     Contract { ..usual, minimum: 9 },
     Contract { ..usual, shares: 999 },
   )
@@ -39,7 +39,7 @@ test "a busier twin, or an idler guest with another contract, doesn't raise it" 
 
 // Two busy guests that aren't twins. Each is due half of the host, and the second has run out.
 fn lender_and_borrower(host: Pages, held: Pages) -> List<Grant> {
-  lender = guest(held, estimate: 100, contract: Contract { ..usual, memory: 99 })
+  lender = guest(held, estimate: 100, contract: Contract { ..usual, memory: 99, limit: 99 })
   divide(host, [lender, guest(100, estimate: 100)], 75)
 }
 
@@ -66,7 +66,7 @@ test "only a guest that has lent is recalled, once it holds its target" {
 }
 
 test "the largest guests don't overflow" {
-  contract = Contract { memory: max_pages, minimum: 1, shares: 1 }
+  contract = Contract { memory: max_pages, minimum: 1, limit: max_pages, shares: 1 }
   guests = [guest(0, 0, contract), guest(max_pages, 1, contract), guest(max_pages, 1, contract)]
   expect divide(max_pages, guests, 99).map(grant => grant.target)
     == [5, (max_pages - 5) / 2, (max_pages - 5) / 2]
@@ -76,7 +76,8 @@ test "the largest guests don't overflow" {
 fn random_guests(edit rng: random.Rng) -> List<Standing> {
   contracts = List.filled_by(3, _ => {
     memory = rng.between(1, 16)
-    Contract { memory, minimum: rng.between(1, memory.ceil_div(2)), shares: rng.between(1, 4) }
+    minimum = rng.between(1, memory.ceil_div(2))
+    Contract { memory, minimum, limit: memory, shares: rng.between(1, 4) }
   })
 
   List.filled_by(rng.between(1, 6), _ => {

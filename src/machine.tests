@@ -7,7 +7,7 @@ const no_driver = Driver { max_size: 0 }
 
 // Returns a machine of 100 frames, all of which hold a page. Its workload has 200 pages.
 fn full_machine(driver: Driver) -> Machine {
-  contract = Contract { memory: 100, minimum: 1, shares: 1 }
+  contract = Contract { memory: 100, minimum: 1, limit: 100, shares: 1 }
   var machine = Machine.new(contract, driver, Footprint { page_count: 200, has_frees: true }, 10, 1)
   machine.set_target(100)
   machine.touch_range(0, 100)
@@ -86,7 +86,13 @@ test "a page that the host swapped is swapped twice when the guest evicts it" {
 // kind of guest, so that each of the host's levels of detail comes up.
 fn expect_same_as_plain(memory: Pages, seed: u64, ticks: Int) {
   var rng = random.new(seed)
-  contract = Contract { memory, minimum: 1 + rng.below(memory.ceil_div(2)), shares: 1 }
+  contract = Contract {
+    memory,
+    minimum: 1 + rng.below(memory.ceil_div(2)),
+    limit: memory,
+    shares: 1,
+  }
+
   drivers = [
     Driver {},
     no_driver,

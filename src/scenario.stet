@@ -194,7 +194,7 @@ pub fn parse_step(words: [Str]) -> Step? {
   }
 }
 
-type Setting = memory | minimum | shares | balloon | speed | headroom
+type Setting = memory | minimum | limit | shares | balloon | speed | headroom
 
 fn parse_guest(name: Str, words: [Str]) -> Guest {
   if not name.bytes.all(byte => byte.is_letter() or byte.is_digit() or byte is '-' | '_' | '.') {
@@ -204,8 +204,9 @@ fn parse_guest(name: Str, words: [Str]) -> Guest {
   var given = Map<Setting, Str>()
   for word in words {
     (key, some(value)) = word.cut('=') else fail invalid("expected NAME=VALUE, but got `{word}`")
-    setting = Setting.from_name(key)
-      else fail invalid("`{key}` isn't one of memory, minimum, shares, balloon, speed and headroom")
+    setting = Setting.from_name(key) else fail invalid(
+      "`{key}` isn't one of memory, minimum, limit, shares, balloon, speed and headroom"
+    )
 
     if given.has(setting) { fail invalid("`{key}` is given twice") }
     given[setting] = value
@@ -217,6 +218,9 @@ fn parse_guest(name: Str, words: [Str]) -> Guest {
     fail invalid("a guest needs a minimum of at least a page, and at least that much memory")
   }
 
+  limit = min(size_or(given.get(:limit), memory), memory)
+  if limit < minimum { fail invalid("a guest's `limit` can't be below its minimum") }
+
   shares = if given.get(:shares) is some(word) { parse_shares(word) } else { default_shares }
   driver = Driver {
     max_size: size_or(given.get(:balloon), max_pages),
@@ -226,7 +230,7 @@ fn parse_guest(name: Str, words: [Str]) -> Guest {
   headroom = Headroom.of(size_or(given.get(:headroom), lending.default_headroom(memory)))
     else fail invalid("a guest needs a `headroom` of at least a page")
 
-  Guest { name, contract: Contract { memory, minimum, shares }, driver, headroom }
+  Guest { name, contract: Contract { memory, minimum, limit, shares }, driver, headroom }
 }
 
 fn parse_action(words: [Str]) -> Action {

@@ -2,7 +2,7 @@ const sample = """
   # Comments and blank lines are skipped.
 
   host 1G
-  guest web memory=512M minimum=8K shares=2000 headroom=2M balloon=1M speed=16  # 16 pages
+  guest web memory=512M minimum=8K limit=64M shares=2000 headroom=2M balloon=1M speed=16  # pages
   guest db-1 memory=1T
   0..10 web touch 0..1M
   3 db-1 random 0..5 99
@@ -14,7 +14,7 @@ test "it reads every part of the format" {
   expect scenario.host == 262_144 and scenario.guests.size == 2
   expect scenario.guests[0] == Guest {
     name: "web",
-    contract: Contract { memory: 131_072, minimum: 2, shares: 2000 },
+    contract: Contract { memory: 131_072, minimum: 2, limit: 16_384, shares: 2000 },
     driver: Driver { max_size: 256, pages_per_tick: 16 },
     headroom: 512,
     steps: [step(0, 10, :touch, 0, 256), step(4, 5, :free, 7, 8)],
@@ -22,7 +22,7 @@ test "it reads every part of the format" {
 
   expect scenario.guests[1] == Guest {
     name: "db-1",
-    contract: Contract { memory: 1 << 28, minimum: 1, shares: 1000 },
+    contract: Contract { memory: 1 << 28, minimum: 1, limit: 1 << 28, shares: 1000 },
     driver: Driver {},
     headroom: 1 << 23,
     steps: [step(3, 4, :random(99), 0, 5)],
@@ -43,6 +43,20 @@ test "the default headroom is a 32nd of the memory, rounded up to a page" {
 
 test "a headroom may exceed the guest's memory" {
   expect headroom_of("memory=8 headroom={max_pages}") == max_pages
+}
+
+fn limit_of(settings: Str) -> Pages {
+  parse("host 9\nguest a {settings}\n0 a touch 0").guests[0].contract.limit
+}
+
+test "a limit may be as low as the minimum, and one above the memory is the same as none" {
+  expect [3, 7, 8, 9, max_pages].map(limit => limit_of("memory=8 minimum=3 limit={limit}"))
+    == [3, 7, 8, 8, 8]
+  expect limit_of("memory=8") == 8
+}
+
+test "a limit doesn't change the default headroom" {
+  expect headroom_of("memory=320 limit=32") == 10
 }
 
 fn refusal(text: Str) -> Invalid? {
@@ -88,6 +102,11 @@ const bad_lines: List<(Text, Text)> = [
   ("guest b memory=-1", "expected a size"),
   ("guest b memory=16T", "too large"),
   ("guest b memory=9223372036854775807T", "too large"),
+  ("guest b memory=9 minimum=5 limit=4", "`limit` can't be below its minimum"),
+  ("guest b memory=9 limit=0", "`limit` can't be below its minimum"),
+  ("guest b memory=9 limit=6K", "whole number of 4K pages"),
+  ("guest b memory=9 limit=16T", "too large"),
+  ("guest b memory=9 limit=5 limit=5", "given twice"),
   ("guest b memory=1 shares=0", "shares go from"),
   ("guest b memory=1 shares=1000001", "shares go from"),
   ("guest b memory=1 headroom=0", "`headroom` of at least a page"),

@@ -13,7 +13,14 @@ pub type Shares = Int where 1 <= it <= max_shares
 pub type Tax = Int where 0 <= it <= 99
 
 // What a guest was promised. It can't run with no memory at all, so the minimum is at least a page.
-pub data Contract { memory: Pages, minimum: Pages, shares: Shares } where 1 <= minimum <= memory
+// `limit` is the most that the host may give it, which is its memory if it has no lower one.
+pub data Contract { memory: Pages, minimum: Pages, limit: Pages, shares: Shares }
+  where 1 <= minimum <= limit <= memory
+
+// Twins may have different limits, since a guest's credit doesn't go by its limit.
+pub fn Contract.is_twin_of(self, other: Contract) -> Bool {
+  @memory == other.memory and @minimum == other.minimum and @shares == other.shares
+}
 
 // A guest's contract, and how many pages it seems to be using.
 pub data Demand { contract: Contract, active: Pages }

@@ -1,5 +1,5 @@
 fn demand(memory: Pages, active: Pages, minimum: Pages = 1, shares: Shares = 1000) -> Demand {
-  Demand { contract: Contract { memory, minimum, shares }, active }
+  Demand { contract: Contract { memory, minimum, limit: memory, shares }, active }
 }
 
 test "everyone gets all of their memory if the host has enough" {

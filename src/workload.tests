@@ -2,7 +2,9 @@ import ./machine { Driver }
 import ./plain/machine as plain_machine
 import ./targets { Contract }
 
-fn contract_of(memory: Pages) -> Contract { Contract { memory, minimum: memory, shares: 1 } }
+fn contract_of(memory: Pages) -> Contract {
+  Contract { memory, minimum: memory, limit: memory, shares: 1 }
+}
 
 fn machine_of(memory: Pages, footprint: Footprint) -> Machine {
   Machine.new(contract_of(memory), Driver {}, footprint, 1, 1)

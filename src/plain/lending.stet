@@ -23,11 +23,15 @@ fn need(guest: Standing) -> Pages {
   min(max(guest.held + guest.headroom, guest.usage.contract.minimum), memory)
 }
 
+fn are_twins(guest: Standing, other: Standing) -> Bool {
+  (a, b) = (guest.usage.contract, other.usage.contract)
+  (a.memory, a.minimum, a.shares) == (b.memory, b.minimum, b.shares)
+}
+
 fn raised_need(guest: Standing, guests: [Standing]) -> Pages {
   var most = need(guest)
   for other in guests {
-    if other.usage.contract == guest.usage.contract
-        and other.usage.estimate <= guest.usage.estimate {
+    if are_twins(guest, other) and other.usage.estimate <= guest.usage.estimate {
       most = max(most, need(other))
     }
   }
@@ -38,8 +42,7 @@ fn raised_need(guest: Standing, guests: [Standing]) -> Pages {
 fn capped_credit(guest: Standing, guests: [Standing]) -> Pages {
   var least = guest.usage.credit
   for other in guests {
-    if other.usage.contract == guest.usage.contract
-        and other.usage.estimate >= guest.usage.estimate {
+    if are_twins(guest, other) and other.usage.estimate >= guest.usage.estimate {
       least = min(least, other.usage.credit)
     }
   }

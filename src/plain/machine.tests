@@ -2,7 +2,8 @@ const no_driver = Driver { max_size: 0 }
 
 // Returns a machine of 100 frames, all of which hold a page. Its workload has 200 pages.
 fn full_machine(driver: Driver, minimum: Pages = 1) -> Machine {
-  var machine = Machine.new(Contract { memory: 100, minimum, shares: 1 }, driver, 200, 10, 1)
+  contract = Contract { memory: 100, minimum, limit: 100, shares: 1 }
+  var machine = Machine.new(contract, driver, 200, 10, 1)
   machine.set_target(100)
   machine.touch_range(0, 100)
   machine
@@ -92,7 +93,8 @@ fn Machine.checked_touch(edit self, page: Page) {
 
 test "the rules hold after every step" (steps: List<Step>, size: Few, speed: Few, seed: u8) {
   driver = Driver { max_size: size, pages_per_tick: speed }
-  var machine = Machine.new(Contract { memory: 8, minimum: 3, shares: 1 }, driver, 12, 4, seed)
+  contract = Contract { memory: 8, minimum: 3, limit: 8, shares: 1 }
+  var machine = Machine.new(contract, driver, 12, 4, seed)
   machine.set_target(8)
   for step in steps {
     match step {
