@@ -17,13 +17,13 @@ pub data Standing { usage: Usage, headroom: Headroom, held: Pages, last_target: 
 
 // What a guest needs, leaving its twins aside.
 pub fn Standing.own_need(self) -> Pages {
-  claim @usage.contract.minimum <= result <= @usage.contract.memory
+  claim @usage.contract.minimum <= result <= @usage.contract.limit
 
   contract = @usage.contract
   if @last_target is some(target) and @held < target {
-    (@held + @headroom).clamp(contract.minimum, contract.memory)
+    (@held + @headroom).clamp(contract.minimum, contract.limit)
   } else {
-    contract.memory
+    contract.limit
   }
 }
 
@@ -43,8 +43,8 @@ pub fn divide(host: Pages, guests: [Standing], tax: Tax) -> List<Grant> {
   claim result.size == guests.size
   claim result.sum(grant => grant.target) <= host
   claim every i, guest in guests {
-    guest.usage.contract.minimum <= result[i].target <= guest.usage.contract.memory
-      and result[i].due <= guest.usage.contract.memory
+    guest.usage.contract.minimum <= result[i].target <= guest.usage.contract.limit
+      and result[i].due <= guest.usage.contract.limit
   }
 
   // A guest's due is its target if nothing is lent.
@@ -59,7 +59,7 @@ pub fn divide(host: Pages, guests: [Standing], tax: Tax) -> List<Grant> {
   // A target is never below both the guest's due and its need.
   claim every grant in result { grant.target >= min(grant.due, grant.need) }
   claim every i, guest in guests {
-    guest.own_need() <= result[i].need <= guest.usage.contract.memory
+    guest.own_need() <= result[i].need <= guest.usage.contract.limit
   }
 
   // Nobody gets more than its need while another gets less.
@@ -69,16 +69,18 @@ pub fn divide(host: Pages, guests: [Standing], tax: Tax) -> List<Grant> {
     every grant in result { grant.target >= grant.need }
   }
 
-  // Of two guests with the same contract, the idler never gets the larger target.
+  // Of two twins, the idler never gets the larger target, unless the busier one is at its limit.
   claim every i, idler in guests {
     every j, busier in guests {
-      if idler.usage.is_idler_twin_of(busier.usage) { result[i].target <= result[j].target }
+      if idler.usage.is_idler_twin_of(busier.usage) {
+        min(result[i].target, busier.usage.contract.limit) <= result[j].target
+      }
     }
   }
 
   // Nobody goes short while memory is left over, apart from less than a page for each guest.
   claim host - result.sum(grant => grant.target) < guests.size
-    or every i, guest in guests { result[i].target == guest.usage.contract.memory }
+    or every i, guest in guests { result[i].target == guest.usage.contract.limit }
 
   demands = credit.demands(guests.map(guest => guest.usage))
   dues = targets.divide(host, demands, tax)
@@ -89,9 +91,7 @@ pub fn divide(host: Pages, guests: [Standing], tax: Tax) -> List<Grant> {
     bounded.sum(demand => demand.contract.minimum) == demands.sum(demand => demand.contract.minimum)
   }
 
-  prove if is_scarce {
-    bounded.sum(demand => demand.contract.memory) == needed.sum()
-  }
+  prove if is_scarce { bounded.sum(demand => demand.contract.limit) == needed.sum() }
 
   prove if not is_scarce {
     bounded.sum(demand => demand.contract.minimum) == needed.sum()
@@ -106,7 +106,7 @@ pub fn divide(host: Pages, guests: [Standing], tax: Tax) -> List<Grant> {
 fn bound_all(demands: [Demand], needed: [Pages], is_scarce: Bool) -> List<Demand> {
   proved require needed.size == demands.size
   proved require every i, demand in demands {
-    demand.contract.minimum <= needed[i] <= demand.contract.memory
+    demand.contract.minimum <= needed[i] <= demand.contract.limit
   }
 
   claim result.size == demands.size
@@ -115,27 +115,29 @@ fn bound_all(demands: [Demand], needed: [Pages], is_scarce: Bool) -> List<Demand
       and result[i].contract.shares == demand.contract.shares
       and result[i].contract.minimum
         == (if is_scarce { demand.contract.minimum } else { needed[i] })
-      and result[i].contract.memory == (if is_scarce { needed[i] } else { demand.contract.memory })
+      and result[i].contract.limit == (if is_scarce { needed[i] } else { demand.contract.limit })
   }
 
   List.filled_by(demands.size, at => {
     contract = if is_scarce {
-      Contract { ..demands[at].contract, memory: needed[at], limit: needed[at] }
+      Contract { ..demands[at].contract, limit: needed[at] }
     } else {
-      Contract { ..demands[at].contract, minimum: needed[at], limit: demands[at].contract.memory }
+      Contract { ..demands[at].contract, minimum: needed[at] }
     }
 
     Demand { ..demands[at], contract }
   })
 }
 
-// Gives each guest the greatest need among itself and the twins that are at least as idle.
-// Otherwise an idler twin that holds more would get the larger target.
+// Gives each guest the greatest need among itself and the twins that are at least as idle, up to
+// its limit. Otherwise an idler twin that holds more would get the larger target.
 fn needs(guests: [Standing]) -> List<Pages> {
   claim result.size == guests.size
   claim every i, idler in guests {
     every j, busier in guests {
-      if idler.usage.is_idler_twin_of(busier.usage) { result[i] <= result[j] }
+      if idler.usage.is_idler_twin_of(busier.usage) {
+        min(result[i], busier.usage.contract.limit) <= result[j]
+      }
     }
   }
 
@@ -143,7 +145,8 @@ fn needs(guests: [Standing]) -> List<Pages> {
   claim every i, guest in guests {
     result[i] >= guest.own_need()
       and guests.any(
-        twin => twin.usage.is_idler_twin_of(guest.usage) and result[i] == twin.own_need()
+        twin => twin.usage.is_idler_twin_of(guest.usage)
+          and result[i] == min(twin.own_need(), guest.usage.contract.limit)
       )
   }
 
@@ -171,6 +174,9 @@ fn needs(guests: [Standing]) -> List<Pages> {
       all[busier] = max(all[busier], all[idler])
     }
   }
+
+  // This comes last, since a guest with a low limit still passes a need on to its busier twins.
+  for at, edit need in all { need = min(need, guests[at].usage.contract.limit) }
 
   all
 }

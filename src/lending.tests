@@ -37,6 +37,23 @@ test "a busier twin, or an idler guest with another contract, doesn't raise it" 
   expect needs([guest(20, estimate: 1), guest(60, contract: other)]) == [25, 65]
 }
 
+const limited = Contract { ..usual, limit: 40 }
+
+test "a guest needs its limit where it would need more" {
+  expect [34, 36, 90].map(held => guest(held, contract: limited).own_need()) == [39, 40, 40]
+  expect Standing { ..guest(20, contract: limited), last_target: each(20, none) }.own_need() == 40
+}
+
+test "a twin's need is raised only to its own limit, but is passed on in full" {
+  expect needs([guest(60), guest(20, 1, limited), guest(20, 2)]) == [65, 40, 65]
+  expect needs([guest(90, 0, limited), guest(20, 1)]) == [40, 40]
+}
+
+test "what a limit keeps from a guest isn't lent" {
+  expect divide(120, [guest(40, 100, limited), guest(100, 100)], 75)
+    == [Grant { due: 40, need: 40, target: 40 }, Grant { due: 80, need: 100, target: 80 }]
+}
+
 // Two busy guests that aren't twins. Each is due half of the host, and the second has run out.
 fn lender_and_borrower(host: Pages, held: Pages) -> List<Grant> {
   lender = guest(held, estimate: 100, contract: Contract { ..usual, memory: 99, limit: 99 })
@@ -72,7 +89,8 @@ test "the largest guests don't overflow" {
     == [5, (max_pages - 5) / 2, (max_pages - 5) / 2]
 }
 
-// There are only three contracts and a few estimates, so that twins and ties are common.
+// There are only three contracts and a few estimates, so that twins and ties are common. Some
+// guests have a limit of their own.
 fn random_guests(edit rng: random.Rng) -> List<Standing> {
   contracts = List.filled_by(3, _ => {
     memory = rng.between(1, 16)
@@ -81,14 +99,22 @@ fn random_guests(edit rng: random.Rng) -> List<Standing> {
   })
 
   List.filled_by(rng.between(1, 6), _ => {
-    contract = contracts[rng.below(3)]
+    var contract = contracts[rng.below(3)]
     memory = contract.memory
+    if rng.chance(0.3) {
+      contract = Contract { ..contract, limit: rng.between(contract.minimum, memory) }
+    }
+
     estimate = memory * rng.below(4) / 3
     Standing {
       usage: Usage { contract, estimate, credit: rng.between(estimate, memory) },
       headroom: rng.between(1, 4),
       held: rng.between(0, rng.between(0, memory)),
-      last_target: if rng.chance(0.9) { rng.between(contract.minimum, memory) } else { none },
+      last_target: if rng.chance(0.9) {
+        rng.between(contract.minimum, contract.limit)
+      } else {
+        none
+      },
     }
   })
 }

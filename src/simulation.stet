@@ -105,19 +105,23 @@ pub fn Simulation.run_tick(edit self) {
       and @guests[at].headroom == guest.headroom
   }
 
-  // Of two guests with the same contract, the one that seemed idler never gets the larger target.
+  // Of two guests with the same memory, minimum and shares, the one that seemed idler never gets
+  // the larger target, unless the other is at its limit.
   claim every i, idler in old @guests {
     every j, busier in old @guests {
-      if idler.machine.contract == busier.machine.contract
+      if idler.machine.contract.memory == busier.machine.contract.memory
+          and idler.machine.contract.minimum == busier.machine.contract.minimum
+          and idler.machine.contract.shares == busier.machine.contract.shares
           and idler.machine.sampler.estimate <= busier.machine.sampler.estimate {
-        @guests[i].machine.target() <= @guests[j].machine.target()
+        min(@guests[i].machine.target(), busier.machine.contract.limit)
+          <= @guests[j].machine.target()
       }
     }
   }
 
   // Nobody goes short while memory is left over, apart from less than a page for each guest.
   claim @host - @guests.sum(guest => guest.machine.target()) < @guests.size
-    or every guest in @guests { guest.machine.target() == guest.machine.contract.memory }
+    or every guest in @guests { guest.machine.target() == guest.machine.contract.limit }
 
   // A guest's due is the target that it gets if the policy doesn't lend.
   claim every at, due in (old self).dues() {
@@ -128,7 +132,7 @@ pub fn Simulation.run_tick(edit self) {
   claim if @policy.lends {
     every at, guest in old @guests {
       @guests[at].machine.target() >= min(@grants[at].due, @grants[at].need)
-        and @grants[at].need >= min(guest.held() + guest.headroom, guest.machine.contract.memory)
+        and @grants[at].need >= min(guest.held() + guest.headroom, guest.machine.contract.limit)
     }
   }
 
@@ -154,7 +158,7 @@ pub fn Simulation.run_tick(edit self) {
   grants = if @policy.lends { @next_grants() } else { [] }
   new_targets = if @policy.lends { grants.map(grant => grant.target) } else { @dues() }
   prove @host - new_targets.sum() < @guests.size
-    or every at, guest in @guests { new_targets[at] == guest.machine.contract.memory }
+    or every at, guest in @guests { new_targets[at] == guest.machine.contract.limit }
   for edit guest in @guests { guest.workload.advance_to(@ticks_done) }
   run_guests(edit @guests, new_targets)
   prove @guests.sum(guest => guest.machine.target()) == new_targets.sum()
@@ -171,12 +175,12 @@ fn Simulation.next_grants(self) -> List<Grant> {
   claim result.size == @guests.size
   claim every at, due in @dues() { result[at].due == due }
   claim every at, guest in @guests {
-    result[at].need >= min(guest.held() + guest.headroom, guest.machine.contract.memory)
+    result[at].need >= min(guest.held() + guest.headroom, guest.machine.contract.limit)
   }
 
   claim every at, guest in @guests {
     if @ticks_done == 0 or guest.held() >= guest.machine.target() {
-      result[at].need == guest.machine.contract.memory
+      result[at].need == guest.machine.contract.limit
     }
   }
 

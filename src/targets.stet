@@ -39,7 +39,7 @@ fn affordable_pages(budget: Int, active: Pages, tax: Tax) -> Int {
 
 fn Demand.target_at(self, level: Level, tax: Tax) -> Pages {
   affordable_pages(budget(@contract.shares, level), @active, tax)
-    .clamp(@contract.minimum, @contract.memory)
+    .clamp(@contract.minimum, @contract.limit)
 }
 
 spec fn total_at(demands: [Demand], level: Level, tax: Tax) -> Int {
@@ -58,37 +58,36 @@ pub fn divide(host: Pages, demands: [Demand], tax: Tax) -> List<Pages> {
   claim result.size == demands.size
   claim result.sum() <= host
   claim every i, demand in demands {
-    demand.contract.minimum <= result[i] <= demand.contract.memory
+    demand.contract.minimum <= result[i] <= demand.contract.limit
   }
 
   // Of two guests with the same shares, the idler never gets the larger target, unless it was
-  // promised a higher minimum or more memory.
+  // promised a higher minimum, or the busier one is at its limit.
   claim every i, idler in demands {
     every j, busier in demands {
       if idler.contract.shares == busier.contract.shares
           and idler.contract.minimum <= busier.contract.minimum
-          and idler.contract.memory <= busier.contract.memory
           and idler.active <= busier.active {
-        result[i] <= result[j]
+        min(result[i], busier.contract.limit) <= result[j]
       }
     }
   }
 
   // Nobody goes short while memory is left over, apart from less than a page for each guest.
   claim host - result.sum() < demands.size
-    or every i, demand in demands { result[i] == demand.contract.memory }
+    or every i, demand in demands { result[i] == demand.contract.limit }
 
   level = highest_level(host, demands, tax)
   proof if level < top_level { next_level_adds_a_page_each(demands, level, tax) }
   demands.map(demand => demand.target_at(level, tax))
 }
 
-// Whether this is `other` with no more memory, and nothing else changed.
+// Whether this is `other` with no higher a limit, and nothing else changed.
 pub spec fn Demand.is_capped(self, other: Demand) -> Bool {
   @active == other.active
     and @contract.shares == other.contract.shares
     and @contract.minimum == other.contract.minimum
-    and @contract.memory <= other.contract.memory
+    and @contract.limit <= other.contract.limit
 }
 
 // Capping guests only leaves more for the others, so a guest loses nothing that's below its own
@@ -98,7 +97,7 @@ pub proof fn caps_only_free_memory(host: Pages, demands: [Demand], capped: [Dema
   require capped.sum(demand => demand.contract.minimum) <= host
   require capped.size == demands.size and every i, demand in capped { demand.is_capped(demands[i]) }
   claim every i, demand in capped {
-    divide(host, capped, tax)[i] >= min(divide(host, demands, tax)[i], demand.contract.memory)
+    divide(host, capped, tax)[i] >= min(divide(host, demands, tax)[i], demand.contract.limit)
   }
 
   level = highest_level(host, demands, tax)

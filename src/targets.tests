@@ -2,6 +2,10 @@ fn demand(memory: Pages, active: Pages, minimum: Pages = 1, shares: Shares = 100
   Demand { contract: Contract { memory, minimum, limit: memory, shares }, active }
 }
 
+fn Demand.limited(self, limit: Pages) -> Demand {
+  Demand { ..self, contract: Contract { ..@contract, limit } }
+}
+
 test "everyone gets all of their memory if the host has enough" {
   expect divide(300, [demand(100, 0), demand(200, 200)], 99) == [100, 200]
   expect divide(300, [], 75) == []
@@ -26,6 +30,16 @@ test "a minimum outranks both shares and the tax" {
   expect divide(701, [idler, demand(1000, 1000)], 99) == [700, 1]
 }
 
+test "what a limit keeps from a guest goes to the others by their shares" {
+  others = [demand(1000, 1000, shares: 2000), demand(1000, 1000)]
+  expect divide(1000, [demand(1000, 1000).limited(100)] + others, 75) == [100, 600, 300]
+  expect divide(1000, [demand(1000, 1000).limited(251)] + others, 75) == [250, 500, 250]
+}
+
+test "what no guest can take stays unassigned" {
+  expect divide(1000, [demand(1000, 1000).limited(100), demand(200, 0)], 75) == [100, 200]
+}
+
 test "a page that equal guests can't split goes to neither" {
   expect divide(101, [demand(100, 100), demand(100, 100)], 75) == [50, 50]
 }
@@ -40,13 +54,13 @@ test "the largest guests and the most uneven shares don't overflow" {
 
 type Few = Int where 0 <= it <= 12
 type FewShares = Int where 1 <= it <= 4
-data SmallGuest { minimum: Few, extra: Few, active: Few, shares: FewShares }
+data SmallGuest { minimum: Few, extra: Few, active: Few, shares: FewShares, above_limit: Few }
 type SmallGuests = List<SmallGuest> where it.size <= 5
 
 // Buys a page at a time until the money runs out. Amounts are in units of 1 / (100 - tax).
 fn plain_target(guest: Demand, whole_budget: Int, tax: Int) -> Int {
   var money = whole_budget * (100 - tax), bought = 0
-  while bought < guest.contract.memory {
+  while bought < guest.contract.limit {
     money -= if bought < guest.active { 100 - tax } else { 100 }
     if money < 0 { break }
     bought += 1
@@ -61,7 +75,7 @@ fn plain_divide(host: Int, demands: [Demand], tax: Int) -> List<Int> {
   loop {
     next = demands.map(guest => plain_target(guest, twelfths * guest.contract.shares / 12, tax))
     if next.sum() > host { return best }
-    if next.sum() == demands.sum(guest => guest.contract.memory) { return next }
+    if next.sum() == demands.sum(guest => guest.contract.limit) { return next }
     best = next
     twelfths += 1
   }
@@ -69,7 +83,8 @@ fn plain_divide(host: Int, demands: [Demand], tax: Int) -> List<Int> {
 
 test "it agrees with buying a page at a time" (guests: SmallGuests, spare: Few, tax: Tax) {
   demands = guests.map(guest => {
-    demand(1 + guest.minimum + guest.extra, guest.active, 1 + guest.minimum, guest.shares)
+    limit = 1 + guest.minimum + guest.extra
+    demand(limit + guest.above_limit, guest.active, 1 + guest.minimum, guest.shares).limited(limit)
   })
 
   host = demands.sum(guest => guest.contract.minimum) + 2 * spare

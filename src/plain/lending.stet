@@ -4,23 +4,23 @@ import ../pages { Pages }
 
 pub fn divide(host: Int, guests: [Standing], tax: Int) -> List<Grant> {
   minimums = guests.map(guest => guest.usage.contract.minimum)
-  memories = guests.map(guest => guest.usage.contract.memory)
+  limits = guests.map(guest => guest.usage.contract.limit)
   needs = guests.map(guest => raised_need(guest, guests))
-  dues = divide_between(host, guests, tax, minimums, memories)
+  dues = divide_between(host, guests, tax, minimums, limits)
   targets = if needs.sum() > host {
     divide_between(host, guests, tax, minimums, needs)
   } else {
-    divide_between(host, guests, tax, needs, memories)
+    divide_between(host, guests, tax, needs, limits)
   }
 
   List.filled_by(guests.size, at => Grant { due: dues[at], need: needs[at], target: targets[at] })
 }
 
 fn need(guest: Standing) -> Pages {
-  memory = guest.usage.contract.memory
-  last_target = guest.last_target else return memory
-  if guest.held >= last_target { return memory }
-  min(max(guest.held + guest.headroom, guest.usage.contract.minimum), memory)
+  limit = guest.usage.contract.limit
+  last_target = guest.last_target else return limit
+  if guest.held >= last_target { return limit }
+  min(max(guest.held + guest.headroom, guest.usage.contract.minimum), limit)
 }
 
 fn are_twins(guest: Standing, other: Standing) -> Bool {
@@ -36,7 +36,7 @@ fn raised_need(guest: Standing, guests: [Standing]) -> Pages {
     }
   }
 
-  most
+  min(most, guest.usage.contract.limit)
 }
 
 fn capped_credit(guest: Standing, guests: [Standing]) -> Pages {
