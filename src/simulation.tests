@@ -187,6 +187,58 @@ test "lending takes no page that a guest holds, and a recall gets it its due" (
   }
 }
 
+test "a guest never holds more than its limit, whatever the options" (
+  guests: SmallGuests,
+  spare: Few,
+  tax: Tax,
+  seed: u64,
+) {
+  var rng = random.new(seed)
+  limits = guests.map(guest => 1 + guest.minimum + rng.between(0, guest.extra))
+  var text = "host {guests.sum(guest => 1 + guest.minimum) + 4 * spare}"
+  for index, guest in guests {
+    text += "\n{guest.lines("g{index}").replace(" shares", " limit={limits[index]} shares")}"
+  }
+
+  policy = Policy {
+    tax,
+    samples: 5,
+    seed,
+    has_balloons: each(false, true),
+    lends: each(false, true),
+  }
+
+  var simulation = Simulation.new(scenario.parse(text), policy)
+  while not simulation.is_finished() {
+    simulation.run_tick()
+    for index, guest in simulation.guests {
+      expect guest.machine.backing.resident <= guest.machine.target() <= limits[index]
+      expect guest.machine.target() >= 1 + guests[index].minimum
+    }
+
+    for index, grant in simulation.grants { expect max(grant.due, grant.need) <= limits[index] }
+  }
+}
+
+test "a busy guest's limit doesn't hold back its idler twin" {
+  text = idle_and_busy.replace("busy memory=1000", "busy memory=1000 limit=300")
+  expect finished(text, Policy { ..usual, lends: each(false, true) }).targets() == [1000, 300]
+}
+
+// If these weren't twins, the idler's credit would take it past the busier guest when it wakes.
+test "a limit that isn't reached doesn't let an idler twin get ahead" {
+  (idler, busier) = each(("limit=999", ""), ("", "limit=999"))
+  text = """
+    host 1300
+    guest idler memory=1000 {idler}
+    guest busier memory=1000 {busier}
+    0..32 busier touch 0..600
+    30..32 idler touch 0..450
+    """
+
+  expect finished(text, Policy { ..usual, samples: 1000 }).targets() == [650, 650]
+}
+
 // Replays one guest's lines a touch at a time on a plain machine, whose pages aren't packed.
 data PlainGuest { steps: List<Step>, machine: plain.Machine, rng: random.Rng }
 
@@ -317,6 +369,21 @@ test "a whole run that lends agrees with plain machines and the plain model" (se
   })
 
   _ = checked_run(declarations, lines, 240, seed, lends: true)
+}
+
+// The first three are twins, whose limits may differ.
+test "a whole run with limits agrees with plain machines and the plain model" (seed: u64) {
+  var rng = random.new(seed)
+  declarations = """
+    host {rng.between(40, 200)}
+    guest g0 memory=60 limit={rng.between(1, 70)}
+    guest g1 memory=60 limit={rng.between(1, 70)} balloon=0 headroom=7
+    guest g2 memory=60 speed=4
+    guest g3 memory=50 minimum=12 limit={rng.between(12, 50)} shares=2000 speed=9
+    """
+
+  lines = List.filled_by(200, at => random_line(edit rng, "g{rng.below(1 + at / 50)}", at / 12, 1))
+  _ = checked_run(declarations, lines, 240, seed, each(false, true))
 }
 
 // The later guests are busier, so the longest jobs aren't already first.

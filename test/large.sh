@@ -21,11 +21,25 @@ check_loans() {
     END { exit bad }' timeline
 }
 
+# No target, need or resident memory is above the limit that the scenario gives, in pages.
+check_limits() {
+  awk -F, '
+    NR == FNR {
+      split($0, word, " ")
+      if (match($0, / limit=/)) limit[word[2]] = substr($0, RSTART + RLENGTH) + 0
+      next
+    }
+    $2 in limit && ($5 > limit[$2] || $6 > limit[$2] || $16 > limit[$2]) { print; bad = 1 }
+    END { exit bad }' scenario timeline
+}
+
 check_timeline() {
   "$PROGRAM" scenario --timeline > timeline
   check_bounds "$@"
+  check_limits
   "$PROGRAM" scenario --timeline --lend > timeline
   check_bounds "$@"
+  check_limits
   check_loans
 }
 
@@ -38,6 +52,11 @@ guest c memory=16G minimum=6G balloon=0
 0 b touch 0..16G
 0..12 c random 0..18G 2000000
 END
+check_timeline 8388608 1572864 36
+
+# The same guests, each held to 8G.
+sed 's/^guest .*/& limit=2097152/' scenario > limited
+mv limited scenario
 check_timeline 8388608 1572864 36
 
 awk 'BEGIN {
