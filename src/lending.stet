@@ -176,7 +176,17 @@ fn needs(guests: [Standing]) -> List<Pages> {
   }
 
   // This comes last, since a guest with a low limit still passes a need on to its busier twins.
-  for at, edit need in all { need = min(need, guests[at].usage.contract.limit) }
+  spec raised = all
+  prove every i, guest in guests {
+    guests.any(twin => twin.usage.is_idler_twin_of(guest.usage) and raised[i] == twin.own_need())
+  }
+
+  for at, edit need in all {
+    invariant every i in 0..at { all[i] == min(raised[i], guests[i].usage.contract.limit) }
+    invariant every i in at..all.size { all[i] == raised[i] }
+
+    need = min(need, guests[at].usage.contract.limit)
+  }
 
   all
 }

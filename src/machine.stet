@@ -67,6 +67,9 @@ pub type Machine {
   // The balloon leaves the guest its minimum, and that's the minimum which the host keeps for it.
   claim @kernel.usable >= @contract.minimum and @backing.minimum == @contract.minimum
 
+  // The guest never holds more of the host's memory than its limit, even within a tick.
+  claim @backing.resident <= @target() <= @contract.limit
+
   // The host holds just the frames that have names, and those in the balloon have none. So a
   // ballooned frame is neither in the host's swap nor in the memory that the host swaps from.
   claim @kernel.in_use <= @backing.backed <= @kernel.usable
@@ -228,7 +231,7 @@ pub fn Machine.usage(self) -> Usage {
 
 // Moves the balloon as far toward the target as its driver allows. The host swaps out the rest.
 pub simd fn Machine.set_target(edit self, target: Pages) {
-  require @contract.minimum <= target <= @contract.memory
+  require @contract.minimum <= target <= @contract.limit
   proved require @is_settled() and not @needs_more_detail(target)
   claim @is_settled()
   claim @target() == target and @kernel.usable >= target

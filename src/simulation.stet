@@ -123,6 +123,13 @@ pub fn Simulation.run_tick(edit self) {
   claim @host - @guests.sum(guest => guest.machine.target()) < @guests.size
     or every guest in @guests { guest.machine.target() == guest.machine.contract.limit }
 
+  // No guest is given or holds more than its limit, or is due or needs more.
+  claim every at, guest in @guests {
+    limit = guest.machine.contract.limit
+    guest.machine.backing.resident <= guest.machine.target() <= limit
+      and (not @policy.lends or max(@grants[at].due, @grants[at].need) <= limit)
+  }
+
   // A guest's due is the target that it gets if the policy doesn't lend.
   claim every at, due in (old self).dues() {
     due == if @policy.lends { @grants[at].due } else { @guests[at].machine.target() }

@@ -57,7 +57,7 @@ pub fn Machine.usage(self) -> Usage {
 
 // Moves the balloon as far toward the target as its driver allows. The host swaps out the rest.
 pub fn Machine.set_target(edit self, target: Pages) {
-  require @contract.minimum <= target <= @contract.memory
+  require @contract.minimum <= target <= @contract.limit
   claim @target() == target and @kernel.usable >= target
 
   // A higher target applies at once, since the balloon may make the host read pages back.
