@@ -183,7 +183,6 @@ fn needs(guests: [Standing]) -> List<Pages> {
 
   for at, edit need in all {
     invariant every i in 0..at { all[i] == min(raised[i], guests[i].usage.contract.limit) }
-    invariant every i in at..all.size { all[i] == raised[i] }
 
     need = min(need, guests[at].usage.contract.limit)
   }
