@@ -2,7 +2,7 @@
 
 Replays virtual machines that have been promised more memory than their host has. In each tick it:
 
-1. **sets a target** for each guest, from its shares, its minimum and a tax on its idle memory,
+1. **sets a target** for each guest, from its shares, its minimum, its limit and a tax on its idle memory,
 2. **inflates or deflates the guest's balloon,** so that the guest itself chooses what to give up,
 3. **swaps at the host,** at random, whatever the balloon couldn't reclaim, and
 4. **samples** a few of the guest's pages while its workload runs, to estimate how much it uses.
@@ -57,10 +57,10 @@ With no file it reads standard input. It exits with 1 for an invalid scenario, 2
 
 In the output, `used` is the different pages that the workload really touched in a tick, and `estimate` is what sampling made of that, which can't see more than the balloon leaves the guest. `resident` is the host memory that the guest holds. A layer's `faults` are the pages that it read back from its swap, and its `writes` are those that it put there.
 
-The balancer only knows what it sampled, which has two limits for twins, or guests with the same memory, minimum and shares:
+The balancer only knows what it sampled, which has two drawbacks for twins, or guests with the same memory, minimum and shares, whatever their limits:
 
 - **The idler is the one with the lower estimate, and that can be the one that's really busier:** by the sampling error, for some ticks after their use changes, or while its balloon leaves it too little to show what it would use.
-- **A guest that wakes may be slowed by its twins,** since its target can't pass that of one whose estimate is higher. Among 30 twins, one took 7 ticks to get its memory back, or 27 at a tax of 99%.
+- **A guest that wakes may be slowed by its twins,** since its target can't pass that of one whose estimate is higher, unless that one is at its limit. Among 30 twins, one took 7 ticks to get its memory back, or 27 at a tax of 99%.
 
 ## Lending
 
@@ -100,13 +100,13 @@ Each tick's targets are then set like this:
 
 1. A guest's **due** is the target that the usual rules give it, from this run's estimates and credits.
 2. What it **holds** is its `resident` plus its `host swap` at the end of the tick before, so freed pages count until the balloon takes them.
-3. Its **need** is what it holds plus its `headroom`, but at least its minimum and at most its memory. In the run's first tick, or if it has run out by holding its last target or more, it needs all of its memory.
-4. Its need is raised to that of any twin whose estimate is no higher than its own, whatever their headroom.
+3. Its **need** is what it holds plus its `headroom`, but at least its minimum and at most its limit, which is its memory if it has no lower one. In the run's first tick, or if it has run out by holding its last target or more, it needs its limit.
+4. Its need is raised to that of any twin whose estimate is no higher than its own, whatever their headroom, but not past its own limit.
 5. The host is divided as usual, by shares, credit and tax. But if the needs add up to more than the host has, no target is above its guest's need, and otherwise none is below it.
 
-A guest has `lent` the amount by which its target is below its due, or `borrowed` the amount by which it's above. A **recall** is a tick in which a guest has lent something, and which it ends holding its target or more. A guest with many recalls wants more headroom. The timeline has four more columns: `need`, `lent` and `borrowed` in pages, and `recalls`, which is 0 or 1.
+A guest has `lent` the amount by which its target is below its due, or `borrowed` the amount by which it's above. Neither its due nor its target is above its limit, so it can't borrow past that, and what the limit keeps from it doesn't count as lent. A **recall** is a tick in which a guest has lent something, and which it ends holding its target or more. A guest with many recalls wants more headroom. The timeline has four more columns: `need`, `lent` and `borrowed` in pages, and `recalls`, which is 0 or 1.
 
-Lending has two limits:
+Lending has two drawbacks:
 
 - **A lender that wakes pages for one tick before it gets its memory back, which can cost more than the loan saved.** Its target is still a hard cap within the tick. In examples/waking.txt, `--lend` raises the pages read from or written to swap from 415,828 to 1,768,134. With `headroom=400M` for the guest that wakes, they're 359,898.
 - **A guest can't lend what an idler twin needs,** since the idler mustn't get the larger target. So a twin that filled its memory and then went idle keeps its busier twins from lending that much, however little they hold.
@@ -139,10 +139,13 @@ Empty ticks between the first and the last still run and count, since idle time 
 |-|-|-|
 | `memory` | required | What it was promised, and believes that it has. |
 | `minimum` | 1 page | What it's guaranteed. The minimums have to fit in the host. |
+| `limit` | no limit | The most host memory that it may be given. It can't be below `minimum`, and changes nothing at or above `memory`. |
 | `shares` | 1000 | Its weight against the others, from 1 to 1000000. |
 | `balloon` | no limit | The most that its balloon can hold. 0 means that it has no driver. |
 | `speed` | no limit | The most that its balloon can grow in a tick. |
 | `headroom` | a 32nd of `memory`, rounded up to a page | The room to grow that it keeps when it lends. It's at least a page, may exceed `memory`, and has no effect without `--lend`. |
+
+What a `limit` keeps from a guest goes to the others by the usual rules, and stays unassigned if none can take it. The guest still believes that it has all of its `memory`, so its balloon and the host's swapping bring it to its target as usual. Its estimate, its credit, its default headroom and the summary's promised total still go by `memory`.
 
 The host, each guest and the pages that each workload covers have to be below 16T.
 
@@ -160,15 +163,16 @@ The simulator needs up to 1 MB for each GiB that a guest holds, and 0.13 MB for 
 
 ## What's proved
 
-These are proved of the fast machine in src/, which is the one that the command runs, with or without `--lend`.
+These are proved of the fast machine in src/, which is the one that the command runs, with or without `--lend`. Here a guest's limit is its memory, if it has no lower one.
 
 - No guest is pushed below its minimum. Its target is at least that, its balloon leaves it at least that, and while it holds less than that, none of its pages are in the host's swap.
 - The targets never add up to more than the host has, and no guest holds more than its target.
-- Of two guests with the same memory, minimum and shares, the one with the lower estimate never gets the larger target. An estimate is never below what the latest samples showed, and never rises above that: the share of them that trapped, of the memory outside the balloon.
-- Unless every guest's target is all of its memory, the targets leave less than a page per guest unassigned.
-- With `--lend`, a guest's target is never below both its due and its need, and its need is at least what it holds plus its headroom, up to its memory. So lending never takes a page that it holds. It has at least its due in the first tick, and in the tick after it runs out or is recalled. Without `--lend`, its target is just its due.
+- A guest never holds more of the host's memory than its limit, whatever the options. Its target is never above that, and nor are its due and its need.
+- Of two guests with the same memory, minimum and shares, the one with the lower estimate never gets the larger target, unless the other's target is its limit. An estimate is never below what the latest samples showed, and never rises above that: the share of them that trapped, of the memory outside the balloon.
+- Unless every guest's target is its limit, the targets leave less than a page per guest unassigned.
+- With `--lend`, a guest's target is never below both its due and its need, and its need is at least what it holds plus its headroom, up to its limit. So lending never takes a page that it holds. It has at least its due in the first tick, and in the tick after it runs out or is recalled. Without `--lend`, its target is just its due.
 - Ballooned pages are never written to swap, frame by frame. The guest only writes out frames that are outside the balloon, the host only writes out frames that it holds, and it has dropped a frame, from memory and from swap, before the balloon takes it.
-- A balloon only falls short of its target if it's at its `balloon` limit or has grown at its full `speed`. The host swaps nothing in a tick unless the balloon falls short in that tick, or did in the one before and left pages in the host's swap. Setting a target makes the host swap nothing of a guest that holds less than that.
+- A balloon only falls short of its target if it holds all that its `balloon` setting allows or has grown at its full `speed`. The host swaps nothing in a tick unless the balloon falls short in that tick, or did in the one before and left pages in the host's swap. Setting a target makes the host swap nothing of a guest that holds less than that.
 - Sampling costs a guest at most `--samples` traps in each tick, however large or busy it is.
 - Each read and write of either layer's swap is counted once, and so is each page that the guest writes while the host has it swapped. Every touch that a machine is given finds its page in memory or brings it in, so no fault is missed.
 - A large guest for which the simulator stores less always starts over before it needs the rest, and is then given the same targets again, in the same order.
@@ -187,6 +191,7 @@ src/plain has a plain machine, which is easier to read. It has its own proofs of
 - That a starved guest's credit gets it its memory back.
 - The exact targets, the guest's page replacement, and the order of a workload's steps, each against a plain model.
 - That lending gives a borrower the memory that the others don't need. The exact needs and the targets that they lead to are compared with a plain model, and what's reported as lent, borrowed and recalled with examples.
+- Which of the others get what a limit keeps from a guest, against a plain model, and that a limit at or above its memory changes nothing.
 - That a run has just the ticks that its lines span, and that adding the same number to every tick changes only the timeline's `tick` column. Finding the lowest tick among the lines that were read, and counting their ticks from it, is proved.
 - That the estimates follow real use, and the `used` that they're compared with.
-- Reading scenarios, however they're cut into pieces, renumbering their pages, and printing reports.
+- Reading scenarios, with each guest's limit, however they're cut into pieces, renumbering their pages, and printing reports.
