@@ -163,35 +163,51 @@ The simulator needs up to 1 MB for each GiB that a guest holds, and 0.13 MB for 
 
 ## What's proved
 
-These are proved of the fast machine in src/, which is the one that the command runs, with or without `--lend`. Here a guest's limit is its memory, if it has no lower one.
+These are proved of the simulator that the command runs, with or without `--lend`. A guest's limit here is its memory, if it has no lower one.
 
-- No guest is pushed below its minimum. Its target is at least that, its balloon leaves it at least that, and while it holds less than that, none of its pages are in the host's swap.
-- The targets never add up to more than the host has, and no guest holds more than its target.
-- A guest never holds more of the host's memory than its limit, whatever the options. Its target is never above that, and nor are its due and its need.
-- Of two guests with the same memory, minimum and shares, the one with the lower estimate never gets the larger target, unless the other's target is its limit. An estimate is never below what the latest samples showed, and never rises above that: the share of them that trapped, of the memory outside the balloon.
-- Unless every guest's target is its limit, the targets leave less than a page per guest unassigned.
-- With `--lend`, a guest's target is never below both its due and its need, and its need is at least what it holds plus its headroom, up to its limit. So lending never takes a page that it holds. It has at least its due in the first tick, and in the tick after it runs out or is recalled. Without `--lend`, its target is just its due.
-- Ballooned pages are never written to swap, frame by frame. The guest only writes out frames that are outside the balloon, the host only writes out frames that it holds, and it has dropped a frame, from memory and from swap, before the balloon takes it.
-- A balloon only falls short of its target if it holds all that its `balloon` setting allows or has grown at its full `speed`. The host swaps nothing in a tick unless the balloon falls short in that tick, or did in the one before and left pages in the host's swap. Setting a target makes the host swap nothing of a guest that holds less than that.
+Targets:
+
+- No guest is pushed below its minimum. Its target is at least that, and its balloon leaves it at least that. While less than that is resident, none of its pages are in the host's swap.
+- The targets never add up to more than the host has. They leave less than a page per guest unassigned, unless every guest's target is its limit.
+- A guest's resident memory is never above its target, and its target is never above its limit, whatever the options. Its pages in the host's swap don't count toward either.
+- Of two guests with the same memory, minimum and shares, the idler never gets the larger target, unless the other's target is its limit. The idler is the one whose estimate was lower at the end of the tick before, which may not be the one that really uses less.
+
+With `--lend`:
+
+- A guest's due is the target that the usual rules give it. Neither its due nor its need is above its limit.
+- Its need is at least what it holds, resident or in the host's swap, plus its headroom, up to its limit.
+- Its target is never below both its due and its need. So it only lends memory that it doesn't hold, though it can still lose what it holds beyond its due.
+- It has at least its due in the first tick, and in the tick after it runs out or is recalled.
+
+Balloons and swapping:
+
+- Ballooned pages are never written to swap, by the guest or by the host. The host has dropped a page, from memory and from swap, before the balloon takes it.
+- Unless `--no-balloons` is given, a balloon only falls short of the guest's target if it's as large as its `balloon` setting allows, or has grown at its full `speed`.
+- The host only swaps a guest in a tick in which its balloon falls short, or in the next one if that left pages in the host's swap.
+- A new target never makes the host swap a guest that has less than that resident.
+
+Sampling and counts:
+
 - Sampling costs a guest at most `--samples` traps in each tick, however large or busy it is.
-- Each read and write of either layer's swap is counted once, and so is each page that the guest writes while the host has it swapped. Every touch that a machine is given finds its page in memory or brings it in, so no fault is missed.
-- A large guest for which the simulator stores less always starts over before it needs the rest, and is then given the same targets again, in the same order.
+- The latest samples show a guest using the share of them that trapped, of its memory outside the balloon. Its estimate is never below that amount, and never rises to more than that.
+- Each read and write of either layer's swap is counted once, and so is each page that's swapped twice.
+- Every touch that reaches a guest finds its page in memory or brings it in, so none of its faults is missed.
 
-The proofs follow each page through a record that only they keep, and show that the page table, both layers' lists of frames and the counts agree with it. For a guest whose balloon is always large and fast enough, the host keeps no list, and is proved never to swap at all.
+The proofs don't cover reading the scenario and the options, turning the scenario's lines into touches and frees, or printing the results. Nor do they say that a busier guest or one with more shares gets more memory. Those are only tested.
 
-The proofs start from a scenario that has been read, and end at each guest's counts. They're about runs that don't panic: indexes, arithmetic and `require` lines that the compiler couldn't prove safe are checked at run time. They take the standard library's claims and parallel loops as given.
+They're about runs that don't panic: indexes, arithmetic and `require` lines that the compiler couldn't prove safe are checked at run time. They take the standard library's claims and parallel loops as given.
 
-src/plain has a plain machine, which is easier to read. It has its own proofs of the minimum, and that ballooned pages are never swapped.
+src/plain has a plain machine, which is easier to read, and which only the tests run. It has its own proofs of the minimum, and that ballooned pages are never swapped.
 
 ## What's only tested
 
-- That the fast machine gives the plain one's results, on generated guests and on whole runs. So which page a layer chooses to swap, and which sampled frames trap, is only tested.
-- That a guest's own touches only make the host swap once the guest holds all of its target.
-- That starting over gives the same results, which also takes the workload touching the same pages again.
+- That the simulator gives the plain machine's results, on generated guests and on whole runs. So which page a layer chooses to swap, and which sampled frames trap, is only tested.
+- That a guest's own touches only make the host swap once all of its target is resident.
+- That starting a guest over changes no result. The simulator keeps fewer details of some large guests, and repeats such a guest's ticks if it turns out to need the rest. It's proved to do that in time, and with the same targets.
 - That a starved guest's credit gets it its memory back.
-- The exact targets, the guest's page replacement, and the order of a workload's steps, each against a plain model.
+- How shares and the tax divide the host, the guest's page replacement, and that a workload's lines make the right touches and frees in the right order, each against a plain model.
 - That lending gives a borrower the memory that the others don't need. The exact needs and the targets that they lead to are compared with a plain model, and what's reported as lent, borrowed and recalled with examples.
 - Which of the others get what a limit keeps from a guest, against a plain model, and that a limit at or above its memory changes nothing.
 - That a run has just the ticks that its lines span, and that adding the same number to every tick changes only the timeline's `tick` column. Finding the lowest tick among the lines that were read, and counting their ticks from it, is proved.
 - That the estimates follow real use, and the `used` that they're compared with.
-- Reading scenarios, with each guest's limit, however they're cut into pieces, renumbering their pages, and printing reports.
+- Reading the options and the scenario, including each guest's minimum and limit, renumbering the scenario's pages, and printing reports.
