@@ -30,6 +30,20 @@ sed 's/memory=768M/& headroom=400M/' "$example" > roomy
 example=roomy
 test "$(figure "$traffic" --lend)" = 359898
 
+# A batch job lends the memory that it filled once and freed.
+cat > job <<END
+host 1G
+guest busy memory=1G
+guest job memory=768M
+0..60 busy random 0..900M 1000000
+0..60 job random 0..16M 20000
+0 job touch 16M..700M
+0 job free 16M..700M
+END
+example=job
+test "$(figure "$traffic") $(figure "$traffic" --lend)" = '16038354 1609190'
+grep -q '^job .* 141\.1 ' out
+
 # Guests run on several cores, which mustn't change the result.
 "$PROGRAM" "$office" > first
 "$PROGRAM" < "$office" > second
