@@ -187,6 +187,52 @@ test "lending takes no page that a guest holds, and a recall gets it its due" (
   }
 }
 
+data Job { tick: Few, more_ticks: Few, page: Few, more_pages: Few, is_free: Bool }
+
+// A page is in use from its touch until it's freed. Guest b is only there to squeeze the other.
+test "with lending, a guest holds no more than it had in use in the latest tick" (
+  jobs: List<Job>,
+  balloon: Few,
+  speed: Few,
+  minimum: Few,
+) {
+  host = each(14, 30, 60)
+  var text = """
+    host {host}
+    guest a memory=30 minimum={1 + minimum} balloon={1 + balloon} speed={1 + speed}
+    guest b memory=30
+    0..27 b touch 0..30
+    """
+
+  for job in jobs {
+    ticks = "{job.tick}..{job.tick + job.more_ticks + 1}"
+    pages = "{job.page}..{job.page + job.more_pages + 1}"
+    text += "\n{ticks} a {if job.is_free { "free" } else { "touch" }} {pages}"
+  }
+
+  var simulation = Simulation.new(scenario.parse(text), Policy { ..lending_policy, samples: 5 })
+  var in_use = Set<Int>()
+  for tick in 0..27 {
+    var most = in_use.size
+    for job in jobs.filter(job => job.tick <= tick <= job.tick + job.more_ticks) {
+      for page in job.page..=job.page + job.more_pages {
+        if job.is_free { _ = in_use.swap_remove(page) } else { in_use.add(page) }
+      }
+
+      most = max(most, in_use.size)
+    }
+
+    simulation.run_tick()
+    guest = simulation.guests[0]
+    expect guest.held() <= most
+
+    // If the host has room for everything, no page that's in use is taken.
+    if host == 60 {
+      expect guest.machine.backing.resident == most and guest.machine.kernel.swap_outs == 0
+    }
+  }
+}
+
 test "a guest never holds more than its limit, whatever the options" (
   guests: SmallGuests,
   spare: Few,
