@@ -373,7 +373,7 @@ pub spec fn Backing.can_discard(self, count: Int) -> Bool {
   }
 }
 
-// Drops a frame that the balloon has taken, from memory or from swap, without writing it anywhere.
+// Drops a frame that the guest has given up, from memory or from swap, without writing it anywhere.
 pub inline fn Backing.discard(edit self, frame: Page, edit table: PageTable) {
   require @backed > 0
   proved require @can_discard(1) and not @is_watching()

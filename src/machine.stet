@@ -19,7 +19,11 @@ import ./sampler { SampleSize, Sampler }
 import ./targets { Contract }
 
 // What a guest's balloon driver can do. A guest with no driver has a `max_size` of 0.
-pub data Driver { max_size: Pages = max_pages, pages_per_tick: Pages = max_pages }
+pub data Driver {
+  max_size: Pages = max_pages,
+  pages_per_tick: Pages = max_pages,
+  hands_back: Bool = false,  // Whether it's asked to give freed memory back to the host.
+}
 
 // The most that the balloon can take in one tick.
 fn Driver.reach(self) -> Pages { min(@max_size, @pages_per_tick) }
@@ -204,14 +208,15 @@ fn first_detail(contract: Contract, driver: Driver, footprint: Footprint) -> Det
   if contract.memory >= min_memory_to_start_over { :positions } else { :everything }
 }
 
-// The order of the swapped frames only matters if the balloon cuts into the minimum, and the host
-// reads one of them back. If this target might do that, the caller has to start over with
-// `in_full_detail`, and repeat all that it has done.
+// The order of the swapped frames only matters if handing back or the balloon cuts into the
+// minimum, and the host reads one of them back. If this target might do that, the caller has to
+// start over with `in_full_detail`, and repeat all that it has done.
 pub fn Machine.needs_more_detail(self, target: Pages) -> Bool {
-  discards = @balloon_growth(target) - (@kernel.usable - @backing.backed)
+  discards =
+    max(@frames_to_hand_back(), @balloon_growth(target) - (@kernel.usable - @backing.backed))
   @backing.lineup.detail is :positions
     and @backing.swapped() > 0
-    and @backing.resident - max(discards, 0) < @contract.minimum
+    and @backing.resident - discards < @contract.minimum
 }
 
 pub fn Machine.can_need_more_detail(self) -> Bool {
@@ -229,7 +234,8 @@ pub fn Machine.usage(self) -> Usage {
   Usage { contract: @contract, estimate: @sampler.estimate, credit: @sampler.credit }
 }
 
-// Moves the balloon as far toward the target as its driver allows. The host swaps out the rest.
+// Hands back freed memory, and moves the balloon toward the target, as far as the driver does
+// either. The host swaps out the rest.
 pub simd fn Machine.set_target(edit self, target: Pages) {
   require @contract.minimum <= target <= @contract.limit
   proved require @is_settled() and not @needs_more_detail(target)
@@ -256,6 +262,7 @@ pub simd fn Machine.set_target(edit self, target: Pages) {
 
   // A higher target applies at once, since the balloon may make the host read pages back.
   if target > @target() { @backing.set_limit(target, edit @table) }
+  @hand_back()
   growth = @balloon_growth(target)
   if growth < 0 { @kernel.deflate(-growth) } else { @inflate(growth) }
   @backing.set_limit(target, edit @table)
@@ -265,6 +272,22 @@ pub simd fn Machine.set_target(edit self, target: Pages) {
 fn Machine.balloon_growth(self, target: Pages) -> Int {
   wanted = min(@contract.memory - target, @driver.max_size)
   min(wanted - @kernel.balloon(), @driver.pages_per_tick)
+}
+
+// The host still backs the frames that were freed and not reused. A balloon that can grow at all
+// hands back every one of them.
+pub fn Machine.frames_to_hand_back(self) -> Pages {
+  if @driver.hands_back and @driver.reach() > 0 { @backing.backed - @kernel.in_use } else { 0 }
+}
+
+// The host drops the freed frames in the order that the balloon would take them, but they stay the
+// guest's to use.
+inline fn Machine.hand_back(edit self) {
+  proved require @is_settled() and @backing.can_discard(@frames_to_hand_back())
+
+  for _ in 0..@frames_to_hand_back() {
+    @backing.discard(@kernel.take_last_name(@backing.backed - 1), edit @table)
+  }
 }
 
 // The balloon takes the frames that were never used, then those that were freed, and then evicts.

@@ -68,7 +68,8 @@ pub fn Simulation.new(take scenario: Scenario, policy: Policy) -> Simulation {
   claim every at, plan in old scenario.guests {
     result.guests[at].machine.contract == plan.contract
       and result.guests[at].headroom == plan.headroom
-      and (not policy.has_balloons or result.guests[at].machine.driver == plan.driver)
+      and (not policy.has_balloons
+        or result.guests[at].machine.driver == Driver { ..plan.driver, hands_back: policy.lends })
   }
 
   var guests = List<Guest>()
@@ -81,14 +82,22 @@ pub fn Simulation.new(take scenario: Scenario, policy: Policy) -> Simulation {
 // The workload has a generator of its own, so it touches the same pages under every policy.
 fn boot(take plan: scenario.Guest, index: Size, policy: Policy) -> Guest {
   claim result.index == index and result.headroom == old plan.headroom
-  claim if policy.has_balloons { result.machine.driver == old plan.driver }
+  claim if policy.has_balloons {
+    result.machine.driver == Driver { ..old plan.driver, hands_back: policy.lends }
+  }
+
   claim not result.machine.has_target() and result.machine.sampler.size == policy.samples
   claim result.machine.contract == old plan.contract
     and result.machine.target() == old plan.contract.minimum
 
   var seeds = random.stream(policy.seed, index)
   workload = Workload.new(take plan.steps, take plan.chunks, random.new(seeds.next()))
-  driver = if policy.has_balloons { plan.driver } else { Driver { max_size: 0 } }
+  driver = if policy.has_balloons {
+    Driver { ..plan.driver, hands_back: policy.lends }
+  } else {
+    Driver { max_size: 0 }
+  }
+
   machine = Machine.new(plan.contract, driver, workload.footprint, policy.samples, seeds.next())
   Guest { index, name: plan.name, headroom: plan.headroom, machine, workload }
 }
@@ -196,7 +205,7 @@ fn Simulation.next_grants(self) -> List<Grant> {
   lending.divide(@host, standings, @policy.tax)
 }
 
-// What the guest has in the host's memory and swap, which includes the pages that it has freed.
+// What the guest has in the host's memory and swap, with any freed pages not yet handed back.
 pub fn Guest.held(self) -> Pages { @machine.backing.backed }
 
 fn Guest.standing(self, ticks_done: Int) -> Standing {
@@ -248,7 +257,7 @@ spec fn Guest.has_run(self, earlier: Guest, target: Pages) -> Bool {
 }
 
 fn Guest.effort(self, target: Pages) -> F64 {
-  reclaimed = max(@machine.backing.resident - target, 0)
+  reclaimed = max(@machine.backing.resident - target, @machine.frames_to_hand_back())
   @workload.effort(target) + workload.effort_of_miss * F64(reclaimed) + F64(@machine.sampler.size)
 }
 

@@ -344,7 +344,8 @@ fn checked_run(
     var seeds = random.stream(seed, index)
     workload_rng = random.new(seeds.next())
     guest = plan.guests[index]
-    machine = plain.Machine.new(guest.contract, guest.driver, page_count, 9, seeds.next())
+    driver = Driver { ..guest.driver, hands_back: lends }
+    machine = plain.Machine.new(guest.contract, driver, page_count, 9, seeds.next())
     own_lines = lines.filter(line => line.contains(" g{index} "))
     steps = own_lines.filter_map(line => scenario.parse_step(line.words().list()))
     PlainGuest { steps, machine, rng: workload_rng }

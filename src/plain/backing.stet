@@ -66,7 +66,7 @@ fn Backing.bring_in(edit self, frame: Frame) {
   }
 }
 
-// Drops a frame that the balloon has taken, from memory or from swap, without writing it anywhere.
+// Drops a frame that the guest has given up, from memory or from swap, without writing it anywhere.
 pub fn Backing.discard(edit self, frame: Frame) {
   claim every other: Frame {
     @holds(other) == (other != frame and (old self).holds(other))

@@ -62,6 +62,7 @@ pub fn Machine.set_target(edit self, target: Pages) {
 
   // A higher target applies at once, since the balloon may make the host read pages back.
   if target > @target() { @backing.set_limit(target) }
+  if @driver.hands_back and @driver.max_size > 0 and @driver.pages_per_tick > 0 { @hand_back() }
   wanted = min(@contract.memory - target, @driver.max_size)
   if wanted < @kernel.balloon() {
     @kernel.deflate(@kernel.balloon() - wanted)
@@ -94,6 +95,13 @@ fn Machine.page_in(edit self, page: Page) -> Frame {
   frame = @kernel.replace(page)
   @write_to_guest_swap(frame)
   frame
+}
+
+// The host drops the free frames, in the order that the balloon would take them.
+fn Machine.hand_back(edit self) {
+  for frame in reverse @kernel.lineup.frames[@kernel.in_use..@kernel.usable] {
+    @backing.discard(frame)
+  }
 }
 
 fn Machine.inflate(edit self) {
