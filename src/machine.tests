@@ -35,6 +35,16 @@ test "a balloon takes free memory for nothing, where the host would swap it" {
   expect machine.swap_outs() == (0, if has_driver { 0 } else { 40 })
 }
 
+test "freed memory is handed back with no balloon or swapping, and can be used again" {
+  var machine = full_machine(Driver { max_size: 1, pages_per_tick: 1, hands_back: true })
+  for number in 0..40 { machine.free(Page(number)) }
+  machine.set_target(100)
+  expect (machine.kernel.balloon(), machine.backing.resident) == (0, 60)
+  machine.touch_range(0, 100)
+  expect machine.backing.resident == 100 and machine.swap_outs() == (0, 0)
+  expect (machine.guest_faults, machine.backing.faults) == (0, 0)
+}
+
 test "the host swaps what a small or a slow balloon leaves" {
   var machine = full_machine(each(Driver { max_size: 15 }, Driver { pages_per_tick: 15 }))
   machine.set_target(60)
@@ -84,7 +94,7 @@ test "a page that the host swapped is swapped twice when the guest evicts it" {
 
 // Runs the fast machine and the plain one through the same random ticks. The seed also chooses the
 // kind of guest, so that each of the host's levels of detail comes up.
-fn expect_same_as_plain(memory: Pages, seed: u64, ticks: Int) {
+fn expect_same_as_plain(memory: Pages, seed: u64, ticks: Int, hands_back: Bool = false) {
   var rng = random.new(seed)
   contract = Contract {
     memory,
@@ -100,9 +110,9 @@ fn expect_same_as_plain(memory: Pages, seed: u64, ticks: Int) {
     Driver { pages_per_tick: rng.below(1 + memory / 8) },
   ]
 
-  driver = drivers[rng.below(drivers.size)]
+  driver = Driver { ..drivers[rng.below(drivers.size)], hands_back }
   page_count = if rng.chance(0.5) { memory } else { 1 + rng.below(3 * memory) }
-  has_frees = rng.chance(0.4)
+  has_frees = rng.chance(0.4) or hands_back
   samples = 1 + rng.below(min(2 * memory, 200))
   var fast = Machine.new(contract, driver, Footprint { page_count, has_frees }, samples, seed)
   if fast.backing.lineup.detail is :everything and rng.chance(0.5) {
@@ -156,6 +166,10 @@ test "a small guest does just what a plain one does" (size: u8, seed: u64) {
 
 test "a guest with windows does just what a plain one does" (size: u8, seed: u64) {
   expect_same_as_plain(100 + 3 * Int(size), seed, ticks: 10)
+}
+
+test "a guest that hands back does just what a plain one does" (size: u8, seed: u64) {
+  expect_same_as_plain(each(1 + Int(size) % 40, 100 + Int(size)), seed, ticks: 12, hands_back: true)
 }
 
 // A window opens here while the hand is past the last slot, and the guest grows before it evicts.

@@ -487,3 +487,19 @@ test "a guest that starts over repeats each tick with its own target" (seed: u64
     expect guest.machine.used == detailed.machine.used
   }
 }
+
+// The balloon never reaches the frames in use. Handing back cuts into the minimum in tick 3, and by
+// then it has dropped frames in tick 1 too, which has to be repeated.
+test "a large guest starts over if handing back cuts into its minimum" (seed: u64) {
+  declarations = "host 200\nguest g0 memory=262400 minimum=100 speed=1"
+  lines: List<Text> = [
+    "0 g0 touch 0..600",
+    "0 g0 free 0..50",
+    "2 g0 free 50..450",
+    "0..6 g0 random 400..600 40",
+  ]
+
+  lends = each(false, true)
+  machine = checked_run(declarations, lines, 600, seed, lends).guests[0].machine
+  expect machine.backing.lineup.detail == if lends { :everything } else { :positions }
+}

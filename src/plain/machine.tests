@@ -92,7 +92,7 @@ fn Machine.checked_touch(edit self, page: Page) {
 }
 
 test "the rules hold after every step" (steps: List<Step>, size: Few, speed: Few, seed: u8) {
-  driver = Driver { max_size: size, pages_per_tick: speed }
+  driver = Driver { max_size: size, pages_per_tick: speed, hands_back: each(false, true) }
   contract = Contract { memory: 8, minimum: 3, limit: 8, shares: 1 }
   var machine = Machine.new(contract, driver, 12, 4, seed)
   machine.set_target(8)
