@@ -1017,3 +1017,12 @@ test "nothing is handed back without balloons" with scenarios {
 
   with_tool(() => { expect timeline_rows(text, "--lend --no-balloons") == rows })
 }
+
+test "a refusal counts one page in the singular" with scenarios {
+  with_tool(() => {
+    expect run_command("", input: "host 0\nguest a memory=4\n0 a touch 0\n") == CommandResult {
+      exit_code: 1,
+      stderr: "balloon: the minimums add up to 1 page, but the host has only 0\n",
+    }
+  })
+}
