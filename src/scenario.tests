@@ -71,6 +71,17 @@ test "minimums may fill the host, but not exceed it" {
     == invalid("the minimums add up to 10 pages, but the host has only 9")
 }
 
+type Total = Int where 1 <= it <= max_pages
+
+test "a refusal gives any total of minimums in plain digits, with a noun that agrees" (
+  drawn: Total,
+) {
+  total = each(1, 2, 11, 21, 1001, drawn)
+  expect refusal("host 0\nguest a memory={total} minimum={total}\n0 a touch 0") is some(refused)
+    and refused.message.contains(" {total} page")
+    and refused.message.contains(" pages") == (total > 1)
+}
+
 test "a scenario needs a host, a guest and a workload" {
   expect refusal("guest a memory=1") == invalid("there's no `host` line")
   expect refusal("host 1") == invalid("there's no `guest` line")
