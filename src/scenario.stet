@@ -134,7 +134,8 @@ pub fn Draft.finish(take self) -> Scenario {
 
   guaranteed = guests.sum(guest => guest.contract.minimum)
   if guaranteed > host {
-    fail invalid("the minimums add up to {guaranteed} pages, but the host has only {host}")
+    noun = if guaranteed == 1 { "page" } else { "pages" }
+    fail invalid("the minimums add up to {guaranteed} {noun}, but the host has only {host}")
   }
 
   Scenario { host, guests, first_tick }
