@@ -68,7 +68,7 @@ pub simd fn Machine.touch_all(edit self, batch: [Page]) {
 
   simd512.enable()
   simd.enable_gathers()
-  @count_touches(batch)
+  @touches += batch.size
   var at = 0
   while at + group_size <= batch.size {
     invariant @has_valid_queue()

@@ -17,6 +17,7 @@ import ./pages { Page, Pages, lookahead, max_pages }
 import ./roster
 import ./sampler { SampleSize, Sampler }
 import ./targets { Contract }
+import ./trail { Trail }
 
 // What a guest's balloon driver can do. A guest with no driver has a `max_size` of 0.
 pub data Driver {
@@ -30,10 +31,6 @@ fn Driver.reach(self) -> Pages { min(@max_size, @pages_per_tick) }
 
 // What a workload may do. It uses the pages from 0 up to `page_count`.
 pub data Footprint { page_count: Pages, has_frees: Bool }
-
-// With fewer touches than one for this many pages, it's quicker to list them than to sweep the
-// page table when the period ends.
-const pages_per_listed_touch = 1024
 
 // A smaller guest's tables stay in the cache, so storing less of them isn't worth the risk.
 const min_memory_to_start_over = 1 << 18
@@ -55,8 +52,6 @@ pub type Machine {
 
   // A touch of a watched page wastes the windows, so they have to be a small part of the guest.
   slots_per_watched: Int = 256,
-  listed_touches: List<Page> = [],  // The period's touches, unless `has_many_touches`.
-  has_many_touches: Bool = false,
 
   // How many different pages the latest period touched. It's the truth that the sampler estimates,
   // and is only for reports.
@@ -362,8 +357,8 @@ pub fn Machine.begin_period(edit self) {
   @sampler.begin_period(@kernel.usable, @footprint.page_count)
 }
 
-// All the period's touches have to be of pages from `from` up to `to`.
-pub fn Machine.end_period(edit self, from: Pages, to: Pages) {
+// All the period's touches have to be on the trail.
+pub fn Machine.end_period(edit self, trail: Trail) {
   proved require @is_settled()
   claim @is_between_ticks()
 
@@ -371,29 +366,14 @@ pub fn Machine.end_period(edit self, from: Pages, to: Pages) {
     slot < @kernel.in_use and @table.get(@kernel.page_at(slot)).is_touched()
   })
 
-  @used = if @has_many_touches {
-    @table.clear_touched_range(from, to)
-  } else {
-    @table.clear_touched_pages(@listed_touches)
-  }
-
-  @listed_touches.clear()
-  @has_many_touches = false
+  @used = @table.clear_touched_pages(trail.pages)
+  for range in trail.ranges { @used += @table.clear_touched_range(range.from, range.to) }
 }
 
 // Other guests have pushed the page table out of the cache since the last tick. If the touches will
 // reach most of a range's entries, it's quicker to fetch them in order than as they come up.
 pub fn Machine.prepare_for(self, touches: Int, from: Pages, to: Pages) {
   if touches / 4 > (to - from) / page_table.entries_per_line { @table.prefetch_range(from, to) }
-}
-
-fn Machine.count_touches(edit self, batch: [Page]) {
-  @touches += batch.size
-  if @listed_touches.size + batch.size <= @footprint.page_count / pages_per_listed_touch {
-    @listed_touches.extend(batch)
-  } else {
-    @has_many_touches = true
-  }
 }
 
 // With several pages pending, only watched ones may be swapped out for them.

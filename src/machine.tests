@@ -2,6 +2,7 @@ import bitset { BitSet }
 import random
 import ./comparing { figures, plain_figures }
 import ./plain/machine as plain
+import ./trail { Range }
 
 const no_driver = Driver { max_size: 0 }
 
@@ -128,7 +129,7 @@ fn expect_same_as_plain(memory: Pages, seed: u64, ticks: Int, hands_back: Bool =
     slow.set_target(target)
     fast.begin_period()
     slow.begin_period()
-    var touched = BitSet.new()
+    var touched = BitSet.new(), trail = Trail.new()
     for _ in 0..rng.below(6) {
       from = if rng.chance(0.5) { 0 } else { rng.below(page_count) }
       count = if rng.chance(0.5) { page_count - from } else { 1 + rng.below(page_count - from) }
@@ -145,6 +146,7 @@ fn expect_same_as_plain(memory: Pages, seed: u64, ticks: Int, hands_back: Bool =
         }
       } else {
         fast.touch_all(pages)
+        if trail.add(pages.size, Range { from, to: from + count }) { trail.list(pages) }
         for page in pages {
           slow.touch(page)
           touched.add(Int(page))
@@ -154,7 +156,7 @@ fn expect_same_as_plain(memory: Pages, seed: u64, ticks: Int, hands_back: Bool =
       expect figures(fast) == plain_figures(slow)
     }
 
-    fast.end_period(0, page_count)
+    fast.end_period(trail)
     slow.end_period()
     expect figures(fast) == plain_figures(slow) and fast.used == touched.count()
   }

@@ -4,6 +4,7 @@ import ./draws
 import ./machine { Footprint, Machine }
 import ./pages { Page, Pages }
 import ./trace { Chunk }
+import ./trail { Range, Trail }
 
 // A miss takes about as long as this many hits.
 pub const effort_of_miss = 8.0
@@ -32,6 +33,7 @@ pub type Workload {
   running: List<Int> = [],  // Those that have begun and not ended, in the order they were given.
   first_rng: random.Rng,
   rng: random.Rng,
+  trail: Trail = Trail.new(),  // Of the latest tick.
   pub readonly footprint: Footprint,
   pub readonly end: Int,  // The first tick after the last step.
 }
@@ -71,14 +73,12 @@ pub fn Workload.play(edit self, edit machine: Machine) {
   }
 
   machine.begin_period()
-  var from = @footprint.page_count, to = 0
+  @trail.clear()
   for at in @running {
-    step = @steps[at]
-    take_step(step, @chunks, edit @rng, edit machine)
-    (from, to) = (min(from, step.pages.from), max(to, step.pages.to))
+    take_step(@steps[at], @chunks, edit @rng, edit @trail, edit machine)
   }
 
-  machine.end_period(min(from, to), to)
+  machine.end_period(@trail)
 }
 
 // Guesses how long `play` will take in a guest that holds this much memory, in touches that hit.
@@ -105,7 +105,13 @@ pub fn Workload.advance_to(edit self, tick: Int) {
   if not @running.is_sorted() { @running.sort() }
 }
 
-simd fn take_step(step: Step, chunks: [Chunk], edit rng: random.Rng, edit machine: Machine) {
+simd fn take_step(
+  step: Step,
+  chunks: [Chunk],
+  edit rng: random.Rng,
+  edit trail: Trail,
+  edit machine: Machine,
+) {
   proved require machine.has_target() and machine.is_settled()
   claim machine.is_settled()
   claim if machine.has_reached_target() {
@@ -113,36 +119,57 @@ simd fn take_step(step: Step, chunks: [Chunk], edit rng: random.Rng, edit machin
   }
 
   Span { from, to } = step.pages
+  range = Range { from, to }
   match step.action {
-    :touch => touch_in_batches(step.pages.size(), edit machine, (done, edit batch) => {
-      for at in 0..batch.size { batch[at] = Page(from + done + at) }
-    })
+    :touch => touch_in_batches(
+      step.pages.size(),
+      range,
+      edit trail,
+      edit machine,
+      (done, edit batch) => {
+        for at in 0..batch.size { batch[at] = Page(from + done + at) }
+      },
+    )
     :random(count) => {
       machine.prepare_for(count, from, to)
-      touch_in_batches(count, edit machine, (_, edit batch) => {
+      touch_in_batches(count, range, edit trail, edit machine, (_, edit batch) => {
         draws.fill(edit batch, from, to - from, edit rng, number => Page(number))
       })
     }
-    :replay(excerpt) => touch_in_batches(excerpt.size, edit machine, (done, edit batch) => {
-      chunks[excerpt.chunk].read(excerpt.start + done, edit batch, number => Page(number))
-    })
+    :replay(excerpt) => touch_in_batches(
+      excerpt.size,
+      range,
+      edit trail,
+      edit machine,
+      (done, edit batch) => {
+        chunks[excerpt.chunk].read(excerpt.start + done, edit batch, number => Page(number))
+      },
+    )
     :free => for number in from..to { machine.free(Page(number)) }
   }
 }
 
-// `fill` is told how many pages have been touched so far, and chooses the next ones.
-fn touch_in_batches(count: Int, edit machine: Machine, fill: fn(Int, edit [Page])) {
+// `fill` is told how many pages have been touched so far, and chooses the next ones from `range`.
+fn touch_in_batches(
+  count: Int,
+  range: Range,
+  edit trail: Trail,
+  edit machine: Machine,
+  fill: fn(Int, edit [Page]),
+) {
   proved require machine.has_target() and machine.is_settled()
   claim machine.is_settled()
   claim if machine.has_reached_target() {
     machine.backing.swap_outs == old machine.backing.swap_outs
   }
 
+  must_list = trail.add(count, range)
   var batch = List.filled(min(count, draws.block_size), Page(0)), done = 0
   while done < count {
     size = min(count - done, batch.size)
     fill(done, edit batch[..size])
     machine.touch_all(batch[..size])
+    if must_list { trail.list(batch[..size]) }
     done += size
   }
 }

@@ -64,3 +64,35 @@ test "it agrees with trying every step in every tick" (small_steps: List<SmallSt
     expect machine.kernel.swap_outs == plain.kernel.swap_outs
   }
 }
+
+// Ranges of up to 4096 pages, so that some touches are listed, and the ranges of others are swept.
+data WideStep { tick: Few, more_ticks: Few, page: Few, width: Few, touches: u8 }
+
+fn WideStep.step(self) -> Step {
+  Step {
+    ticks: Span { from: @tick, to: @tick + 1 + @more_ticks },
+    action: :random(Int(@touches) % 40),
+    pages: Span { from: 1001 * @page, to: 1001 * @page + (1 << (3 * @width)) },
+  }
+}
+
+test "each page that a tick touches is counted once, wherever it lies" (
+  wide_steps: List<WideStep>,
+  seed: u64,
+) {
+  steps = wide_steps.map(wide => wide.step())
+  var workload = Workload.new(steps, [], random.new(seed)), rng = random.new(seed)
+  var machine = machine_of(50, workload.footprint)
+  for tick in 0..10 {
+    var touched = Set<Int>()
+    for step in steps {
+      if step.ticks.from <= tick < step.ticks.to and step.action is :random(count) {
+        for _ in 0..count { touched.add(step.pages.from + rng.below(step.pages.size())) }
+      }
+    }
+
+    workload.advance_to(tick)
+    workload.play(edit machine)
+    expect machine.used == touched.size
+  }
+}

@@ -1,0 +1,53 @@
+// Where a period's touches went, so that their marks in the page table can be found when it ends.
+//
+// Touches that lie close together are found by sweeping their range, and the others are listed. So
+// the work goes by how many touches there were, however far apart they lie.
+import ./pages { Page, Pages }
+
+// Sweeping this many pages takes about as long as listing one touch and finding it again.
+const pages_per_listed_touch = 128
+
+// The pages from `from` up to `to`.
+pub data Range { from: Pages, to: Pages }
+
+fn Range.size(self) -> Int { @to - @from }
+
+pub type Trail {
+  pub readonly ranges: List<Range> = [],  // They may overlap each other, and the listed pages.
+  pub readonly pages: List<Page> = [],
+  extent: Range? = none,  // The least range that has all of the touches.
+  cost: Size = 0,         // Of finding them, in pages swept.
+}
+
+pub fn Trail.new() -> Trail { Trail {} }
+
+// Notes that there will be this many touches within a range. Returns true if the caller has to
+// `list` them too.
+pub fn Trail.add(edit self, touches: Int, range: Range) -> Bool {
+  require touches >= 0, range.from < range.to
+
+  if touches == 0 { return false }
+  before = @extent else range
+  extent = Range { from: min(before.from, range.from), to: max(before.to, range.to) }
+  @extent = extent
+  is_sparse = touches < range.size().ceil_div(pages_per_listed_touch)
+  @cost += if is_sparse { touches * pages_per_listed_touch } else { range.size() }
+  if @cost >= extent.size() {
+    @clear()
+    (@extent, @cost) = (extent, extent.size())
+    @ranges.push(extent)
+    return false
+  }
+
+  if not is_sparse { @ranges.push(range) }
+  is_sparse
+}
+
+pub fn Trail.list(edit self, batch: [Page]) { @pages.extend(batch) }
+
+// Keeps the lists' memory for the next period.
+pub fn Trail.clear(edit self) {
+  @ranges.clear()
+  @pages.clear()
+  (@extent, @cost) = (none, 0)
+}
