@@ -238,6 +238,16 @@ pub simd fn Machine.set_target(edit self, target: Pages) {
   claim @target() == target and @kernel.usable >= target
   claim @targets == old @targets + [target]
 
+  // No freed frame is kept, however small or slow the balloon is.
+  claim if @driver.hands_back and @driver.max_size > 0 and @driver.pages_per_tick > 0 {
+    @backing.backed == @kernel.in_use
+  }
+
+  // Otherwise the host only loses the frames that the balloon leaves no room for.
+  claim if not @driver.hands_back or @driver.max_size == 0 or @driver.pages_per_tick == 0 {
+    @backing.backed == min(old @backing.backed, @kernel.usable)
+  }
+
   // The balloon only falls short if it's as large as it can be, or has grown as fast as it can.
   claim @has_reached_target()
     or @kernel.balloon() == @driver.max_size
@@ -275,12 +285,33 @@ pub fn Machine.frames_to_hand_back(self) -> Pages {
   if @driver.hands_back and @driver.reach() > 0 { @backing.backed - @kernel.in_use } else { 0 }
 }
 
+spec fn Machine.has_kept(self, page: Page, earlier: Machine) -> Bool {
+  @place(page) == earlier.place(page)
+    or (earlier.place(page) is :host_swap and @place(page) is :memory)
+}
+
 // The host drops the freed frames in the order that the balloon would take them, but they stay the
 // guest's to use.
 inline fn Machine.hand_back(edit self) {
   proved require @is_settled() and @backing.can_discard(@frames_to_hand_back())
+  claim @is_settled() and @backing.backed == old @backing.backed - (old self).frames_to_hand_back()
+  claim @kernel.usable == old @kernel.usable and @kernel.in_use == old @kernel.in_use
+  claim @kernel.swap_outs == old @kernel.swap_outs and @backing.swap_outs == old @backing.swap_outs
+  claim @backing.swapped() <= old @backing.swapped()
+  claim 0 <= old @backing.resident - @backing.resident <= (old self).frames_to_hand_back()
 
-  for _ in 0..@frames_to_hand_back() {
+  // A page that's in use stays where it is, unless the host reads it back to keep the minimum.
+  claim every page: Page { @has_kept(page, old self) }
+
+  count = @frames_to_hand_back()
+  for done in 0..count {
+    invariant @is_settled() and @backing.can_discard(count - done)
+    invariant @backing.backed == old @backing.backed - done
+    invariant @backing.swap_outs == old @backing.swap_outs
+    invariant @backing.swapped() <= old @backing.swapped()
+    invariant 0 <= old @backing.resident - @backing.resident <= done
+    invariant every page: Page { @has_kept(page, old self) }
+
     @backing.discard(@kernel.take_last_name(@backing.backed - 1), edit @table)
   }
 }
@@ -292,6 +323,8 @@ inline fn Machine.inflate(edit self, count: Pages) {
   proved require count <= @driver.reach() and @kernel.balloon() + count <= @driver.max_size
   proved require @backing.can_discard(count - (@kernel.usable - @backing.backed))
   claim @is_settled() and @kernel.usable == old @kernel.usable - count
+  claim @backing.backed == min(old @backing.backed, @kernel.usable)
+  claim @kernel.in_use == min(old @kernel.in_use, @kernel.usable)
   claim if old @backing.swapped() == 0 { @backing.swapped() == 0 }
   claim if old @backing.swapped() == 0 or (old self).has_reached_target() {
     @backing.swap_outs == old @backing.swap_outs
@@ -306,6 +339,8 @@ inline fn Machine.inflate(edit self, count: Pages) {
     invariant @is_settled() and @backing.can_discard(@kernel.usable - goal)
     invariant goal <= @kernel.usable <= goal + count
     invariant @kernel.usable == goal or @kernel.usable == @backing.backed
+    invariant @backing.backed == min(old @backing.backed, @kernel.usable)
+    invariant @kernel.in_use == min(old @kernel.in_use, @kernel.usable)
     invariant @backing.resident <= old @backing.resident
     invariant if old @backing.resident < @target() { @backing.swap_outs == old @backing.swap_outs }
     invariant if old @backing.swapped() == 0 { @backing.swapped() == 0 }
@@ -321,6 +356,8 @@ inline fn Machine.inflate(edit self, count: Pages) {
     invariant @is_settled() and @backing.can_discard(@kernel.usable - goal)
     invariant goal <= @kernel.usable <= goal + count
     invariant @kernel.usable == goal or @kernel.usable == @backing.backed
+    invariant @backing.backed == min(old @backing.backed, @kernel.usable)
+    invariant @kernel.in_use == min(old @kernel.in_use, @kernel.usable)
     invariant @backing.resident <= old @backing.resident
     invariant if old @backing.resident < @target() { @backing.swap_outs == old @backing.swap_outs }
     invariant if old @backing.swapped() == 0 { @backing.swapped() == 0 }

@@ -68,8 +68,11 @@ pub fn Simulation.new(take scenario: Scenario, policy: Policy) -> Simulation {
   claim every at, plan in old scenario.guests {
     result.guests[at].machine.contract == plan.contract
       and result.guests[at].headroom == plan.headroom
-      and (not policy.has_balloons
-        or result.guests[at].machine.driver == Driver { ..plan.driver, hands_back: policy.lends })
+      and if policy.has_balloons {
+        result.guests[at].machine.driver == Driver { ..plan.driver, hands_back: policy.lends }
+      } else {
+        result.guests[at].machine.driver.max_size == 0
+      }
   }
 
   var guests = List<Guest>()
@@ -84,6 +87,8 @@ fn boot(take plan: scenario.Guest, index: Size, policy: Policy) -> Guest {
   claim result.index == index and result.headroom == old plan.headroom
   claim if policy.has_balloons {
     result.machine.driver == Driver { ..old plan.driver, hands_back: policy.lends }
+  } else {
+    result.machine.driver.max_size == 0
   }
 
   claim not result.machine.has_target() and result.machine.sampler.size == policy.samples

@@ -18,6 +18,7 @@ pub type Trail {
   extent: Range? = none,  // The least range that has all of the touches.
   cost: Size = 0,         // Of finding them, in pages swept.
 }
+  claim @ranges.sum(range => range.size()) <= @cost
 
 pub fn Trail.new() -> Trail { Trail {} }
 
@@ -25,6 +26,9 @@ pub fn Trail.new() -> Trail { Trail {} }
 // `list` them too.
 pub fn Trail.add(edit self, touches: Int, range: Range) -> Bool {
   require touches >= 0, range.from < range.to
+
+  // The work goes by the number of touches, and not by where they are.
+  claim @cost <= old @cost + touches * pages_per_listed_touch
 
   if touches == 0 { return false }
   before = @extent else range
