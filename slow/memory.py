@@ -2,6 +2,7 @@
 
 Run it by hand after a change to what the program stores. It needs GNU time, and 5 GB of memory.
 """
+import random
 import subprocess
 import sys
 import tempfile
@@ -31,10 +32,12 @@ def union_size(spans):
 class Guest:
     """What README.md's figures are counted by."""
 
-    def __init__(self, words):
+    def __init__(self, words, options):
         settings = {key: pages(size) for key, size in (word.split("=") for word in words)}
         self.memory = settings["memory"]
         reach = min(settings.get(key, self.memory) for key in ("balloon", "speed"))
+        if "--no-balloons" in options:
+            reach = 0
         self.may_be_swapped = reach < self.memory - settings.get("minimum", 1)
         self.frees = False
         self.lines = 0
@@ -51,24 +54,24 @@ class Guest:
         return (0.13 * covered + (1 + 2 * self.may_be_swapped + self.frees) * held) * MB + 8 * self.lines
 
 
-def estimate(lines):
+def estimate(lines, options):
     """The bytes that README.md says a scenario needs."""
     guests = {}
     for line in lines:
         words = line.split()
         if words[0] == "guest":
-            guests[words[1]] = Guest(words[2:])
+            guests[words[1]] = Guest(words[2:], options)
         elif words[0] != "host":
             guests[words[1]].add(span(words[0]), words[2], span(words[3]))
     return 10 * MB + sum(guest.estimate() for guest in guests.values())
 
 
-def peak(lines):
+def peak(lines, options):
     """The most bytes that the program has resident."""
     with tempfile.NamedTemporaryFile("w") as file:
         file.writelines(line + "\n" for line in lines)
         file.flush()
-        command = ["time", "-f", "%M", sys.argv[1], file.name]
+        command = ["time", "-f", "%M", sys.argv[1], file.name, *options]
         return 1024 * int(subprocess.run(command, capture_output=True, check=True).stderr)
 
 
@@ -86,15 +89,53 @@ def interleaved():
         yield f"{line % 1000} a touch {line % 100_000}"
 
 
+def drawn_guests(rng):
+    """Few or many guests, with any driver, whose workloads are narrower or wider than they are."""
+    count = rng.choice([1, 3, 20, 200, 20_000])
+    memory = int(rng.uniform(20, 100) * GIB / count / (100 if count > 200 else 1))
+    covered = int(memory * rng.choice([0.3, 1, 1.1, 4]))
+    driver = rng.choice(["", "balloon=0", "speed=1", f"balloon={memory // 8}"])
+    frees = rng.random() < 0.5
+    yield f"host {int(count * memory * rng.choice([0.6, 1]))}"
+    for guest in range(count):
+        yield f"guest g{guest} memory={memory} minimum={memory // 2} {driver}"
+        yield f"0..2 g{guest} random 0..{covered} {covered // 200}"
+        yield f"2 g{guest} touch 0..{covered}"
+        if frees:
+            yield f"3..5 g{guest} free 0..{covered // 2}"
+
+
+def drawn_trace(rng):
+    """Few or many guests' lines, in or out of order, whose pages lie together or are scattered."""
+    count = rng.choice([1, 4, 3000])
+    size = rng.randrange(500_000, 2_500_000)
+    tick_of = rng.choice([lambda line: line * 50 // size, lambda line: line % 50])
+    spread, stride = rng.choice([(1000, 1), (size // count, 1), (size, 1 << 20), (1000, 1 << 50)])
+    share_of_ranges = rng.choice([0, 0, 0.1, 1])
+    yield "host 1T"
+    for guest in range(count):
+        yield f"guest g{guest} memory=8G"
+    for line in range(size):
+        page = rng.randrange(spread) * stride
+        end = f"..{page + 2}" if rng.random() < share_of_ranges else ""
+        yield f"{tick_of(line)} g{rng.randrange(count)} touch {page}{end}"
+
+
 def cases():
     yield "a wide workload", wide(1)
     yield "four wide workloads", wide(4)
     yield "an interleaved trace", interleaved()
+    for seed in range(40):
+        rng = random.Random(seed)
+        options = rng.choice([[], ["--lend"], ["--no-balloons"], ["--samples", "300000"]])
+        yield f"guests {seed}", drawn_guests(rng), options
+    for seed in range(20):
+        yield f"trace {seed}", drawn_trace(random.Random(seed))
 
 
-def fits(name, lines):
+def fits(name, lines, options=()):
     lines = list(lines)
-    used, said = peak(lines), estimate(lines)
+    used, said = peak(lines, options), estimate(lines, options)
     verdict = "" if used <= said else "  TOO LOW"
     print(f"{name:24} took {used / MB:6.0f} MB, and the figures give {said / MB:6.0f}{verdict}")
     return used <= said
