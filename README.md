@@ -159,7 +159,40 @@ The host, each guest and the pages that each workload covers have to be below 16
 
 `python3 slow/loads.py FOLDER` writes the last two, and some others to time.
 
-The simulator needs up to 1 MB for each GiB that a guest holds, and 0.13 MB for each GiB that its workload covers. A guest that the host may swap needs up to 2 MB more for each GiB, and one that frees pages needs 1 MB more. A trace's line takes 2 to 8 bytes, as long as a guest has many of them in a tick.
+### Sizing a run
+
+A run needs at most 20 MB, plus each row of this table that applies, for each guest. An MB is a million bytes.
+
+| For | It takes up to | For each |
+|-|-|-|
+| Any guest | 10 KB | guest |
+| | 0.2 MB | GiB that it covers |
+| | 1.4 MB | GiB that it can hold |
+| | 16 bytes | page of `--samples`, up to the pages that it can hold |
+| A guest that has a `free` line | 1.4 MB | GiB that it covers |
+| A guest that the host may swap | 1.4 MB | GiB that it covers |
+| | 1.4 MB | GiB that it can hold |
+| | 8 bytes | tick of the run, unless it has no balloon at all |
+| Its lines | 120 bytes | line, except a single touch whose guest's previous line is a single touch in the same tick |
+| Its single touches | 4 bytes, or 8 if they're scattered | single touch |
+| | 40 bytes | different page, if they're scattered |
+| | 200 bytes | 256 KiB of the scenario's text that has any of them |
+
+- A guest **covers** every page that its lines name, counted once. That's all of a `random` or `free` line's range, however few of those pages are ever touched, and not the gaps between ranges.
+- It **can hold** its `memory` or what it covers, whichever is less.
+- **The host may swap it** with `--no-balloons`, or if its `balloon` or its `speed` is less than its `memory` minus its `minimum`.
+- A **single touch** is a `touch` line of one page in one tick. A guest's are **scattered** if the range from the lowest to the highest has more than two pages for each of them. Otherwise it covers all of that range.
+
+So a wide workload costs far more than its touches suggest, and a trace is far smaller in order of ticks than with its ticks interleaved:
+
+| Scenario | By the table | Measured |
+|-|-|-|
+| `guest a memory=16G balloon=0` with `0..10 a random 0..1T 100` | 20 + 1,024 × 1.6 + 16 × 2.8 = 1,703 MB | 1,068 MB |
+| Four such guests | 6,753 MB | 4,293 MB |
+| 3 million single touches of 100,000 pages, with line `i` in tick `i` modulo 1,000 | 20 + 3 × 124 + 1 = 393 MB | 256 MB |
+| The same lines, in order of ticks | 20 + 3 × 4 + 1 = 33 MB | 12 MB |
+
+The figures are for peak resident memory on four cores, where a large run typically takes two thirds of what they give. `python3 slow/memory.py ./balloon` checks them. They leave out a line of over 256 KiB, which takes about twice its size while it's read.
 
 ## What's proved
 

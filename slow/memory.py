@@ -1,6 +1,7 @@
 """Checks README.md's figures for memory against the built program: python3 slow/memory.py PROGRAM
 
-Run it by hand after a change to what the program stores. It needs GNU time, and 5 GB of memory.
+The figures are repeated in `estimate`. Run it by hand after a change to them, or to what the
+program stores. It needs GNU time, 5 GB of memory and about five minutes.
 """
 import random
 import subprocess
@@ -35,35 +36,63 @@ class Guest:
     def __init__(self, words, options):
         settings = {key: pages(size) for key, size in (word.split("=") for word in words)}
         self.memory = settings["memory"]
-        reach = min(settings.get(key, self.memory) for key in ("balloon", "speed"))
+        self.reach = min(settings.get(key, self.memory) for key in ("balloon", "speed"))
         if "--no-balloons" in options:
-            reach = 0
-        self.may_be_swapped = reach < self.memory - settings.get("minimum", 1)
+            self.reach = 0
+        self.may_be_swapped = self.reach < self.memory - settings.get("minimum", 1)
+        self.samples = int(options[-1]) if "--samples" in options else 100
         self.frees = False
-        self.lines = 0
         self.ranges = set()
+        self.singles = []
+        self.pieces = set()
+        self.run_tick = None  # The tick of its latest line, if that was a single touch.
+        self.other_lines = 0
 
-    def add(self, ticks, action, named):
+    def add(self, ticks, action, named, offset):
+        is_single = action == "touch" and ticks[1] - ticks[0] == named[1] - named[0] == 1
+        self.other_lines += not (is_single and self.run_tick == ticks[0])
+        self.run_tick = ticks[0] if is_single else None
         self.frees |= action == "free"
-        self.lines += 1
-        self.ranges.add(named)
+        if is_single:
+            self.singles.append(named[0])
+            self.pieces.add(offset >> 18)
+        else:
+            self.ranges.add(named)
 
-    def estimate(self):
-        covered = union_size(self.ranges) / GIB
-        held = min(covered, self.memory / GIB)
-        return (0.13 * covered + (1 + 2 * self.may_be_swapped + self.frees) * held) * MB + 8 * self.lines
+    def estimate(self, ticks):
+        scattered = set()
+        if self.singles and max(self.singles) - min(self.singles) < 2 * len(self.singles):
+            traced = {(min(self.singles), max(self.singles) + 1)}
+        else:
+            scattered = set(self.singles)
+            traced = {(page, page + 1) for page in scattered}
+        covered = union_size(self.ranges | traced)
+        held = min(covered, self.memory)
+        return (
+            10_000
+            + covered / GIB * MB * (0.2 + 1.4 * self.frees + 1.4 * self.may_be_swapped)
+            + held / GIB * MB * (1.4 + 1.4 * self.may_be_swapped)
+            + 16 * min(self.samples, held)
+            + 8 * ticks * (self.may_be_swapped and self.reach > 0)
+            + 120 * self.other_lines
+            + (8 if scattered else 4) * len(self.singles)
+            + 40 * len(scattered)
+            + 200 * len(self.pieces)
+        )
 
 
 def estimate(lines, options):
     """The bytes that README.md says a scenario needs."""
-    guests = {}
+    guests, ticks, offset = {}, set(), 0
     for line in lines:
         words = line.split()
         if words[0] == "guest":
             guests[words[1]] = Guest(words[2:], options)
         elif words[0] != "host":
-            guests[words[1]].add(span(words[0]), words[2], span(words[3]))
-    return 10 * MB + sum(guest.estimate() for guest in guests.values())
+            guests[words[1]].add(span(words[0]), words[2], span(words[3]), offset)
+            ticks.update(span(words[0]))
+        offset += len(line) + 1
+    return 20 * MB + sum(guest.estimate(max(ticks) - min(ticks)) for guest in guests.values())
 
 
 def peak(lines, options):
@@ -82,10 +111,10 @@ def wide(count):
         yield f"0..10 g{guest} random 0..1T 100"
 
 
-def interleaved():
+def trace(order):
     yield "host 1G"
     yield "guest a memory=1G"
-    for line in range(3_000_000):
+    for line in sorted(range(3_000_000), key=order):
         yield f"{line % 1000} a touch {line % 100_000}"
 
 
@@ -124,7 +153,8 @@ def drawn_trace(rng):
 def cases():
     yield "a wide workload", wide(1)
     yield "four wide workloads", wide(4)
-    yield "an interleaved trace", interleaved()
+    yield "an interleaved trace", trace(lambda line: line)
+    yield "that trace in order", trace(lambda line: line % 1000)
     for seed in range(40):
         rng = random.Random(seed)
         options = rng.choice([[], ["--lend"], ["--no-balloons"], ["--samples", "300000"]])
