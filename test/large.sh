@@ -59,6 +59,12 @@ sed 's/^guest .*/& limit=2097152/' scenario > limited
 mv limited scenario
 check_timeline 8388608 1572864 36
 
+# Two of them free most of their memory. The slow one hands it back from the host's swap too, and
+# has to start over, since that cuts into its minimum.
+printf '2 a free 1G..16G\n2 b free 1G..16G\n' >> scenario
+check_timeline 8388608 1572864 36
+awk -F, '$1 >= 3 && $2 != "c" && $6 + $8 > 262144 { print; bad = 1 } END { exit bad }' timeline
+
 awk 'BEGIN {
   print "host 1000000"
   for (g = 0; g < 2000; g++) {
