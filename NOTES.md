@@ -17,6 +17,7 @@ None.
 11. A guest never holds more of the host's memory than its limit, whatever the options. Its target, its due and its need are never above that.
 12. A limit at or above the guest's memory changes nothing in the output.
 13. Handing back never takes a page that's in use. It only happens with `--lend`, and changes nothing for a guest that frees nothing.
+14. A run takes about as long wherever its pages lie: no tick's work grows with the gaps between them.
 
 ## Other rules
 - Workloads come from a text file, in the format that README.md gives.

@@ -50,7 +50,7 @@ Then see what the balloons and the tax are worth, or watch each tick:
 | `--samples N` | 100 | Pages sampled in each guest in each tick. Each traps at most once. |
 | `--seed N` | 1 | The same scenario, options and seed give the same output. |
 | `--no-balloons` | | Reclaims only by host swapping. |
-| `--lend` | | Lends the memory that a guest doesn't hold to the others. See [Lending](#lending). |
+| `--lend` | | Lends the memory that a guest doesn't hold to the others, and has guests hand back what they free. See [Lending](#lending). |
 | `--timeline` | | Prints a row of CSV for each guest in each tick, in pages, in place of the summary. |
 
 With no file it reads standard input. It exits with 1 for an invalid scenario, 2 for a wrong option or unreadable input, and 3 if output was lost. A closed pipe ends it quietly with 141, and memory that can't be allocated with 102.
@@ -99,17 +99,19 @@ Touches that trapped for sampling: 0.02%
 Each tick's targets are then set like this:
 
 1. A guest's **due** is the target that the usual rules give it, from this run's estimates and credits.
-2. What it **holds** is its `resident` plus its `host swap` at the end of the tick before, so freed pages count until the balloon takes them.
+2. What it **holds** is its `resident` plus its `host swap` at the end of the tick before, which includes the pages that it freed in that tick.
 3. Its **need** is what it holds plus its `headroom`, but at least its minimum and at most its limit, which is its memory if it has no lower one. In the run's first tick, or if it has run out by holding its last target or more, it needs its limit.
 4. Its need is raised to that of any twin whose estimate is no higher than its own, whatever their headroom, but not past its own limit.
 5. The host is divided as usual, by shares, credit and tax. But if the needs add up to more than the host has, no target is above its guest's need, and otherwise none is below it.
+
+Once the targets are set, and before its balloon moves, a guest **hands back** all the memory that it has freed and not reused. The host drops that from memory and from swap as if the balloon had taken it: in the same order, and reading pages back if that cuts into the minimum. But the balloon doesn't grow, the guest can still use that memory, and neither `balloon` nor `speed` caps the amount. So memory that's freed in one tick is handed back in the next, and can be lent in the one after. A guest that fills and frees it in every tick keeps it. With `balloon=0`, `speed=0` or `--no-balloons` nothing is handed back, and freed pages go on counting.
 
 A guest has `lent` the amount by which its target is below its due, or `borrowed` the amount by which it's above. Neither its due nor its target is above its limit, so it can't borrow past that, and what the limit keeps from it doesn't count as lent. A **recall** is a tick in which a guest has lent something, and which it ends holding its target or more. A guest with many recalls wants more headroom. The timeline has four more columns: `need`, `lent` and `borrowed` in pages, and `recalls`, which is 0 or 1.
 
 Lending has two drawbacks:
 
 - **A lender that wakes pages for one tick before it gets its memory back, which can cost more than the loan saved.** Its target is still a hard cap within the tick. In examples/waking.txt, `--lend` raises the pages read from or written to swap from 415,828 to 1,768,134. With `headroom=400M` for the guest that wakes, they're 359,898.
-- **A guest can't lend what an idler twin needs,** since the idler mustn't get the larger target. So a twin that filled its memory and then went idle keeps its busier twins from lending that much, however little they hold.
+- **A guest can't lend what an idler twin needs,** since the idler mustn't get the larger target. So a twin that filled its memory and went idle without freeing it keeps its busier twins from lending that much, however little they hold.
 
 ## Scenarios
 
@@ -158,6 +160,8 @@ The host, each guest and the pages that each workload covers have to be below 16
 | A trace of 5 million lines | 0.1 s | 23 MB |
 
 `python3 slow/loads.py FOLDER` writes the last two, and some others to time.
+
+A tick's time goes by how many pages it touches, frees and swaps, and not by how far apart they lie. Touches that are spread over hundreds of GiB do take a few times as long, since they miss the processor's cache, and a trace takes about twice as long to read if it's scattered, as defined below.
 
 ### Sizing a run
 
@@ -211,6 +215,8 @@ With `--lend`:
 - Its need is at least what it holds, resident or in the host's swap, plus its headroom, up to its limit.
 - Its target is never below both its due and its need. So it only lends memory that it doesn't hold, though it can still lose what it holds beyond its due.
 - It has at least its due in the first tick, and in the tick after it runs out or is recalled.
+- Handing back leaves the host with none of a guest's freed memory, unless its `balloon` or `speed` is 0 or `--no-balloons` is given. In those cases, and without `--lend`, the host only drops what the balloon takes.
+- Handing back never takes a page that's in use, writes to either swap or moves the balloon. A page that's in use stays where it is, or is read back from the host's swap.
 
 Balloons and swapping:
 
@@ -240,6 +246,8 @@ src/plain has a plain machine, which is easier to read, and which only the tests
 - That a starved guest's credit gets it its memory back.
 - How shares and the tax divide the host, the guest's page replacement, and that a workload's lines make the right touches and frees in the right order, each against a plain model.
 - That lending gives a borrower the memory that the others don't need. The exact needs and the targets that they lead to are compared with a plain model, and what's reported as lent, borrowed and recalled with examples.
+- The order in which freed memory is handed back, and so which pages are read back for it, against the plain machine.
+- That a run takes about as long wherever its pages lie, by timing the built program. The figures for memory are only measured.
 - Which of the others get what a limit keeps from a guest, against a plain model, and that a limit at or above its memory changes nothing.
 - That a run has just the ticks that its lines span, and that adding the same number to every tick changes only the timeline's `tick` column. Finding the lowest tick among the lines that were read, and counting their ticks from it, is proved.
 - That the estimates follow real use, and the `used` that they're compared with.
