@@ -12,11 +12,11 @@ None.
 6. Sampling is cheap: it costs a fixed number of traps, however large or busy the guest is.
 7. Every fault, and every page that's swapped twice, is counted once.
 8. Adding the same number to every tick of a scenario changes nothing in the output but the timeline's `tick` column, and the ticks before the first cost no time or memory.
-9. With `--lend`, a guest's target is never below both its due and its need. So lending never takes a page that it holds, and after a recall it has at least its due in the next tick. Rules 1 to 8 hold with `--lend` too.
+9. With `--lend`, a guest's target is never below both its due and its need. So lending never takes a page that it holds, but for the freed ones that it hands back, and after a recall it has at least its due in the next tick. Rules 1 to 8 hold with `--lend` too.
 10. Without `--lend`, a guest's headroom changes nothing in the output, and lending costs no time.
 11. A guest never holds more of the host's memory than its limit, whatever the options. Its target, its due and its need are never above that.
 12. A limit at or above the guest's memory changes nothing in the output.
-13. Handing back never takes a page that's in use. It only happens with `--lend`, and changes nothing for a guest that frees nothing.
+13. Handing back never takes a page that's in use. It only happens with `--lend`, and changes nothing in a run that frees nothing.
 14. A run takes about as long wherever its pages lie: no tick's work grows with the gaps between them.
 
 ## Other rules

@@ -36,6 +36,8 @@ pub fn Trail.add(edit self, touches: Int, range: Range) -> Bool {
   @extent = extent
   is_sparse = touches < range.size().ceil_div(pages_per_listed_touch)
   @cost += if is_sparse { touches * pages_per_listed_touch } else { range.size() }
+
+  // Ranges that overlap, or sparse touches that add up, are quicker to find in one sweep.
   if @cost >= extent.size() {
     @clear()
     (@extent, @cost) = (extent, extent.size())
