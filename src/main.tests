@@ -10,8 +10,39 @@ const squeezed = """
   1 solo touch 4..6
   """
 
+with scenarios
+
 fn with_tool(scene: fn()) {
   scenarios.run(main, autostart: false, files: [("in", squeezed)], scene)
+}
+
+pub fn run_tool(arguments: Str, stdin: Str = "") -> CommandResult {
+  var ran: CommandResult? = none
+  with_tool(() => { ran = run_command(arguments, input: stdin) })
+  ran else panic("the scene wasn't run")
+}
+
+// What's printed for a scenario, in a run that has to succeed.
+pub fn output(text: Str, options: Str = "") -> Text {
+  ran = run_tool(options, text)
+  expect ran.exit_code == 0 and ran.stderr == ""
+  ran.stdout
+}
+
+// Checks the timeline's heading, and returns the rest. A run that lends has four more columns.
+pub fn timeline_rows(text: Str, options: Str = "") -> Text {
+  amounts = "used,estimate,target,resident,balloon,host_swap"
+  counts = "touches,traps,guest_faults,guest_writes,host_faults,host_writes,swapped_twice"
+  loans = if options.contains("--lend") { ",need,lent,borrowed,recalls" } else { "" }
+  timeline = output(text, "--timeline {options}")
+  (heading, rows) = timeline.cut('\n')
+  expect heading == "tick,guest,{amounts},{counts}{loans}"
+  rows else panic("a timeline has a heading")
+}
+
+// How a run ends if its scenario is invalid.
+pub fn refused(reason: Str) -> CommandResult {
+  CommandResult { exit_code: 1, stderr: "balloon: {reason}\n" }
 }
 
 const idle_and_busy = """
@@ -43,75 +74,52 @@ const idle_and_busy_summary = """
 
   """
 
-test "it summarizes a run" with scenarios {
-  with_tool(() => {
-    expect run_command("", input: idle_and_busy) == CommandResult { stdout: idle_and_busy_summary }
-  })
+test "it summarizes a run" { expect output(idle_and_busy) == idle_and_busy_summary }
+
+test "it reports the pages that were swapped twice" {
+  // The host writes 5 pages and reads 2, and the guest writes 2.
+  expect run_tool("in --no-balloons").stdout.contains("""
+    Pages read from or written to swap: 9
+    Pages needlessly swapped twice: 2, which wasted 44.44% of that traffic
+    """)
+
+  expect run_tool("in").stdout.contains("""
+    Pages read from or written to swap: 5
+    Pages needlessly swapped twice: 0, which wasted 0.00% of that traffic
+    """)
 }
 
-test "it reports the pages that were swapped twice" with scenarios {
-  with_tool(() => {
-    // The host writes 5 pages and reads 2, and the guest writes 2.
-    expect run_command("in --no-balloons").stdout.contains("""
-      Pages read from or written to swap: 9
-      Pages needlessly swapped twice: 2, which wasted 44.44% of that traffic
-      """)
-
-    expect run_command("in").stdout.contains("""
-      Pages read from or written to swap: 5
-      Pages needlessly swapped twice: 0, which wasted 0.00% of that traffic
-      """)
-  })
+test "the timeline has each tick's own counts" {
+  expect timeline_rows(squeezed, "--no-balloons")
+    == "0,solo,4,4,1,1,0,3,4,4,0,0,0,3,0\n1,solo,2,3,1,1,0,3,2,2,0,2,2,2,2\n"
+  expect timeline_rows(squeezed)
+    == "0,solo,4,3,1,1,3,0,4,1,0,3,0,0,0\n1,solo,2,2,1,1,3,0,2,1,0,2,0,0,0\n"
 }
 
-test "the timeline has each tick's own counts" with scenarios {
-  amounts = "used,estimate,target,resident,balloon,host_swap"
-  counts = "touches,traps,guest_faults,guest_writes,host_faults,host_writes,swapped_twice"
-  with_tool(() => {
-    expect run_command("in --timeline --no-balloons").stdout == """
-      tick,guest,{amounts},{counts}
-      0,solo,4,4,1,1,0,3,4,4,0,0,0,3,0
-      1,solo,2,3,1,1,0,3,2,2,0,2,2,2,2
-
-      """
-
-    expect run_command("in --timeline").stdout.lines()[1..]
-      == ["0,solo,4,3,1,1,3,0,4,1,0,3,0,0,0", "1,solo,2,2,1,1,3,0,2,1,0,2,0,0,0"]
-  })
+test "the tax and the sample's size can be set" {
+  // In the last tick the busy guest still has half of the host, and 7 of its touches trap.
+  rows = run_tool("--timeline --tax 0 --samples 7", idle_and_busy).stdout.lines()
+  expect rows[8].starts_with("3,busy,512,424,384,384,128,0,512,7,")
 }
 
-test "the tax and the sample's size can be set" with scenarios {
-  with_tool(() => {
-    // In the last tick the busy guest still has half of the host, and 7 of its touches trap.
-    rows = run_command("--timeline --tax 0 --samples 7", input: idle_and_busy).stdout.lines()
-    expect rows[8].starts_with("3,busy,512,424,384,384,128,0,512,7,")
-  })
-}
-
-test "the same seed gives the same run, and another doesn't" with scenarios {
+test "the same seed gives the same run, and another doesn't" {
   input = "host 50\nguest a memory=100 balloon=20\n0..5 a random 0..120 1000"
-  with_tool(() => {
-    first = run_command("--seed 7", input: input)
-    expect run_command("--seed 7", input: input) == first
-    expect run_command("--seed 8", input: input) != first
-  })
+  first = run_tool("--seed 7", input)
+  expect run_tool("--seed 7", input) == first
+  expect run_tool("--seed 8", input) != first
 }
 
-test "each kind of mistake has its exit code" with scenarios {
-  with_tool(() => {
-    expect run_command("", input: "host 1\nhost 2")
-      == CommandResult { exit_code: 1, stderr: "balloon: line 2: there's already a `host` line\n" }
-    expect run_command("")
-      == CommandResult { exit_code: 1, stderr: "balloon: there's no `host` line\n" }
-    expect run_command("x")
-      == CommandResult { exit_code: 2, stderr: "balloon: \"x\": no such file or folder\n" }
-    expect run_command("in --tax 100").exit_code == 2
-    expect run_command("in --samples 0").exit_code == 2
-    expect run_command("--help").stdout.contains("usage")
-  })
+test "each kind of mistake has its exit code" {
+  expect run_tool("", "host 1\nhost 2") == refused("line 2: there's already a `host` line")
+  expect run_tool("") == refused("there's no `host` line")
+  expect run_tool("x")
+    == CommandResult { exit_code: 2, stderr: "balloon: \"x\": no such file or folder\n" }
+  expect run_tool("in --tax 100").exit_code == 2
+  expect run_tool("in --samples 0").exit_code == 2
+  expect run_tool("--help").stdout.contains("usage")
 }
 
-test "a reader that goes away ends the tool with 141" with scenarios {
+test "a reader that goes away ends the tool with 141" {
   with_tool(() => {
     process = start_command("in")
     process.close_output()
@@ -119,15 +127,7 @@ test "a reader that goes away ends the tool with 141" with scenarios {
   })
 }
 
-// The rows of a run that has to succeed, without their heading.
-fn timeline_rows(text: Str, options: Str = "") -> Text {
-  ran = run_command("--timeline {options}", input: text)
-  expect ran.exit_code == 0 and ran.stderr == ""
-  (_, rows) = ran.stdout.cut('\n')
-  rows else panic("a timeline has a heading")
-}
-
-test "a summary counts and averages only the ticks from the first that's named" with scenarios {
+test "a summary counts and averages only the ticks from the first that's named" {
   text = """
     host 1G
     guest a memory=1G
@@ -157,12 +157,10 @@ test "a summary counts and averages only the ticks from the first that's named" 
 
     """
 
-  with_tool(() => {
-    expect run_command("", input: text) == CommandResult { stdout: summary }
-  })
+  expect output(text) == summary
 }
 
-test "a run of one late tick is summarized as one tick" with scenarios {
+test "a run of one late tick is summarized as one tick" {
   text = """
     host 4M
     guest a memory=4M
@@ -188,12 +186,10 @@ test "a run of one late tick is summarized as one tick" with scenarios {
 
     """
 
-  with_tool(() => {
-    expect run_command("", input: text) == CommandResult { stdout: summary }
-  })
+  expect output(text) == summary
 }
 
-test "the timeline has a trace's own ticks, and the empty ones between them" with scenarios {
+test "the timeline has a trace's own ticks, and the empty ones between them" {
   text = """
     host 12
     guest a memory=8
@@ -219,10 +215,10 @@ test "the timeline has a trace's own ticks, and the empty ones between them" wit
 
     """
 
-  with_tool(() => { expect timeline_rows(text) == rows })
+  expect timeline_rows(text) == rows
 }
 
-test "every guest begins at the lowest tick, wherever its line is" with scenarios {
+test "every guest begins at the lowest tick, wherever its line is" {
   text = """
     host 60
     guest late memory=40 speed=4
@@ -258,10 +254,10 @@ test "every guest begins at the lowest tick, wherever its line is" with scenario
 
     """
 
-  with_tool(() => { expect timeline_rows(text) == rows })
+  expect timeline_rows(text) == rows
 }
 
-test "a line that only frees can begin a run" with scenarios {
+test "a line that only frees can begin a run" {
   text = """
     host 8
     guest a memory=8
@@ -276,10 +272,10 @@ test "a line that only frees can begin a run" with scenarios {
 
     """
 
-  with_tool(() => { expect timeline_rows(text) == rows })
+  expect timeline_rows(text) == rows
 }
 
-test "a line of no touches gives idle ticks before the work starts" with scenarios {
+test "a line of no touches gives idle ticks before the work starts" {
   text = """
     host 8
     guest a memory=8
@@ -295,10 +291,10 @@ test "a line of no touches gives idle ticks before the work starts" with scenari
 
     """
 
-  with_tool(() => { expect timeline_rows(text) == rows })
+  expect timeline_rows(text) == rows
 }
 
-test "a run can end at the highest tick that can be named" with scenarios {
+test "a run can end at the highest tick that can be named" {
   text = """
     host 8
     guest a memory=8
@@ -312,7 +308,7 @@ test "a run can end at the highest tick that can be named" with scenarios {
 
     """
 
-  with_tool(() => { expect timeline_rows(text) == rows })
+  expect timeline_rows(text) == rows
 }
 
 type Few = Int where 0 <= it <= 9
@@ -342,40 +338,28 @@ fn shifted_scenario(lines: [Line], shift: Int) -> Text {
 
 test "a run has just the ticks that its lines span, and shifting them changes only their numbers" (
   lines: Lines,
-) with scenarios {
+) {
   first = lines.map(line => line.tick).min() else panic("there are no lines")
   last = lines.map(line => line.tick + line.more_ticks).max() else panic("there are no lines")
   count = last - first + 1
   start = each(1, 1_700_000_000, Int.max_value() - count)
   from_zero = shifted_scenario(lines, -first)
   later = shifted_scenario(lines, start - first)
-  with_tool(() => {
-    summary = run_command("", input: later)
-    expect summary.stdout.lines()[1].starts_with("{count} tick")
-    expect summary == run_command("", input: from_zero)
+  summary = run_tool("", later)
+  expect summary.stdout.lines()[1].starts_with("{count} tick")
+  expect summary == run_tool("", from_zero)
 
-    rows = timeline_rows(from_zero)
-    expect rows.lines().size == count * Name.all.size
-    var renumbered = ""
-    for at, row in rows.lines() {
-      renumbered += "{start + at / Name.all.size}{row[row.find_or_end(',')..]}\n"
-    }
+  rows = timeline_rows(from_zero)
+  expect rows.lines().size == count * Name.all.size
+  var renumbered = ""
+  for at, row in rows.lines() {
+    renumbered += "{start + at / Name.all.size}{row[row.find_or_end(',')..]}\n"
+  }
 
-    expect timeline_rows(later) == renumbered
-  })
+  expect timeline_rows(later) == renumbered
 }
 
-// The rows of a run that lends, which has four more columns.
-fn lending_rows(text: Str) -> Text {
-  ran = run_command("--lend --timeline", input: text)
-  expect ran.exit_code == 0 and ran.stderr == ""
-  (heading, rows) = ran.stdout.cut('\n')
-  usual = run_command("--timeline", input: text).stdout.lines()[0]
-  expect heading == "{usual},need,lent,borrowed,recalls"
-  rows else panic("a timeline has a heading")
-}
-
-test "a lender that wakes is recalled, and has its due in the next tick" with scenarios {
+test "a lender that wakes is recalled, and has its due in the next tick" {
   text = """
     host 100
     guest a memory=100
@@ -401,11 +385,10 @@ test "a lender that wakes is recalled, and has its due in the next tick" with sc
 
     """
 
-  with_tool(() => { expect lending_rows(text) == rows })
+  expect timeline_rows(text, "--lend") == rows
 }
 
-test "needs that fit in the host are the least that guests get, and freed pages count"
-    with scenarios {
+test "needs that fit in the host are the least that guests get, and freed pages count" {
   text = """
     host 100
     guest a memory=60
@@ -436,10 +419,10 @@ test "needs that fit in the host are the least that guests get, and freed pages 
 
     """
 
-  with_tool(() => { expect lending_rows(text) == rows })
+  expect timeline_rows(text, "--lend") == rows
 }
 
-test "a guest can't lend what an idler twin needs" with scenarios {
+test "a guest can't lend what an idler twin needs" {
   text = """
     host 150
     guest busy memory=100
@@ -469,10 +452,10 @@ test "a guest can't lend what an idler twin needs" with scenarios {
 
     """
 
-  with_tool(() => { expect lending_rows(text) == rows })
+  expect timeline_rows(text, "--lend") == rows
 }
 
-test "what the host has swapped counts as held" with scenarios {
+test "what the host has swapped counts as held" {
   text = """
     host 100
     guest slow memory=100 speed=10
@@ -500,10 +483,10 @@ test "what the host has swapped counts as held" with scenarios {
 
     """
 
-  with_tool(() => { expect lending_rows(text) == rows })
+  expect timeline_rows(text, "--lend") == rows
 }
 
-test "a headroom has no effect without lending" with scenarios {
+test "a headroom has no effect without lending" {
   text = """
     host 100
     guest a memory=100
@@ -522,19 +505,16 @@ test "a headroom has no effect without lending" with scenarios {
 
     """
 
-  with_tool(() => { expect timeline_rows(text) == rows })
+  expect timeline_rows(text) == rows
 }
 
-test "a headroom of 0 is refused, with or without lending" with scenarios {
+test "a headroom of 0 is refused, with or without lending" {
   args = each("--lend", "")
-  stderr = "balloon: line 2: a guest needs a `headroom` of at least a page\n"
-  with_tool(() => {
-    expect run_command(args, input: "host 8\nguest a memory=8 headroom=0\n0 a touch 0\n")
-      == CommandResult { exit_code: 1, stderr }
-  })
+  expect run_tool(args, "host 8\nguest a memory=8 headroom=0\n0 a touch 0\n")
+    == refused("line 2: a guest needs a `headroom` of at least a page")
 }
 
-test "a summary has a table of what was lent" with scenarios {
+test "a summary has a table of what was lent" {
   text = """
     host 16M
     guest busy memory=16M
@@ -574,12 +554,10 @@ test "a summary has a table of what was lent" with scenarios {
 
     """
 
-  with_tool(() => {
-    expect run_command("--lend", input: text) == CommandResult { stdout: summary }
-  })
+  expect output(text, "--lend") == summary
 }
 
-test "lending works with the other options, and with a headroom above the memory" with scenarios {
+test "lending works with the other options, and with a headroom above the memory" {
   text = """
     host 6M
     guest a memory=4M
@@ -620,31 +598,24 @@ test "lending works with the other options, and with a headroom above the memory
 
     """
 
-  with_tool(() => {
-    expect run_command("--lend --tax 0 --no-balloons", input: text)
-      == CommandResult { stdout: summary }
-  })
+  expect output(text, "--lend --tax 0 --no-balloons") == summary
 }
 
-test "a recall in the run's last tick is counted" with scenarios {
+test "a recall in the run's last tick is counted" {
   start = "host 100\nguest a memory=100\nguest b memory=90 headroom=5\n0..2 a touch 0..80\n"
-  with_tool(() => {
-    summary = run_command("--lend", input: "{start}0 b touch 0..10\n1 b touch 10..40").stdout
-    expect summary.contains("\nb           0.0   0.2   0.1       0.0        1\n")
-  })
+  summary = run_tool("--lend", "{start}0 b touch 0..10\n1 b touch 10..40").stdout
+  expect summary.contains("\nb           0.0   0.2   0.1       0.0        1\n")
 }
 
 // `a` always needs the whole host. `b` fills its one page of headroom in every other tick.
-test "the summary counts all of a guest's recalls, with commas" with scenarios {
+test "the summary counts all of a guest's recalls, with commas" {
   var text = "host 5000\nguest a memory=5000 headroom=5000\nguest b memory=4000 headroom=1"
   for tick in 0..2002 { text += "\n{tick} b touch {tick}" }
-  with_tool(() => {
-    lines = run_command("--lend --tax 0 --samples 1", input: text).stdout.lines()
-    expect lines[lines.size - 5].starts_with("b ") and lines[lines.size - 5].ends_with(" 1,001")
-  })
+  lines = run_tool("--lend --tax 0 --samples 1", text).stdout.lines()
+  expect lines[lines.size - 5].starts_with("b ") and lines[lines.size - 5].ends_with(" 1,001")
 }
 
-test "a guest is held to its limit from the first tick, though the host has room" with scenarios {
+test "a guest is held to its limit from the first tick, though the host has room" {
   text = """
     host 100
     guest a memory=16 limit=10
@@ -658,10 +629,10 @@ test "a guest is held to its limit from the first tick, though the host has room
 
     """
 
-  with_tool(() => { expect timeline_rows(text) == rows })
+  expect timeline_rows(text) == rows
 }
 
-test "what a limit keeps from a guest goes to the others" with scenarios {
+test "what a limit keeps from a guest goes to the others" {
   text = """
     host 60
     guest batch memory=80 limit=12
@@ -682,10 +653,10 @@ test "what a limit keeps from a guest goes to the others" with scenarios {
 
     """
 
-  with_tool(() => { expect timeline_rows(text, "--tax 0") == rows })
+  expect timeline_rows(text, "--tax 0") == rows
 }
 
-test "the host swaps a guest down to its limit until its slow balloon gets there" with scenarios {
+test "the host swaps a guest down to its limit until its slow balloon gets there" {
   text = """
     host 100
     guest a memory=16 limit=40K speed=2
@@ -701,10 +672,10 @@ test "the host swaps a guest down to its limit until its slow balloon gets there
 
     """
 
-  with_tool(() => { expect timeline_rows(text) == rows })
+  expect timeline_rows(text) == rows
 }
 
-test "limits that aren't reached leave the host divided as usual" with scenarios {
+test "limits that aren't reached leave the host divided as usual" {
   text = """
     host 30
     guest a memory=20 limit=1G
@@ -721,11 +692,10 @@ test "limits that aren't reached leave the host divided as usual" with scenarios
 
     """
 
-  with_tool(() => { expect timeline_rows(text) == rows })
+  expect timeline_rows(text) == rows
 }
 
-test "a summary goes by a limited guest's memory, and its limit holds without balloons"
-    with scenarios {
+test "a summary goes by a limited guest's memory, and its limit holds without balloons" {
   text = """
     host 8M
     guest batch memory=4M minimum=512K limit=1M
@@ -755,12 +725,10 @@ test "a summary goes by a limited guest's memory, and its limit holds without ba
 
     """
 
-  with_tool(() => {
-    expect run_command("--no-balloons", input: text) == CommandResult { stdout: summary }
-  })
+  expect output(text, "--no-balloons") == summary
 }
 
-test "a guest can't borrow past its limit" with scenarios {
+test "a guest can't borrow past its limit" {
   text = """
     host 60
     guest busy memory=80 limit=40
@@ -779,10 +747,10 @@ test "a guest can't borrow past its limit" with scenarios {
 
     """
 
-  with_tool(() => { expect lending_rows(text) == rows })
+  expect timeline_rows(text, "--lend") == rows
 }
 
-test "a limited guest lends only from its due, and its headroom goes by its memory" with scenarios {
+test "a limited guest lends only from its due, and its headroom goes by its memory" {
   text = """
     host 16M
     guest busy memory=16M
@@ -817,36 +785,28 @@ test "a limited guest lends only from its due, and its headroom goes by its memo
 
     """
 
-  with_tool(() => {
-    expect run_command("--lend", input: text) == CommandResult { stdout: summary }
-  })
+  expect output(text, "--lend") == summary
 }
 
-test "a limit that isn't whole pages, or is below the minimum, is refused" with scenarios {
+test "a limit that isn't whole pages, or is below the minimum, is refused" {
   (settings, reason) = each(
     ("limit=42K", "`42K` isn't a whole number of 4K pages"),
     ("minimum=8 limit=7", "a guest's `limit` can't be below its minimum"),
   )
 
-  with_tool(() => {
-    expect run_command("", input: "host 100\nguest a memory=16 {settings}\n0 a touch 0\n")
-      == CommandResult { exit_code: 1, stderr: "balloon: line 2: {reason}\n" }
-  })
+  expect run_tool("", "host 100\nguest a memory=16 {settings}\n0 a touch 0\n")
+    == refused("line 2: {reason}")
 }
 
-test "a limit at or above the memory changes nothing" (lines: Lines) with scenarios {
+test "a limit at or above the memory changes nothing" (lines: Lines) {
   args = each("", "--timeline --lend")
   text = shifted_scenario(lines, 0)
   limited =
     text.replace("a memory=10", "a memory=10 limit=10").replace("speed=1", "speed=1 limit=1T")
-  with_tool(() => {
-    expect run_command(args, input: limited)
-      == CommandResult { stdout: run_command(args, input: text).stdout }
-  })
+  expect output(limited, args) == output(text, args)
 }
 
-test "a guest that fills its memory once and frees it hands it back, and then lends it"
-    with scenarios {
+test "a guest that fills its memory once and frees it hands it back, and then lends it" {
   text = """
     host 100
     guest busy memory=100
@@ -871,10 +831,10 @@ test "a guest that fills its memory once and frees it hands it back, and then le
 
     """
 
-  with_tool(() => { expect lending_rows(text) == rows })
+  expect timeline_rows(text, "--lend") == rows
 }
 
-test "a summary shows what a guest lent of the memory that it freed" with scenarios {
+test "a summary shows what a guest lent of the memory that it freed" {
   text = """
     host 16M
     guest busy memory=16M
@@ -911,13 +871,10 @@ test "a summary shows what a guest lent of the memory that it freed" with scenar
 
     """
 
-  with_tool(() => {
-    expect run_command("--lend", input: text) == CommandResult { stdout: summary }
-  })
+  expect output(text, "--lend") == summary
 }
 
-test "a small or a slow balloon hands back everything, and one that can't grow nothing"
-    with scenarios {
+test "a small or a slow balloon hands back everything, and one that can't grow nothing" {
   text = """
     host 200
     guest slow memory=40 speed=1
@@ -951,10 +908,10 @@ test "a small or a slow balloon hands back everything, and one that can't grow n
 
     """
 
-  with_tool(() => { expect lending_rows(text) == rows })
+  expect timeline_rows(text, "--lend") == rows
 }
 
-test "a guest that fills and frees its memory in every tick still needs it" with scenarios {
+test "a guest that fills and frees its memory in every tick still needs it" {
   text = """
     host 100
     guest a memory=64
@@ -972,10 +929,10 @@ test "a guest that fills and frees its memory in every tick still needs it" with
 
     """
 
-  with_tool(() => { expect lending_rows(text) == rows })
+  expect timeline_rows(text, "--lend") == rows
 }
 
-test "the host reads pages back if handing back cuts into the minimum" with scenarios {
+test "the host reads pages back if handing back cuts into the minimum" {
   text = """
     host 10
     guest a memory=24 minimum=8 speed=1
@@ -991,10 +948,10 @@ test "the host reads pages back if handing back cuts into the minimum" with scen
 
     """
 
-  with_tool(() => { expect lending_rows(text) == rows })
+  expect timeline_rows(text, "--lend") == rows
 }
 
-test "nothing is handed back without balloons" with scenarios {
+test "nothing is handed back without balloons" {
   text = """
     host 100
     guest busy memory=100
@@ -1015,14 +972,10 @@ test "nothing is handed back without balloons" with scenarios {
 
     """
 
-  with_tool(() => { expect timeline_rows(text, "--lend --no-balloons") == rows })
+  expect timeline_rows(text, "--lend --no-balloons") == rows
 }
 
-test "a refusal counts one page in the singular" with scenarios {
-  with_tool(() => {
-    expect run_command("", input: "host 0\nguest a memory=4\n0 a touch 0\n") == CommandResult {
-      exit_code: 1,
-      stderr: "balloon: the minimums add up to 1 page, but the host has only 0\n",
-    }
-  })
+test "a refusal counts one page in the singular" {
+  expect run_tool("", "host 0\nguest a memory=4\n0 a touch 0\n")
+    == refused("the minimums add up to 1 page, but the host has only 0")
 }
