@@ -7,8 +7,12 @@ import ./workload { Span, Step }
 
 const usual = Policy { tax: 75, samples: 100, seed: 1, has_balloons: true }
 
+fn started(text: Str, policy: Policy = usual) -> Simulation {
+  Simulation.new(scenario.parse(text), policy)
+}
+
 fn finished(text: Str, policy: Policy = usual) -> Simulation {
-  var simulation = Simulation.new(scenario.parse(text), policy)
+  var simulation = started(text, policy)
   while not simulation.is_finished() { simulation.run_tick() }
   simulation
 }
@@ -67,7 +71,7 @@ test "a twin that has never used more never gets the larger target" (seed: u64) 
     if rng.chance(0.6) { text += "\n{ticks} a touch 0..{rng.between(1, busier)}" }
   }
 
-  var simulation = Simulation.new(scenario.parse(text), Policy { ..usual, tax, lends })
+  var simulation = started(text, Policy { ..usual, tax, lends })
   while not simulation.is_finished() {
     before = simulation.guests.map(guest => guest.machine.sampler.traps)
     simulation.run_tick()
@@ -103,8 +107,9 @@ type Few = Int where 0 <= it <= 12
 data SmallGuest { minimum: Few, extra: Few, shares: Few, balloon: Few, speed: Few, busy_ticks: Few }
 type SmallGuests = List<SmallGuest> where 1 <= it.size <= 4
 
-fn SmallGuest.lines(self, name: Str) -> Text {
-  contract = "memory={1 + @minimum + @extra} minimum={1 + @minimum} shares={1 + @shares}"
+fn SmallGuest.lines(self, name: Str, limit: Int?) -> Text {
+  var contract = "memory={1 + @minimum + @extra} minimum={1 + @minimum} shares={1 + @shares}"
+  if limit is some(size) { contract += " limit={size}" }
   """
     guest {name} {contract} balloon={@balloon} speed={@speed}
     0..{1 + @busy_ticks} {name} random 0..30 40
@@ -113,16 +118,22 @@ fn SmallGuest.lines(self, name: Str) -> Text {
     """
 }
 
+// The host has `spare` pages beyond the guests' minimums. `limits` has one for each guest, or none.
+fn small_scenario(guests: [SmallGuest], spare: Int, limits: [Int] = []) -> Text {
+  var text = "host {guests.sum(guest => 1 + guest.minimum) + spare}"
+  for index, guest in guests { text += "\n{guest.lines("g{index}", limits.get(index))}" }
+  text
+}
+
 test "the guests fit in the host, keep their minimums, and are only swapped at their targets" (
   guests: SmallGuests,
   spare: Few,
   tax: Tax,
 ) {
   host = guests.sum(guest => 1 + guest.minimum) + spare
-  var text = "host {host}"
-  for index, guest in guests { text += "\n{guest.lines("g{index}")}" }
+  text = small_scenario(guests, spare)
   policy = Policy { ..usual, tax, samples: 5, lends: each(false, true) }
-  var simulation = Simulation.new(scenario.parse(text), policy)
+  var simulation = started(text, policy)
   while not simulation.is_finished() {
     before = simulation.guests.map(guest => guest.machine.backing)
     simulation.run_tick()
@@ -167,11 +178,14 @@ test "lending takes no page that a guest holds, and a recall gets it its due" (
   spare: Few,
   tax: Tax,
 ) {
-  var text = "host {guests.sum(guest => 1 + guest.minimum) + spare + 10}"
-  for index, guest in guests { text += "\n{guest.lines("g{index}")}" }
-  text += "\nguest waking memory=30\n{spare}..18 waking touch 0..9"
+  text = """
+    {small_scenario(guests, spare + 10)}
+    guest waking memory=30
+    {spare}..18 waking touch 0..9
+    """
+
   policy = Policy { ..lending_policy, tax, samples: 5, has_balloons: each(false, true) }
-  var simulation = Simulation.new(scenario.parse(text), policy)
+  var simulation = started(text, policy)
   while not simulation.is_finished() {
     before = copy simulation
     simulation.run_tick()
@@ -210,7 +224,7 @@ test "with lending, a guest holds no more than it had in use in the latest tick"
     text += "\n{ticks} a {if job.is_free { "free" } else { "touch" }} {pages}"
   }
 
-  var simulation = Simulation.new(scenario.parse(text), Policy { ..lending_policy, samples: 5 })
+  var simulation = started(text, Policy { ..lending_policy, samples: 5 })
   var in_use = Set<Int>()
   for tick in 0..27 {
     var most = in_use.size
@@ -241,11 +255,7 @@ test "a guest never holds more than its limit, whatever the options" (
 ) {
   var rng = random.new(seed)
   limits = guests.map(guest => 1 + guest.minimum + rng.between(0, guest.extra))
-  var text = "host {guests.sum(guest => 1 + guest.minimum) + 4 * spare}"
-  for index, guest in guests {
-    text += "\n{guest.lines("g{index}").replace(" shares", " limit={limits[index]} shares")}"
-  }
-
+  text = small_scenario(guests, 4 * spare, limits)
   policy = Policy {
     tax,
     samples: 5,
@@ -254,7 +264,7 @@ test "a guest never holds more than its limit, whatever the options" (
     lends: each(false, true),
   }
 
-  var simulation = Simulation.new(scenario.parse(text), policy)
+  var simulation = started(text, policy)
   while not simulation.is_finished() {
     simulation.run_tick()
     for index, guest in simulation.guests {
@@ -455,8 +465,7 @@ test "a large guest whose balloon cuts into its minimum starts over, and loses n
     "{start + 3} g0 touch 7",
     "{start + 6} g0 touch 9",
   ]
-  expect Simulation.new(scenario.parse("{declarations}\n{lines[0]}"), usual).guests[0].machine
-    .can_need_more_detail()
+  expect started("{declarations}\n{lines[0]}").guests[0].machine.can_need_more_detail()
   machine = checked_run(declarations, lines, 600, 1, each(false, true)).guests[0].machine
   expect machine.backing.lineup.detail is :everything
 }
