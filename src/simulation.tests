@@ -1,11 +1,7 @@
 import tasks
-import ./comparing
-import ./pages { Page }
-import ./plain/lending as plain_lending
-import ./plain/machine as plain
-import ./workload { Span, Step }
+import ./comparing { checked_run }
 
-const usual = Policy { tax: 75, samples: 100, seed: 1, has_balloons: true }
+pub const usual = Policy { tax: 75, samples: 100, seed: 1, has_balloons: true }
 
 fn started(text: Str, policy: Policy = usual) -> Simulation {
   Simulation.new(scenario.parse(text), policy)
@@ -295,37 +291,6 @@ test "a limit that isn't reached doesn't let an idler twin get ahead" {
   expect finished(text, Policy { ..usual, samples: 1000 }).targets() == [650, 650]
 }
 
-// Replays one guest's lines a touch at a time on a plain machine, whose pages aren't packed.
-data PlainGuest { steps: List<Step>, machine: plain.Machine, rng: random.Rng }
-
-fn PlainGuest.run_tick(edit self, tick: Int, target: Pages) -> Int {
-  var touched = Set<Int>()
-  @machine.set_target(target)
-  @machine.begin_period()
-  for step in @steps.filter(step => step.ticks.from <= tick < step.ticks.to) {
-    Span { from, to } = step.pages
-    pages = if step.action is :random(count) {
-      List.filled_by(count, _ => from + @rng.below(to - from))
-    } else {
-      List.filled_by(to - from, at => from + at)
-    }
-
-    for page in pages {
-      if step.action is :free { @machine.free(Page(page)) } else { @machine.touch(Page(page)) }
-    }
-
-    if step.action is not :free { touched.extend(pages) }
-  }
-
-  @machine.end_period()
-  touched.size
-}
-
-fn PlainGuest.standing(self, headroom: Headroom, is_first_tick: Bool) -> Standing {
-  last_target = if is_first_tick { none } else { @machine.target() }
-  Standing { usage: @machine.usage(), headroom, held: @machine.backing.backed, last_target }
-}
-
 // Mostly single touches, in roughly the order of their ticks, which begin at `start`.
 fn random_line(edit rng: random.Rng, name: Str, elapsed: Int, stride: Int, start: Int = 0) -> Text {
   tick = start + elapsed
@@ -338,56 +303,6 @@ fn random_line(edit rng: random.Rng, name: Str, elapsed: Int, stride: Int, start
     4 => "{start + rng.below(10)} {name} touch {4 * page}K"
     else => "{tick} {name} touch {page}"
   }
-}
-
-// Runs a scenario whose guests are g0, g1 and so on, and compares every tick with plain machines.
-fn checked_run(
-  declarations: Str,
-  lines: [Text],
-  page_count: Pages,
-  seed: u64,
-  lends: Bool = false,
-) -> Simulation {
-  plan = scenario.parse("{declarations}\n{lines.join("\n")}")
-  var simulation = Simulation.new(plan, Policy { ..usual, seed, samples: 9, lends })
-  var models = List.filled_by(plan.guests.size, index => {
-    var seeds = random.stream(seed, index)
-    workload_rng = random.new(seeds.next())
-    guest = plan.guests[index]
-    driver = Driver { ..guest.driver, hands_back: lends }
-    machine = plain.Machine.new(guest.contract, driver, page_count, 9, seeds.next())
-    own_lines = lines.filter(line => line.contains(" g{index} "))
-    steps = own_lines.filter_map(line => scenario.parse_step(line.words().list()))
-    PlainGuest { steps, machine, rng: workload_rng }
-  })
-
-  named = models.flat_map(model => model.steps.map(step => step.ticks))
-  first = named.map(ticks => ticks.from).min() else panic("there are no lines")
-  end = named.map(ticks => ticks.to).max() else panic("there are no lines")
-  for tick in first..end {
-    expect not simulation.is_finished()
-    demands = credit.demands(models.map(model => model.machine.usage()))
-    var plain_targets = targets.divide(plan.host, demands, usual.tax)
-    simulation.run_tick()
-    if lends {
-      standings = List.filled_by(models.size, index => {
-        models[index].standing(plan.guests[index].headroom, tick == first)
-      })
-
-      grants = plain_lending.divide(plan.host, standings, usual.tax)
-      expect simulation.grants == grants
-      plain_targets = grants.map(grant => grant.target)
-    }
-
-    expect simulation.targets() == plain_targets
-    for index, guest in simulation.guests {
-      expect guest.machine.used == models[index].run_tick(tick, plain_targets[index])
-      expect comparing.figures(guest.machine) == comparing.plain_figures(models[index].machine)
-    }
-  }
-
-  expect simulation.is_finished()
-  simulation
 }
 
 test "a whole run agrees with plain machines that take one line at a time" (seed: u64) {
