@@ -1,5 +1,6 @@
 import tasks
 import ./comparing { checked_run }
+import ./runs/drawn { Few, SmallGuests, small_scenario }
 
 pub const usual = Policy { tax: 75, samples: 100, seed: 1, has_balloons: true }
 
@@ -97,28 +98,6 @@ test "a huge guest with a small workload is simulated in little memory" {
   text = "host 15T\nguest a memory=15T {driver}\n0..3 a touch 0..10\n0..3 a {last_step}"
   expect tasks.isolated(limits: tasks.Limits { memory: 1 << 20 }, () => finished(text).ticks_done)
     == 3
-}
-
-type Few = Int where 0 <= it <= 12
-data SmallGuest { minimum: Few, extra: Few, shares: Few, balloon: Few, speed: Few, busy_ticks: Few }
-type SmallGuests = List<SmallGuest> where 1 <= it.size <= 4
-
-fn SmallGuest.lines(self, name: Str, limit: Int?) -> Text {
-  var contract = "memory={1 + @minimum + @extra} minimum={1 + @minimum} shares={1 + @shares}"
-  if limit is some(size) { contract += " limit={size}" }
-  """
-    guest {name} {contract} balloon={@balloon} speed={@speed}
-    0..{1 + @busy_ticks} {name} random 0..30 40
-    {@busy_ticks} {name} free 0..10
-    14..18 {name} touch 0..{1 + @extra}
-    """
-}
-
-// The host has `spare` pages beyond the guests' minimums. `limits` has one for each guest, or none.
-fn small_scenario(guests: [SmallGuest], spare: Int, limits: [Int] = []) -> Text {
-  var text = "host {guests.sum(guest => 1 + guest.minimum) + spare}"
-  for index, guest in guests { text += "\n{guest.lines("g{index}", limits.get(index))}" }
-  text
 }
 
 test "the guests fit in the host, keep their minimums, and are only swapped at their targets" (
