@@ -3,18 +3,21 @@ import ./comparing { checked_run }
 import ./runs/drawn { Few, SmallGuests, small_scenario }
 
 pub const usual = Policy { tax: 75, samples: 100, seed: 1, has_balloons: true }
+pub const lending_policy = Policy { ..usual, lends: true }
 
-fn started(text: Str, policy: Policy = usual) -> Simulation {
+pub fn started(text: Str, policy: Policy = usual) -> Simulation {
   Simulation.new(scenario.parse(text), policy)
 }
 
-fn finished(text: Str, policy: Policy = usual) -> Simulation {
-  var simulation = started(text, policy)
-  while not simulation.is_finished() { simulation.run_tick() }
-  simulation
+pub fn finished(text: Str, policy: Policy = usual) -> Simulation {
+  var run = started(text, policy)
+  while not run.is_finished() { run.run_tick() }
+  run
 }
 
-fn Simulation.targets(self) -> List<Pages> { @guests.map(guest => guest.machine.target()) }
+pub fn targets_of(run: Simulation) -> List<Pages> {
+  run.guests.map(guest => guest.machine.target())
+}
 
 const idle_and_busy = """
   host 1500
@@ -27,17 +30,17 @@ const idle_and_busy = """
 test "the tax moves memory from an idle guest to a busy one" {
   untaxed = finished(idle_and_busy, Policy { ..usual, tax: 0 })
   taxed = finished(idle_and_busy)
-  expect untaxed.targets() == [750, 750] and taxed.targets() == [500, 1000]
+  expect targets_of(untaxed) == [750, 750] and targets_of(taxed) == [500, 1000]
   expect taxed.guests[1].machine.guest_faults * 4 < untaxed.guests[1].machine.guest_faults
 }
 
 test "a guest that wakes up gets its share back" {
-  expect finished("{idle_and_busy}\n30..40 idle touch 0..1000").targets() == [750, 750]
+  expect targets_of(finished("{idle_and_busy}\n30..40 idle touch 0..1000")) == [750, 750]
 }
 
 test "even the highest tax doesn't keep a guest that wakes up starved" {
   text = "{idle_and_busy}\n38..40 idle touch 0..1000"
-  expect finished(text, Policy { ..usual, tax: 99 }).targets() == [750, 750]
+  expect targets_of(finished(text, Policy { ..usual, tax: 99 })) == [750, 750]
 }
 
 // Every page is sampled. In the last tick but one, the idler fills the 425 pages that it was left.
@@ -50,7 +53,7 @@ test "a guest that wakes up doesn't overtake its busier twin" {
     30..32 idler touch 0..450
     """
 
-  expect finished(text, Policy { ..usual, samples: 1000 }).targets() == [650, 650]
+  expect targets_of(finished(text, Policy { ..usual, samples: 1000 })) == [650, 650]
 }
 
 // Every page is sampled, so a guest's traps are just the frames that it used. The first guest
@@ -68,12 +71,12 @@ test "a twin that has never used more never gets the larger target" (seed: u64) 
     if rng.chance(0.6) { text += "\n{ticks} a touch 0..{rng.between(1, busier)}" }
   }
 
-  var simulation = started(text, Policy { ..usual, tax, lends })
-  while not simulation.is_finished() {
-    before = simulation.guests.map(guest => guest.machine.sampler.traps)
-    simulation.run_tick()
-    expect simulation.targets()[0] <= simulation.targets()[1]
-    used = simulation.guests.map(guest => guest.machine.sampler.traps - before[guest.index])
+  var run = started(text, Policy { ..usual, tax, lends })
+  while not run.is_finished() {
+    before = run.guests.map(guest => guest.machine.sampler.traps)
+    run.run_tick()
+    expect targets_of(run)[0] <= targets_of(run)[1]
+    used = run.guests.map(guest => guest.machine.sampler.traps - before[guest.index])
     if used[0] > used[1] { return }
   }
 }
@@ -108,13 +111,13 @@ test "the guests fit in the host, keep their minimums, and are only swapped at t
   host = guests.sum(guest => 1 + guest.minimum) + spare
   text = small_scenario(guests, spare)
   policy = Policy { ..usual, tax, samples: 5, lends: each(false, true) }
-  var simulation = started(text, policy)
-  while not simulation.is_finished() {
-    before = simulation.guests.map(guest => guest.machine.backing)
-    simulation.run_tick()
-    expect simulation.targets().sum() <= host
-    expect simulation.guests.sum(guest => guest.machine.backing.resident) <= host
-    for index, guest in simulation.guests {
+  var run = started(text, policy)
+  while not run.is_finished() {
+    before = run.guests.map(guest => guest.machine.backing)
+    run.run_tick()
+    expect targets_of(run).sum() <= host
+    expect run.guests.sum(guest => guest.machine.backing.resident) <= host
+    for index, guest in run.guests {
       machine = guest.machine
       minimum = 1 + guests[index].minimum
       expect machine.target() >= minimum and machine.kernel.usable >= minimum
@@ -125,55 +128,7 @@ test "the guests fit in the host, keep their minimums, and are only swapped at t
     }
   }
 
-  expect simulation.ticks_done == 18
-}
-
-const lending_policy = Policy { ..usual, lends: true }
-
-test "lending gives a busy guest the memory that the others don't hold" {
-  text = """
-    host 1000
-    guest busy memory=1000
-    guest a memory=1000
-    guest b memory=1000
-    0..40 busy touch 0..900
-    0..40 a touch 0..16
-    0..40 b touch 0..16
-    """
-
-  expect finished(text).targets()[0] < 900
-
-  // The busy guest only has to read back what didn't fit in its third of the host in the first
-  // tick.
-  expect finished(text, lending_policy).guests[0].machine.guest_faults == 900 - 333
-}
-
-test "lending takes no page that a guest holds, and a recall gets it its due" (
-  guests: SmallGuests,
-  spare: Few,
-  tax: Tax,
-) {
-  text = """
-    {small_scenario(guests, spare + 10)}
-    guest waking memory=30
-    {spare}..18 waking touch 0..9
-    """
-
-  policy = Policy { ..lending_policy, tax, samples: 5, has_balloons: each(false, true) }
-  var simulation = started(text, policy)
-  while not simulation.is_finished() {
-    before = copy simulation
-    simulation.run_tick()
-    demands = credit.demands(before.guests.map(guest => guest.machine.usage()))
-    for index, due in targets.divide(before.host, demands, tax) {
-      backing = before.guests[index].machine.backing
-      held = backing.resident + backing.swapped()
-      expect simulation.targets()[index] >= min(due, held)
-      if before.ticks_done == 0 or held >= before.targets()[index] {
-        expect simulation.targets()[index] >= due
-      }
-    }
-  }
+  expect run.ticks_done == 18
 }
 
 data Job { tick: Few, more_ticks: Few, page: Few, more_pages: Few, is_free: Bool }
@@ -199,7 +154,7 @@ test "with lending, a guest holds no more than it had in use in the latest tick"
     text += "\n{ticks} a {if job.is_free { "free" } else { "touch" }} {pages}"
   }
 
-  var simulation = started(text, Policy { ..lending_policy, samples: 5 })
+  var run = started(text, Policy { ..lending_policy, samples: 5 })
   var in_use = Set<Int>()
   for tick in 0..27 {
     var most = in_use.size
@@ -211,8 +166,8 @@ test "with lending, a guest holds no more than it had in use in the latest tick"
       most = max(most, in_use.size)
     }
 
-    simulation.run_tick()
-    guest = simulation.guests[0]
+    run.run_tick()
+    guest = run.guests[0]
     expect guest.held() <= most
 
     // If the host has room for everything, no page that's in use is taken.
@@ -239,21 +194,21 @@ test "a guest never holds more than its limit, whatever the options" (
     lends: each(false, true),
   }
 
-  var simulation = started(text, policy)
-  while not simulation.is_finished() {
-    simulation.run_tick()
-    for index, guest in simulation.guests {
+  var run = started(text, policy)
+  while not run.is_finished() {
+    run.run_tick()
+    for index, guest in run.guests {
       expect guest.machine.backing.resident <= guest.machine.target() <= limits[index]
       expect guest.machine.target() >= 1 + guests[index].minimum
     }
 
-    for index, grant in simulation.grants { expect max(grant.due, grant.need) <= limits[index] }
+    for index, grant in run.grants { expect max(grant.due, grant.need) <= limits[index] }
   }
 }
 
 test "a busy guest's limit doesn't hold back its idler twin" {
   text = idle_and_busy.replace("busy memory=1000", "busy memory=1000 limit=300")
-  expect finished(text, Policy { ..usual, lends: each(false, true) }).targets() == [1000, 300]
+  expect targets_of(finished(text, Policy { ..usual, lends: each(false, true) })) == [1000, 300]
 }
 
 // If these weren't twins, the idler's credit would take it past the busier guest when it wakes.
@@ -267,7 +222,7 @@ test "a limit that isn't reached doesn't let an idler twin get ahead" {
     30..32 idler touch 0..450
     """
 
-  expect finished(text, Policy { ..usual, samples: 1000 }).targets() == [650, 650]
+  expect targets_of(finished(text, Policy { ..usual, samples: 1000 })) == [650, 650]
 }
 
 // Mostly single touches, in roughly the order of their ticks, which begin at `start`.
@@ -342,11 +297,9 @@ test "busy guests agree with plain machines, whether they're few or are put in o
   count = each(schedule.few_jobs, schedule.few_jobs + 2)
   guests = List.filled_by(count, at => "guest g{at} memory={30 + at} speed={at}")
   lines = List.filled_by(count, at => "0..3 g{at} random 0..200 {500 + 200 * at}")
-  simulation = checked_run("host 90\n{guests.join("\n")}", lines, 200, 1, each(false, true))
-  expect schedule.is_worth_sharing(
-    simulation.guests.map(guest => guest.effort(guest.machine.target()))
-  )
-  expect simulation.guests.map(guest => guest.name) == List.filled_by(count, at => "g{at}")
+  run = checked_run("host 90\n{guests.join("\n")}", lines, 200, 1, each(false, true))
+  expect schedule.is_worth_sharing(run.guests.map(guest => guest.effort(guest.machine.target())))
+  expect run.guests.map(guest => guest.name) == List.filled_by(count, at => "g{at}")
 }
 
 test "a large guest whose balloon cuts into its minimum starts over, and loses nothing" {
