@@ -19,7 +19,7 @@ pub fn targets_of(run: Simulation) -> List<Pages> {
   run.guests.map(guest => guest.machine.target())
 }
 
-const idle_and_busy = """
+pub const idle_and_busy = """
   host 1500
   guest idle memory=1000
   guest busy memory=1000
@@ -175,54 +175,6 @@ test "with lending, a guest holds no more than it had in use in the latest tick"
       expect guest.machine.backing.resident == most and guest.machine.kernel.swap_outs == 0
     }
   }
-}
-
-test "a guest never holds more than its limit, whatever the options" (
-  guests: SmallGuests,
-  spare: Few,
-  tax: Tax,
-  seed: u64,
-) {
-  var rng = random.new(seed)
-  limits = guests.map(guest => 1 + guest.minimum + rng.between(0, guest.extra))
-  text = small_scenario(guests, 4 * spare, limits)
-  policy = Policy {
-    tax,
-    samples: 5,
-    seed,
-    has_balloons: each(false, true),
-    lends: each(false, true),
-  }
-
-  var run = started(text, policy)
-  while not run.is_finished() {
-    run.run_tick()
-    for index, guest in run.guests {
-      expect guest.machine.backing.resident <= guest.machine.target() <= limits[index]
-      expect guest.machine.target() >= 1 + guests[index].minimum
-    }
-
-    for index, grant in run.grants { expect max(grant.due, grant.need) <= limits[index] }
-  }
-}
-
-test "a busy guest's limit doesn't hold back its idler twin" {
-  text = idle_and_busy.replace("busy memory=1000", "busy memory=1000 limit=300")
-  expect targets_of(finished(text, Policy { ..usual, lends: each(false, true) })) == [1000, 300]
-}
-
-// If these weren't twins, the idler's credit would take it past the busier guest when it wakes.
-test "a limit that isn't reached doesn't let an idler twin get ahead" {
-  (idler, busier) = each(("limit=999", ""), ("", "limit=999"))
-  text = """
-    host 1300
-    guest idler memory=1000 {idler}
-    guest busier memory=1000 {busier}
-    0..32 busier touch 0..600
-    30..32 idler touch 0..450
-    """
-
-  expect targets_of(finished(text, Policy { ..usual, samples: 1000 })) == [650, 650]
 }
 
 // Mostly single touches, in roughly the order of their ticks, which begin at `start`.
