@@ -1,6 +1,8 @@
+// Tests of the balancer's loop: the tax, twins, swapping, agreeing with the plain models, and
+// starting over. Ticks, lending, limits and handing back each have a file in runs/.
 import tasks
 import ./comparing { checked_run }
-import ./runs/drawn { Few, SmallGuests, small_scenario }
+import ./runs/drawn { Few, SmallGuests, random_line, small_scenario }
 
 pub const usual = Policy { tax: 75, samples: 100, seed: 1, has_balloons: true }
 pub const lending_policy = Policy { ..usual, lends: true }
@@ -129,66 +131,6 @@ test "the guests fit in the host, keep their minimums, and are only swapped at t
   }
 
   expect run.ticks_done == 18
-}
-
-data Job { tick: Few, more_ticks: Few, page: Few, more_pages: Few, is_free: Bool }
-
-// A page is in use from its touch until it's freed. Guest b is only there to squeeze the other.
-test "with lending, a guest holds no more than it had in use in the latest tick" (
-  jobs: List<Job>,
-  balloon: Few,
-  speed: Few,
-  minimum: Few,
-) {
-  host = each(14, 30, 60)
-  var text = """
-    host {host}
-    guest a memory=30 minimum={1 + minimum} balloon={1 + balloon} speed={1 + speed}
-    guest b memory=30
-    0..27 b touch 0..30
-    """
-
-  for job in jobs {
-    ticks = "{job.tick}..{job.tick + job.more_ticks + 1}"
-    pages = "{job.page}..{job.page + job.more_pages + 1}"
-    text += "\n{ticks} a {if job.is_free { "free" } else { "touch" }} {pages}"
-  }
-
-  var run = started(text, Policy { ..lending_policy, samples: 5 })
-  var in_use = Set<Int>()
-  for tick in 0..27 {
-    var most = in_use.size
-    for job in jobs.filter(job => job.tick <= tick <= job.tick + job.more_ticks) {
-      for page in job.page..=job.page + job.more_pages {
-        if job.is_free { _ = in_use.swap_remove(page) } else { in_use.add(page) }
-      }
-
-      most = max(most, in_use.size)
-    }
-
-    run.run_tick()
-    guest = run.guests[0]
-    expect guest.held() <= most
-
-    // If the host has room for everything, no page that's in use is taken.
-    if host == 60 {
-      expect guest.machine.backing.resident == most and guest.machine.kernel.swap_outs == 0
-    }
-  }
-}
-
-// Mostly single touches, in roughly the order of their ticks, which begin at `start`.
-fn random_line(edit rng: random.Rng, name: Str, elapsed: Int, stride: Int, start: Int = 0) -> Text {
-  tick = start + elapsed
-  page = stride * rng.below(60)
-  match rng.below(40) {
-    0 => "{tick}..{tick + 3} {name} random {page}..{page + 20} {rng.below(100)}"
-    1 => "{tick} {name} touch {page}..{page + 9}"
-    2 => "{tick}..{tick + 2} {name} touch {page}"
-    3 => "{tick} {name} free {page}..{page + 3}"
-    4 => "{start + rng.below(10)} {name} touch {4 * page}K"
-    else => "{tick} {name} touch {page}"
-  }
 }
 
 test "a whole run agrees with plain machines that take one line at a time" (seed: u64) {

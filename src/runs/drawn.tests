@@ -1,4 +1,5 @@
 // Scenarios for tests with generated inputs.
+import random
 
 pub type Few = Int where 0 <= it <= 12
 pub type Name = a | b | c
@@ -53,4 +54,24 @@ pub fn small_scenario(guests: [SmallGuest], spare: Int, limits: [Int] = []) -> T
   var text = "host {guests.sum(guest => 1 + guest.minimum) + spare}"
   for index, guest in guests { text += "\n{guest.lines("g{index}", limits.get(index))}" }
   text
+}
+
+// Mostly single touches, in roughly the order of their ticks, which begin at `start`.
+pub fn random_line(
+  edit rng: random.Rng,
+  name: Str,
+  elapsed: Int,
+  stride: Int,
+  start: Int = 0,
+) -> Text {
+  tick = start + elapsed
+  page = stride * rng.below(60)
+  match rng.below(40) {
+    0 => "{tick}..{tick + 3} {name} random {page}..{page + 20} {rng.below(100)}"
+    1 => "{tick} {name} touch {page}..{page + 9}"
+    2 => "{tick}..{tick + 2} {name} touch {page}"
+    3 => "{tick} {name} free {page}..{page + 3}"
+    4 => "{start + rng.below(10)} {name} touch {4 * page}K"
+    else => "{tick} {name} touch {page}"
+  }
 }
