@@ -151,6 +151,34 @@ test "the host reads pages back if handing back cuts into the minimum" {
   expect timeline_rows(text, "--lend") == rows
 }
 
+test "a limited guest hands back from the host's swap too, and then lends" {
+  text = """
+    host 70
+    guest busy memory=64
+    guest job memory=48 minimum=6 limit=20 speed=2
+    900..905 busy touch 0..58
+    900..905 job touch 0..3
+    900 job touch 3..36
+    901 job free 3..36
+    """
+
+  rows = """
+    900,busy,58,60,50,50,14,0,58,50,0,8,0,0,0,64,0,0,0
+    900,job,36,45,20,20,2,16,36,36,0,0,0,16,0,20,0,0,0
+    901,busy,58,57,50,50,14,0,58,50,58,58,0,0,0,64,0,0,0
+    901,job,3,34,20,20,4,16,3,3,0,0,3,3,0,20,0,0,0
+    902,busy,58,55,50,50,14,0,58,50,58,58,0,0,0,64,0,0,0
+    902,job,3,26,20,3,6,0,3,3,0,0,1,0,0,20,0,0,0
+    903,busy,58,58,64,58,0,0,58,58,8,0,0,0,0,64,0,14,0
+    903,job,3,20,6,3,8,0,3,3,0,0,0,0,0,6,14,0,0
+    904,busy,58,58,60,58,4,0,58,58,0,0,0,0,0,60,0,10,0
+    904,job,3,15,10,3,10,0,3,3,0,0,0,0,0,6,10,0,0
+
+    """
+
+  expect timeline_rows(text, "--lend") == rows
+}
+
 test "nothing is handed back without balloons" {
   text = """
     host 100

@@ -49,6 +49,42 @@ test "what a limit keeps from a guest goes to the others" {
   expect timeline_rows(text, "--tax 0") == rows
 }
 
+test "the tax moves memory between the twins of a guest that's at its limit" {
+  text = """
+    host 90
+    guest capped memory=60 limit=20
+    guest busy memory=60
+    guest idle memory=60
+    0..6 capped touch 0..50
+    0..6 busy touch 0..50
+    0..6 idle touch 0..2
+    """
+
+  rows = """
+    0,capped,50,50,20,20,40,0,50,20,0,30,0,0,0
+    0,busy,50,53,35,35,25,0,50,35,0,15,0,0,0
+    0,idle,2,45,35,2,25,0,2,2,0,0,0,0,0
+    1,capped,50,42,20,20,40,0,50,20,50,50,0,0,0
+    1,busy,50,48,35,35,25,0,50,35,50,50,0,0,0
+    1,idle,2,34,35,2,25,0,2,2,0,0,0,0,0
+    2,capped,50,36,20,20,40,0,50,20,50,50,0,0,0
+    2,busy,50,45,36,36,24,0,50,36,50,49,0,0,0
+    2,idle,2,26,34,2,26,0,2,2,0,0,0,0,0
+    3,capped,50,32,20,20,40,0,50,20,50,50,0,0,0
+    3,busy,50,44,44,44,16,0,50,44,43,35,0,0,0
+    3,idle,2,20,26,2,34,0,2,2,0,0,0,0,0
+    4,capped,50,29,20,20,40,0,50,20,50,50,0,0,0
+    4,busy,50,50,50,50,10,0,50,50,6,0,0,0,0
+    4,idle,2,15,20,2,40,0,2,2,0,0,0,0,0
+    5,capped,50,26,20,20,40,0,50,20,50,50,0,0,0
+    5,busy,50,50,55,50,5,0,50,50,0,0,0,0,0
+    5,idle,2,11,15,2,45,0,2,2,0,0,0,0,0
+
+    """
+
+  expect timeline_rows(text, "--tax 99") == rows
+}
+
 test "the host swaps a guest down to its limit until its slow balloon gets there" {
   text = """
     host 100
