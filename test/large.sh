@@ -2,35 +2,51 @@
 # Runs the built program on large guests, on many guests and on a long trace.
 set -eux
 
+# Runs awk rules on each row of the timeline, and fails if they call `reject`. They find a column
+# in `row`, by its heading. Any further arguments are awk's options.
+check_rows() {
+  rules=$1
+  shift
+  awk -F, "$@" '
+    function reject() { print; bad = 1 }
+    function held() { return row["resident"] + row["host_swap"] }
+    NR == 1 { split($0, heading); next }
+    { for (at = 1; at <= NF; at++) row[heading[at]] = $at; guest = row["guest"] }
+    '"$rules"'
+    END { exit bad }' timeline
+}
+
 # Every tick's targets have to fit in the host, and every guest has to stay within its bounds.
 check_bounds() {
-  awk -F, -v host="$1" -v minimum="$2" -v rows="$3" '
-    NR == 1 { next }
-    { total[$1] += $5 }
-    total[$1] > host || $5 < minimum || $6 > $5 || ($6 < minimum && $8 > 0) { print; bad = 1 }
-    END { exit bad || NR != rows + 1 }' timeline
+  check_rows '
+    { total[row["tick"]] += row["target"] }
+    total[row["tick"]] > host { reject() }
+    row["target"] < minimum || row["resident"] > row["target"] { reject() }
+    row["resident"] < minimum && row["host_swap"] > 0 { reject() }
+    END { if (NR != rows + 1) reject() }' -v host="$1" -v minimum="$2" -v rows="$3"
 }
 
 # A guest that lends keeps its need and all that it held, and lends nothing just after a recall.
 check_loans() {
-  awk -F, '
-    NR == 1 { next }
-    $17 > 0 && ($5 < $16 || $5 <= held[$2] || recalled[$2]) { print; bad = 1 }
-    $19 != ($17 > 0 && $6 + $8 >= $5) { print; bad = 1 }
-    { held[$2] = $6 + $8; recalled[$2] = $19 }
-    END { exit bad }' timeline
+  check_rows '
+    row["lent"] > 0 && row["target"] < row["need"] { reject() }
+    row["lent"] > 0 && (row["target"] <= last_held[guest] || was_recalled[guest]) { reject() }
+    row["recalls"] != (row["lent"] > 0 && held() >= row["target"]) { reject() }
+    { last_held[guest] = held(); was_recalled[guest] = row["recalls"] }'
 }
 
 # No target, need or resident memory is above the limit that the scenario gives, in pages.
 check_limits() {
-  awk -F, '
-    NR == FNR {
-      split($0, word, " ")
-      if (match($0, / limit=/)) limit[word[2]] = substr($0, RSTART + RLENGTH) + 0
-      next
+  check_rows '
+    BEGIN {
+      while ((getline line < "scenario") > 0) {
+        split(line, word, " ")
+        if (match(line, / limit=/)) limit[word[2]] = substr(line, RSTART + RLENGTH) + 0
+      }
     }
-    $2 in limit && ($5 > limit[$2] || $6 > limit[$2] || $16 > limit[$2]) { print; bad = 1 }
-    END { exit bad }' scenario timeline
+    !(guest in limit) { next }
+    row["target"] > limit[guest] || row["resident"] > limit[guest] { reject() }
+    "need" in row && row["need"] > limit[guest] { reject() }'
 }
 
 check_timeline() {
@@ -63,7 +79,7 @@ check_timeline 8388608 1572864 36
 # has to start over, since that cuts into its minimum.
 printf '2 a free 1G..16G\n2 b free 1G..16G\n' >> scenario
 check_timeline 8388608 1572864 36
-awk -F, '$1 >= 3 && $2 != "c" && $6 + $8 > 262144 { print; bad = 1 } END { exit bad }' timeline
+check_rows 'row["tick"] >= 3 && guest != "c" && held() > 262144 { reject() }'
 
 awk 'BEGIN {
   print "host 1000000"
