@@ -19,7 +19,7 @@ pub type Backing {
   pub readonly resident: Pages = 0,
   pub readonly backed: Pages = 0,
   pub readonly minimum: Pages,
-  pub readonly limit: Pages,
+  pub readonly target: Pages,
   dice: Dice,
   pub readonly window: Window = Window.new(),  // The frames that the upcoming rolls will swap out.
   window_taken: Size = 0,
@@ -30,7 +30,7 @@ pub type Backing {
   pub readonly guest_writes: ProofOnly<GuestWrites> = proof_only(GuestWrites {}),
 }
   claim @resident <= @backed
-  claim 1 <= @minimum <= @limit and @resident <= @limit
+  claim 1 <= @minimum <= @target and @resident <= @target
 
   // A guest that holds less than its minimum has nothing in the host's swap.
   claim @resident >= @minimum or @resident == @backed
@@ -46,7 +46,7 @@ pub type Backing {
   claim @window_taken <= @window.size
   claim if @is_watching() {
     @lineup.detail is not :counts
-      and @resident == @limit == @dice.sides
+      and @resident == @target == @dice.sides
       and @victims_left() <= @dice.upcoming().size
   }
   claim every at, frame in @window.watched.pages {
@@ -66,7 +66,7 @@ pub spec fn Backing.place(self, frame: Page) -> Place {
 pub spec fn Backing.holds(self, frame: Page) -> Bool { @place(frame) is not :nowhere }
 
 // Whether a frame can be made resident without swapping one that isn't watched.
-pub spec fn Backing.has_room(self) -> Bool { @resident < @limit or @victims_left() > 0 }
+pub spec fn Backing.has_room(self) -> Bool { @resident < @target or @victims_left() > 0 }
 
 // Whether the page table has kept up with what the host did to a frame, when there's no window.
 // The entry of a frame that has no page is left alone.
@@ -143,7 +143,7 @@ inline fn note_need(
 pub fn Backing.new(take lineup: Lineup, minimum: Pages, take rng: random.Rng) -> Backing {
   require minimum >= 1
 
-  Backing { lineup, minimum, limit: minimum, dice: Dice.new(rng) }
+  Backing { lineup, minimum, target: minimum, dice: Dice.new(rng) }
 }
 
 pub fn Backing.swapped(self) -> Int { @backed - @resident }
@@ -152,9 +152,9 @@ pub inline fn Backing.is_watching(self) -> Bool { @window.is_open() }
 
 pub inline fn Backing.victims_left(self) -> Int { @window.size - @window_taken }
 
-// Watches up to `size` of the next victims. The guest has to be at its limit.
+// Watches up to `size` of the next victims. The guest has to be at its target.
 pub simd fn Backing.open_window(edit self, size: Int, edit table: PageTable) {
-  proved require not @is_watching() and @resident == @limit and @lineup.detail is not :counts
+  proved require not @is_watching() and @resident == @target and @lineup.detail is not :counts
   proved require every frame: Page {
     if @place(frame) is :memory {
       table.place(frame) is :memory or table.entry(frame) == page_table.while_watched
@@ -199,22 +199,22 @@ pub simd fn Backing.close_window(edit self, edit table: PageTable) {
 }
 
 // Makes frames resident that weren't, for a lineup that stores no positions. `added` of them
-// weren't backed, and the rest were swapped. They have to fit below the limit or in the window.
+// weren't backed, and the rest were swapped. They have to fit below the target or in the window.
 pub inline fn Backing.bring_in_all(edit self, frames: [Page], added: Size) {
   require added <= frames.size <= added + @swapped()
-  require @resident == @limit or @resident + frames.size <= @limit
+  require @resident == @target or @resident + frames.size <= @target
   proved require not @lineup.has_positions() and are_distinct(frames)
-  proved require @resident < @limit or frames.size <= @victims_left()
+  proved require @resident < @target or frames.size <= @victims_left()
   proved require every frame in frames { @place(frame) is not :memory and not @window.has(frame) }
   proved require added == frames.size - frames.count(frame => @swap.has(frame))
   claim @backed == old @backed + added
-  claim @resident == min(old @resident + frames.size, @limit)
-  claim @swap_outs == old @swap_outs + (if old @resident == @limit { frames.size } else { 0 })
+  claim @resident == min(old @resident + frames.size, @target)
+  claim @swap_outs == old @swap_outs + (if old @resident == @target { frames.size } else { 0 })
   claim every frame: Page {
     if frames.has(frame) { @place(frame) is :memory } else { @has_kept(frame, old self) }
   }
 
-  if @resident < @limit {
+  if @resident < @target {
     @lineup.append(@resident, frames)
     @resident += frames.size
     @in_memory = proof_only(with_all(@in_memory, frames))
@@ -296,20 +296,20 @@ pub inline fn Backing.is_swapped(self, frame: Page) -> Bool {
   @resident < @backed and (@lineup.position_of(frame, @resident) else @resident) >= @resident
 }
 
-// At the limit, another of the guest's frames is swapped out, and takes this one's position.
+// At the target, another of the guest's frames is swapped out, and takes this one's position.
 inline fn Backing.make_resident(edit self, frame: Page, is_new: Bool, edit table: PageTable) {
   require is_new or @resident < @backed
   proved require @place(frame) == (if is_new { :nowhere } else { :host_swap })
     and @can_bring_in(frame)
   claim has_brought_in(frame, self, table, old self, old table)
   claim @backed == old @backed + Int(is_new) and @faults == old @faults + Int(not is_new)
-  claim @resident == min(old @resident + 1, @limit)
-  claim @swap_outs == old @swap_outs + Int(old @resident == @limit)
+  claim @resident == min(old @resident + 1, @target)
+  claim @swap_outs == old @swap_outs + Int(old @resident == @target)
   claim @victims_left() == max((old self).victims_left() - 1, 0)
 
   new_at = if is_new { @backed } else { none }
   if is_new { @backed += 1 } else { @faults += 1 }
-  if @resident < @limit {
+  if @resident < @target {
     @lineup.bring_in(frame, new_at, @resident)
     @resident += 1
   } else {
@@ -427,7 +427,7 @@ pub simd fn Backing.discard_evicted(edit self, frames: [Page], edit table: PageT
   claim @guest_writes.all == old @guest_writes.all + frames.size
   claim @guest_writes.twice == old @guest_writes.twice + result
   claim old @resident - frames.size <= @resident <= old @resident and @swapped() <= old @swapped()
-  claim if old @swapped() == 0 or old @backed <= @limit or old @resident < @limit {
+  claim if old @swapped() == 0 or old @backed <= @target or old @resident < @target {
     @swap_outs == old @swap_outs
   }
 
@@ -466,21 +466,21 @@ pub simd fn Backing.discard_evicted(edit self, frames: [Page], edit table: PageT
   read
 }
 
-// Swaps out whatever the guest holds beyond the new limit, and no more.
-pub simd fn Backing.set_limit(edit self, limit: Pages, edit table: PageTable) {
-  require limit >= @minimum
-  proved require not @is_watching() and (@lineup.detail is not :counts or @resident <= limit)
+// Swaps out whatever the guest holds beyond the new target, and no more.
+pub simd fn Backing.set_target(edit self, target: Pages, edit table: PageTable) {
+  require target >= @minimum
+  proved require not @is_watching() and (@lineup.detail is not :counts or @resident <= target)
   claim table.size() == old table.size()
   claim every frame: Page {
     @holds(frame) == (old self).holds(frame)
       and has_followed(frame, self, table, old self, old table)
   }
 
-  claim @limit == limit and @resident == min(old @resident, limit)
+  claim @target == target and @resident == min(old @resident, target)
   claim @swap_outs - old @swap_outs == old @resident - @resident and @backed == old @backed
 
-  while @resident > limit {
-    count = min(@resident - limit, batch_size)
+  while @resident > target {
+    count = min(@resident - target, batch_size)
     var positions = [u32(0); batch_size]
     for at in 0..count {
       invariant every k in 0..at { positions[k] < @resident - k }
@@ -517,5 +517,5 @@ pub simd fn Backing.set_limit(edit self, limit: Pages, edit table: PageTable) {
     @swap_outs += count
   }
 
-  @limit = limit
+  @target = target
 }

@@ -53,7 +53,7 @@ spec fn Machine.kernel_room(self) -> Int {
 
 spec fn Machine.host_room(self) -> Int {
   if @has_reached_target() { return max_watched }
-  @backing.limit - @backing.resident + @backing.victims_left()
+  @backing.target - @backing.resident + @backing.victims_left()
 }
 
 pub simd fn Machine.touch_all(edit self, batch: [Page]) {
@@ -205,9 +205,9 @@ inline fn Machine.room_in_host(edit self, window_size: Int) -> Int {
   proved require @has_target() and @has_empty_queue()
   claim 0 <= result <= min(@host_room(), max_watched)
 
-  if @kernel.usable <= @backing.limit { return max_watched }
-  if @backing.resident < @backing.limit {
-    return min(@backing.limit - @backing.resident, max_watched)
+  if @kernel.usable <= @backing.target { return max_watched }
+  if @backing.resident < @backing.target {
+    return min(@backing.target - @backing.resident, max_watched)
   }
 
   // A freed frame can't be watched, since it may be renamed without any touch of its old page.

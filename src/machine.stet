@@ -223,7 +223,7 @@ pub fn Machine.in_full_detail(self) -> Machine {
   Machine.with_detail(:everything, @contract, @driver, @footprint, @sampler.size, @seed)
 }
 
-pub fn Machine.target(self) -> Pages { @backing.limit }
+pub fn Machine.target(self) -> Pages { @backing.target }
 
 pub fn Machine.usage(self) -> Usage {
   Usage { contract: @contract, estimate: @sampler.estimate, credit: @sampler.credit }
@@ -266,11 +266,11 @@ pub simd fn Machine.set_target(edit self, target: Pages) {
   claim if old @backing.resident < target { @backing.swap_outs == old @backing.swap_outs }
 
   // A higher target applies at once, since the balloon may make the host read pages back.
-  if target > @target() { @backing.set_limit(target, edit @table) }
+  if target > @target() { @backing.set_target(target, edit @table) }
   @hand_back()
   growth = @balloon_growth(target)
   if growth < 0 { @kernel.deflate(-growth) } else { @inflate(growth) }
-  @backing.set_limit(target, edit @table)
+  @backing.set_target(target, edit @table)
   @targets = proof_only(@targets + [target])
 }
 

@@ -11,13 +11,13 @@ pub type Backing {
   pub readonly resident: Pages = 0,
   pub readonly backed: Pages = 0,
   pub readonly minimum: Pages,
-  pub readonly limit: Pages,
+  pub readonly target: Pages,
   rng: random.Rng,
   pub readonly faults: Int = 0,  // Frames read back from the host's swap.
   pub readonly swap_outs: Int = 0,
 }
   claim @resident <= @backed <= @lineup.frames.size
-  claim 1 <= @minimum <= @limit and @resident <= @limit
+  claim 1 <= @minimum <= @target and @resident <= @target
 
   // A guest that holds less than its minimum has nothing in the host's swap.
   claim @resident >= @minimum or @resident == @backed
@@ -25,7 +25,7 @@ pub type Backing {
 pub fn Backing.new(memory: Pages, minimum: Pages, take rng: random.Rng) -> Backing {
   require minimum >= 1
 
-  Backing { lineup: Lineup.new(memory), minimum, limit: minimum, rng }
+  Backing { lineup: Lineup.new(memory), minimum, target: minimum, rng }
 }
 
 // Whether the frame is in the host's memory or in its swap.
@@ -39,7 +39,7 @@ pub fn Backing.is_swapped(self, frame: Frame) -> Bool {
 
 pub fn Backing.swapped(self) -> Int { @backed - @resident }
 
-// Makes a frame resident. At the limit, another of the guest's frames is swapped out for it.
+// Makes a frame resident. At the target, another of the guest's frames is swapped out for it.
 pub inline fn Backing.touch(edit self, frame: Frame) {
   claim @is_resident(frame)
   claim every other: Frame { @holds(other) == (other == frame or (old self).holds(other)) }
@@ -57,7 +57,7 @@ fn Backing.bring_in(edit self, frame: Frame) {
     @backed += 1
   }
 
-  if @resident < @limit {
+  if @resident < @target {
     @lineup.move(frame, @resident)
     @resident += 1
   } else {
@@ -91,19 +91,19 @@ pub fn Backing.discard(edit self, frame: Frame) {
   }
 }
 
-// Swaps out whatever the guest holds beyond the new limit, and no more.
-pub fn Backing.set_limit(edit self, limit: Pages) {
-  require limit >= @minimum
-  claim @limit == limit and @resident == min(old @resident, limit)
+// Swaps out whatever the guest holds beyond the new target, and no more.
+pub fn Backing.set_target(edit self, target: Pages) {
+  require target >= @minimum
+  claim @target == target and @resident == min(old @resident, target)
   claim @swap_outs - old @swap_outs == old @resident - @resident
   claim every frame: Frame { @holds(frame) == (old self).holds(frame) }
 
-  while @resident > limit {
+  while @resident > target {
     victim = @lineup.frames[@rng.below(@resident)]
     @resident -= 1
     @lineup.move(victim, @resident)
     @swap_outs += 1
   }
 
-  @limit = limit
+  @target = target
 }

@@ -49,7 +49,7 @@ pub fn Machine.new(
   }
 }
 
-pub fn Machine.target(self) -> Pages { @backing.limit }
+pub fn Machine.target(self) -> Pages { @backing.target }
 
 pub fn Machine.usage(self) -> Usage {
   Usage { contract: @contract, estimate: @sampler.estimate, credit: @sampler.credit }
@@ -61,7 +61,7 @@ pub fn Machine.set_target(edit self, target: Pages) {
   claim @target() == target and @kernel.usable >= target
 
   // A higher target applies at once, since the balloon may make the host read pages back.
-  if target > @target() { @backing.set_limit(target) }
+  if target > @target() { @backing.set_target(target) }
   if @driver.hands_back and @driver.max_size > 0 and @driver.pages_per_tick > 0 { @hand_back() }
   wanted = min(@contract.memory - target, @driver.max_size)
   if wanted < @kernel.balloon() {
@@ -70,7 +70,7 @@ pub fn Machine.set_target(edit self, target: Pages) {
     for _ in 0..min(wanted - @kernel.balloon(), @driver.pages_per_tick) { @inflate() }
   }
 
-  @backing.set_limit(target)
+  @backing.set_target(target)
 }
 
 pub fn Machine.begin_period(edit self) {
