@@ -130,7 +130,7 @@ A size or an address is a number of 4 KiB pages, or of bytes if it ends in `K`, 
 
 The run lasts from the lowest tick that any line names to the highest, so ticks can be Unix times, or come from the middle of a longer recording. Every guest begins at that first tick, empty and counted as fully busy until it's sampled, even if its own lines come later or it has none. The summary counts and averages only the run's ticks, and the timeline gives them the scenario's own numbers.
 
-Empty ticks between the first and the last still run and count, since idle time is real. A run's time grows with that span, so ticks shouldn't be finer than the balancer's period. To get idle ticks before the work starts, name the tick to start from in a line that does nothing:
+Empty ticks between the first and the last still run and count, since idle time is real. A run's time grows with that span, so ticks shouldn't be finer than the interval between the balancer's decisions. To get idle ticks before the work starts, name the tick to start from in a line that does nothing:
 
 ```text
 0 a random 0 0                      # No touches, so ticks 0 to 2 are idle.

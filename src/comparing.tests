@@ -55,7 +55,7 @@ data PlainGuest { steps: List<Step>, headroom: Headroom, machine: plain.Machine,
 fn PlainGuest.run_tick(edit self, tick: Int, target: Pages) -> Int {
   var touched = Set<Int>()
   @machine.set_target(target)
-  @machine.begin_period()
+  @machine.begin_tick()
   for step in @steps.filter(step => step.ticks.from <= tick < step.ticks.to) {
     Span { from, to } = step.pages
     pages = if step.action is :random(count) {
@@ -71,7 +71,7 @@ fn PlainGuest.run_tick(edit self, tick: Int, target: Pages) -> Int {
     if step.action is not :free { touched.extend(pages) }
   }
 
-  @machine.end_period()
+  @machine.end_tick()
   touched.size
 }
 

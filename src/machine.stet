@@ -53,7 +53,7 @@ pub type Machine {
   // A touch of a watched page wastes the windows, so they have to be a small part of the guest.
   slots_per_watched: Int = 256,
 
-  // How many different pages the latest period touched. It's the truth that the sampler estimates,
+  // How many different pages the latest tick touched. It's the truth that the sampler estimates,
   // and is only for reports.
   pub readonly used: Int = 0,
   pub readonly touches: Int = 0,
@@ -140,9 +140,7 @@ pub spec fn Machine.is_settled(self) -> Bool {
   @has_no_windows() and @has_empty_queue() and @has_counted_faults()
 }
 
-pub spec fn Machine.is_between_ticks(self) -> Bool {
-  @is_settled() and @sampler.is_between_periods()
-}
+pub spec fn Machine.is_between_ticks(self) -> Bool { @is_settled() and @sampler.is_between_ticks() }
 
 // Whether the balloon has done the whole job, so that all of the guest's frames fit in its target.
 pub spec fn Machine.has_reached_target(self) -> Bool { @kernel.usable <= @target() }
@@ -383,23 +381,23 @@ inline fn Machine.give_to_balloon(edit self, count: Pages) {
   @kernel.inflate(count)
 }
 
-// Touches and frees have to be inside a period, and targets are set between periods.
-pub fn Machine.begin_period(edit self) {
-  proved require @sampler.is_between_periods()
+// Touches and frees have to be inside a tick, and targets are set between ticks.
+pub fn Machine.begin_tick(edit self) {
+  proved require @sampler.is_between_ticks()
 
   // The estimate will be a share of just the frames that are outside the balloon.
   claim @sampler.usable == @kernel.usable
     and @sampler.size_drawn == min(@sampler.size, @kernel.usable)
 
-  @sampler.begin_period(@kernel.usable, @footprint.page_count)
+  @sampler.begin_tick(@kernel.usable, @footprint.page_count)
 }
 
-// All the period's touches have to be on the trail.
-pub fn Machine.end_period(edit self, trail: Trail) {
+// All the tick's touches have to be on the trail.
+pub fn Machine.end_tick(edit self, trail: Trail) {
   proved require @is_settled()
   claim @is_between_ticks()
 
-  @sampler.end_period(slot => {
+  @sampler.end_tick(slot => {
     slot < @kernel.in_use and @table.get(@kernel.page_at(slot)).is_touched()
   })
 

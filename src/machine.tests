@@ -127,8 +127,8 @@ fn expect_same_as_plain(memory: Pages, seed: u64, ticks: Int, hands_back: Bool =
     if fast.needs_more_detail(target) { return }  // simulation.tests starts over.
     fast.set_target(target)
     slow.set_target(target)
-    fast.begin_period()
-    slow.begin_period()
+    fast.begin_tick()
+    slow.begin_tick()
     var touched = BitSet.new(), trail = Trail.new()
     for _ in 0..rng.below(6) {
       from = if rng.chance(0.5) { 0 } else { rng.below(page_count) }
@@ -156,8 +156,8 @@ fn expect_same_as_plain(memory: Pages, seed: u64, ticks: Int, hands_back: Bool =
       expect figures(fast) == plain_figures(slow)
     }
 
-    fast.end_period(trail)
-    slow.end_period()
+    fast.end_tick(trail)
+    slow.end_tick()
     expect figures(fast) == plain_figures(slow) and fast.used == touched.count()
   }
 }

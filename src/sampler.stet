@@ -1,11 +1,11 @@
 // Estimates how much of its memory a guest uses.
 //
-// In each period the host unmaps a few frames, so that the first touch of each one traps. The share
+// In each tick the host unmaps a few frames, so that the first touch of each one traps. The share
 // of them that trap is the share of the guest's memory that's in use. The cost depends only on the
 // size of the sample.
 //
 // No touch is tested against the sample as it happens. A frame has trapped if its page was touched,
-// so that's looked up when the period ends, or earlier if the frame is freed.
+// so that's looked up when the tick ends, or earlier if the frame is freed.
 import bitset { BitSet }
 import random
 import ./pages { Pages, max_pages }
@@ -35,7 +35,7 @@ pub type Sampler {
   // Each frame of the sample traps at most once.
   claim @hits + (if @has_freed { @may_trap.size() } else { @slots.size }) <= @size
 
-pub spec fn Sampler.is_between_periods(self) -> Bool {
+pub spec fn Sampler.is_between_ticks(self) -> Bool {
   @slots.is_empty() and @hits == 0 and not @has_freed
 }
 
@@ -49,8 +49,8 @@ pub fn Sampler.new(memory: Pages, size: SampleSize, take rng: random.Rng) -> Sam
 //
 // A workload of `page_count` pages fills no more slots than that. Picks beyond them can't trap, and
 // aren't kept, so that `armed` doesn't grow with memory that the guest was only promised.
-pub fn Sampler.begin_period(edit self, usable: Pages, page_count: Pages) {
-  proved require @is_between_periods()
+pub fn Sampler.begin_tick(edit self, usable: Pages, page_count: Pages) {
+  proved require @is_between_ticks()
 
   @usable = usable
   @size_drawn = min(@size, usable)
@@ -96,11 +96,11 @@ fn Sampler.disarm(edit self, slot: Pages) -> Bool {
   @armed.remove(slot)
 }
 
-// `is_touched` says whether a slot has a page that was touched in the period.
-pub fn Sampler.end_period(edit self, is_touched: fn(Pages) -> Bool) {
-  claim @is_between_periods()
+// `is_touched` says whether a slot has a page that was touched in the tick.
+pub fn Sampler.end_tick(edit self, is_touched: fn(Pages) -> Bool) {
+  claim @is_between_ticks()
 
-  // A period costs no more traps than the size of the sample.
+  // A tick costs no more traps than the size of the sample.
   claim 0 <= @traps - old @traps <= @size
 
   // Guests are ranked by their estimates, so one never rises above what the samples showed.

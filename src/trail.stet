@@ -1,4 +1,4 @@
-// Where a period's touches went, so that their marks in the page table can be found when it ends.
+// Where a tick's touches went, so that their marks in the page table can be found when it ends.
 //
 // Touches that lie close together are found by sweeping their range, and the others are listed. So
 // the work goes by how many touches there were, however far apart they lie.
@@ -51,7 +51,7 @@ pub fn Trail.add(edit self, touches: Int, range: Range) -> Bool {
 
 pub fn Trail.list(edit self, batch: [Page]) { @pages.extend(batch) }
 
-// Keeps the lists' memory for the next period.
+// Keeps the lists' memory for the next tick.
 pub fn Trail.clear(edit self) {
   @ranges.clear()
   @pages.clear()

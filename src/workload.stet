@@ -63,7 +63,7 @@ pub fn Workload.rewind(edit self) {
   (@waiting, @running, @rng) = (latest_first(@steps), [], @first_rng)
 }
 
-// Takes the current tick's steps, as one of the machine's periods.
+// Takes the current tick's steps, while the machine is sampled.
 pub fn Workload.play(edit self, edit machine: Machine) {
   proved require machine.has_target() and machine.is_between_ticks()
   claim machine.is_between_ticks()
@@ -72,13 +72,13 @@ pub fn Workload.play(edit self, edit machine: Machine) {
     machine.backing.swap_outs == old machine.backing.swap_outs
   }
 
-  machine.begin_period()
+  machine.begin_tick()
   @trail.clear()
   for at in @running {
     take_step(@steps[at], @chunks, edit @rng, edit @trail, edit machine)
   }
 
-  machine.end_period(@trail)
+  machine.end_tick(@trail)
 }
 
 // Guesses how long `play` will take in a guest that holds this much memory, in touches that hit.

@@ -73,11 +73,11 @@ pub fn Machine.set_target(edit self, target: Pages) {
   @backing.set_target(target)
 }
 
-pub fn Machine.begin_period(edit self) {
-  @sampler.begin_period(@kernel.lineup.frames[..@kernel.usable])
+pub fn Machine.begin_tick(edit self) {
+  @sampler.begin_tick(@kernel.lineup.frames[..@kernel.usable])
 }
 
-pub fn Machine.end_period(edit self) { @sampler.end_period() }
+pub fn Machine.end_tick(edit self) { @sampler.end_tick() }
 
 pub inline fn Machine.touch(edit self, page: Page) {
   frame = @kernel.reference(page) else @page_in(page)

@@ -1,6 +1,6 @@
 // Estimates how much of its memory a guest uses.
 //
-// In each period the host unmaps a few frames, so that the first touch of each one traps. The share
+// In each tick the host unmaps a few frames, so that the first touch of each one traps. The share
 // of them that trap is the share of the guest's memory that's in use. The cost depends only on the
 // size of the sample.
 import bitset { BitSet }
@@ -29,7 +29,7 @@ pub fn Sampler.new(memory: Pages, size: SampleSize, take rng: random.Rng) -> Sam
 
 // Picks one frame from each of `size` equal stretches of the frames outside the balloon. That never
 // picks a frame twice, and is more accurate than free picks when the busy frames lie together.
-pub fn Sampler.begin_period(edit self, usable: [Frame]) {
+pub fn Sampler.begin_tick(edit self, usable: [Frame]) {
   @usable = usable.size
   count = min(@size, @usable)
   for stretch in 0..count {
@@ -46,7 +46,7 @@ pub inline fn Sampler.touch(edit self, frame: Frame) {
   }
 }
 
-pub fn Sampler.end_period(edit self) {
+pub fn Sampler.end_tick(edit self) {
   @estimate = smoothed(@estimate, @observed())
   @credit = smoothed(@credit, @credited())
   @traps += @hits
