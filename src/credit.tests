@@ -6,7 +6,7 @@ fn usage(estimate: Pages, credit: Pages, memory: Pages = 1000, limit: Pages? = n
   }
 }
 
-fn credits(usages: [Usage]) -> List<Pages> { demands(usages).map(demand => demand.active) }
+fn credits(usages: [Usage]) -> List<Pages> { demands(usages).map(demand => demand.credit) }
 
 test "a starved guest's credit stops at that of a busier twin" {
   expect credits([usage(425, 850), usage(600, 600), usage(100, 100)]) == [600, 600, 100]

@@ -88,14 +88,12 @@ pub fn divide(host: Pages, guests: [Standing], tax: Tax) -> List<Grant> {
   is_scarce = needed.sum() > host
   bounded = bound_all(demands, needed, is_scarce)
   prove if is_scarce {
-    bounded.sum(demand => demand.contract.minimum) == demands.sum(demand => demand.contract.minimum)
+    bounded.sum(demand => demand.floor) == demands.sum(demand => demand.floor)
   }
 
-  prove if is_scarce { bounded.sum(demand => demand.contract.limit) == needed.sum() }
+  prove if is_scarce { bounded.sum(demand => demand.ceiling) == needed.sum() }
 
-  prove if not is_scarce {
-    bounded.sum(demand => demand.contract.minimum) == needed.sum()
-  }
+  prove if not is_scarce { bounded.sum(demand => demand.floor) == needed.sum() }
 
   given = targets.divide(host, bounded, tax)
   proof if is_scarce { targets.caps_only_free_memory(host, demands, bounded, tax) }
@@ -105,27 +103,22 @@ pub fn divide(host: Pages, guests: [Standing], tax: Tax) -> List<Grant> {
 // A need is the most that a guest gets if the needs don't all fit in the host, or else the least.
 fn bound_all(demands: [Demand], needed: [Pages], is_scarce: Bool) -> List<Demand> {
   proved require needed.size == demands.size
-  proved require every i, demand in demands {
-    demand.contract.minimum <= needed[i] <= demand.contract.limit
-  }
+  proved require every i, demand in demands { demand.floor <= needed[i] <= demand.ceiling }
 
   claim result.size == demands.size
   claim every i, demand in demands {
-    result[i].active == demand.active
-      and result[i].contract.shares == demand.contract.shares
-      and result[i].contract.minimum
-        == (if is_scarce { demand.contract.minimum } else { needed[i] })
-      and result[i].contract.limit == (if is_scarce { needed[i] } else { demand.contract.limit })
+    result[i].credit == demand.credit
+      and result[i].shares == demand.shares
+      and result[i].floor == (if is_scarce { demand.floor } else { needed[i] })
+      and result[i].ceiling == (if is_scarce { needed[i] } else { demand.ceiling })
   }
 
   List.filled_by(demands.size, at => {
-    contract = if is_scarce {
-      Contract { ..demands[at].contract, limit: needed[at] }
+    if is_scarce {
+      Demand { ..demands[at], ceiling: needed[at] }
     } else {
-      Contract { ..demands[at].contract, minimum: needed[at] }
+      Demand { ..demands[at], floor: needed[at] }
     }
-
-    Demand { ..demands[at], contract }
   })
 }
 

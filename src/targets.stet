@@ -1,8 +1,8 @@
 // Decides how much of the host's memory each guest should have.
 //
-// Every guest gets a budget in proportion to its shares, and spends it on pages. A page that it
-// uses costs 1, and an idle page costs 1 / (1 - tax). The budgets are raised together, as far as
-// the host's memory allows.
+// Every guest gets a budget in proportion to its shares, and spends it on pages. A page within
+// its credit costs 1, and any other counts as idle, and costs 1 / (1 - tax). The budgets are raised
+// together, as far as the host's memory allows.
 import ./pages { Pages, max_pages }
 
 pub const max_shares = 1_000_000
@@ -22,8 +22,14 @@ pub fn Contract.is_twin_of(self, other: Contract) -> Bool {
   @memory == other.memory and @minimum == other.minimum and @shares == other.shares
 }
 
-// A guest's contract, and how many pages it seems to be using.
-pub data Demand { contract: Contract, active: Pages }
+// What a guest's target is worked out from. `credit` is how many of its pages are let off the tax,
+// and the target has to lie from `floor` to `ceiling`.
+pub data Demand { shares: Shares, credit: Pages, floor: Pages, ceiling: Pages }
+  where floor <= ceiling
+
+pub fn Contract.demand(self, credit: Pages) -> Demand {
+  Demand { shares: @shares, credit, floor: @minimum, ceiling: @limit }
+}
 
 // A level is the budget of a guest with the most shares possible, so raising it by one adds at most
 // a page to any target. At the top level, a single share pays for the largest guest, all idle.
@@ -33,13 +39,12 @@ type Level = Int where 0 <= it <= top_level
 
 fn budget(shares: Shares, level: Level) -> Int { Int(i128(level) * shares / max_shares) }
 
-fn affordable_pages(budget: Int, active: Pages, tax: Tax) -> Int {
-  if budget <= active { budget } else { active + Int(i128(budget - active) * (100 - tax) / 100) }
+fn affordable_pages(budget: Int, credit: Pages, tax: Tax) -> Int {
+  if budget <= credit { budget } else { credit + Int(i128(budget - credit) * (100 - tax) / 100) }
 }
 
 fn Demand.target_at(self, level: Level, tax: Tax) -> Pages {
-  affordable_pages(budget(@contract.shares, level), @active, tax)
-    .clamp(@contract.minimum, @contract.limit)
+  affordable_pages(budget(@shares, level), @credit, tax).clamp(@floor, @ceiling)
 }
 
 spec fn total_at(demands: [Demand], level: Level, tax: Tax) -> Int {
@@ -54,50 +59,48 @@ fn fits_at(host: Pages, demands: [Demand], level: Level, tax: Tax) -> Bool {
 
 // Returns a target for each guest, in the same order.
 pub fn divide(host: Pages, demands: [Demand], tax: Tax) -> List<Pages> {
-  proved require demands.sum(demand => demand.contract.minimum) <= host
+  proved require demands.sum(demand => demand.floor) <= host
   claim result.size == demands.size
   claim result.sum() <= host
-  claim every i, demand in demands {
-    demand.contract.minimum <= result[i] <= demand.contract.limit
-  }
+  claim every i, demand in demands { demand.floor <= result[i] <= demand.ceiling }
 
-  // Of two guests with the same shares, the idler never gets the larger target, unless it was
-  // promised a higher minimum, or the busier one is at its limit.
+  // Of two guests with the same shares, the idler never gets the larger target, unless it has a
+  // higher floor, or the busier one is at its ceiling.
   claim every i, idler in demands {
     every j, busier in demands {
-      if idler.contract.shares == busier.contract.shares
-          and idler.contract.minimum <= busier.contract.minimum
-          and idler.active <= busier.active {
-        min(result[i], busier.contract.limit) <= result[j]
+      if idler.shares == busier.shares
+          and idler.floor <= busier.floor
+          and idler.credit <= busier.credit {
+        min(result[i], busier.ceiling) <= result[j]
       }
     }
   }
 
   // Nobody goes short while memory is left over, apart from less than a page for each guest.
   claim host - result.sum() < demands.size
-    or every i, demand in demands { result[i] == demand.contract.limit }
+    or every i, demand in demands { result[i] == demand.ceiling }
 
   level = highest_level(host, demands, tax)
   proof if level < top_level { next_level_adds_a_page_each(demands, level, tax) }
   demands.map(demand => demand.target_at(level, tax))
 }
 
-// Whether this is `other` with no higher a limit, and nothing else changed.
+// Whether this is `other` with no higher a ceiling, and nothing else changed.
 pub spec fn Demand.is_capped(self, other: Demand) -> Bool {
-  @active == other.active
-    and @contract.shares == other.contract.shares
-    and @contract.minimum == other.contract.minimum
-    and @contract.limit <= other.contract.limit
+  @credit == other.credit
+    and @shares == other.shares
+    and @floor == other.floor
+    and @ceiling <= other.ceiling
 }
 
 // Capping guests only leaves more for the others, so a guest loses nothing that's below its own
-// cap.
+// ceiling.
 pub proof fn caps_only_free_memory(host: Pages, demands: [Demand], capped: [Demand], tax: Tax) {
-  require demands.sum(demand => demand.contract.minimum) <= host
-  require capped.sum(demand => demand.contract.minimum) <= host
+  require demands.sum(demand => demand.floor) <= host
+  require capped.sum(demand => demand.floor) <= host
   require capped.size == demands.size and every i, demand in capped { demand.is_capped(demands[i]) }
   claim every i, demand in capped {
-    divide(host, capped, tax)[i] >= min(divide(host, demands, tax)[i], demand.contract.limit)
+    divide(host, capped, tax)[i] >= min(divide(host, demands, tax)[i], demand.ceiling)
   }
 
   level = highest_level(host, demands, tax)

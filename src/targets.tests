@@ -1,10 +1,8 @@
-fn demand(memory: Pages, active: Pages, minimum: Pages = 1, shares: Shares = 1000) -> Demand {
-  Demand { contract: Contract { memory, minimum, limit: memory, shares }, active }
+fn demand(memory: Pages, credit: Pages, minimum: Pages = 1, shares: Shares = 1000) -> Demand {
+  Contract { memory, minimum, limit: memory, shares }.demand(credit)
 }
 
-fn Demand.limited(self, limit: Pages) -> Demand {
-  Demand { ..self, contract: Contract { ..@contract, limit } }
-}
+fn Demand.limited(self, limit: Pages) -> Demand { Demand { ..self, ceiling: limit } }
 
 test "everyone gets all of their memory if the host has enough" {
   expect divide(300, [demand(100, 0), demand(200, 200)], 99) == [100, 200]
@@ -54,28 +52,28 @@ test "the largest guests and the most uneven shares don't overflow" {
 
 type Few = Int where 0 <= it <= 12
 type FewShares = Int where 1 <= it <= 4
-data SmallGuest { minimum: Few, extra: Few, active: Few, shares: FewShares, above_limit: Few }
+data SmallGuest { minimum: Few, extra: Few, credit: Few, shares: FewShares, above_limit: Few }
 type SmallGuests = List<SmallGuest> where it.size <= 5
 
 // Buys a page at a time until the money runs out. Amounts are in units of 1 / (100 - tax).
 fn plain_target(guest: Demand, whole_budget: Int, tax: Int) -> Int {
   var money = whole_budget * (100 - tax), bought = 0
-  while bought < guest.contract.limit {
-    money -= if bought < guest.active { 100 - tax } else { 100 }
+  while bought < guest.ceiling {
+    money -= if bought < guest.credit { 100 - tax } else { 100 }
     if money < 0 { break }
     bought += 1
   }
 
-  max(bought, guest.contract.minimum)
+  max(bought, guest.floor)
 }
 
 // Raises the budget of a share by a twelfth at a time, which misses no step for up to four shares.
 fn plain_divide(host: Int, demands: [Demand], tax: Int) -> List<Int> {
   var best = List<Int>(), twelfths = 0
   loop {
-    next = demands.map(guest => plain_target(guest, twelfths * guest.contract.shares / 12, tax))
+    next = demands.map(guest => plain_target(guest, twelfths * guest.shares / 12, tax))
     if next.sum() > host { return best }
-    if next.sum() == demands.sum(guest => guest.contract.limit) { return next }
+    if next.sum() == demands.sum(guest => guest.ceiling) { return next }
     best = next
     twelfths += 1
   }
@@ -84,9 +82,12 @@ fn plain_divide(host: Int, demands: [Demand], tax: Int) -> List<Int> {
 test "it agrees with buying a page at a time" (guests: SmallGuests, spare: Few, tax: Tax) {
   demands = guests.map(guest => {
     limit = 1 + guest.minimum + guest.extra
-    demand(limit + guest.above_limit, guest.active, 1 + guest.minimum, guest.shares).limited(limit)
+    memory = limit + guest.above_limit
+    Contract { memory, minimum: 1 + guest.minimum, limit, shares: guest.shares }.demand(
+      guest.credit
+    )
   })
 
-  host = demands.sum(guest => guest.contract.minimum) + 2 * spare
+  host = demands.sum(guest => guest.floor) + 2 * spare
   expect divide(host, demands, tax).map(target => Int(target)) == plain_divide(host, demands, tax)
 }
