@@ -2,7 +2,7 @@
 import random
 import ./credit
 import ./lending { Grant, Headroom, Standing }
-import ./machine { Driver, Machine }
+import ./machine { Machine }
 import ./pages { Page, Pages }
 import ./plain/lending as plain_lending
 import ./plain/machine as plain
@@ -94,8 +94,15 @@ fn PlainRun.new(plan: Scenario, lines: [Text], page_count: Pages, policy: Policy
     var seeds = random.stream(policy.seed, index)
     rng = random.new(seeds.next())
     guest = plan.guests[index]
-    driver = Driver { ..guest.driver, hands_back: policy.lends }
-    machine = plain.Machine.new(guest.contract, driver, page_count, policy.samples, seeds.next())
+    machine = plain.Machine.new(
+      guest.contract,
+      guest.driver,
+      page_count,
+      policy.samples,
+      seeds.next(),
+      hands_back: policy.lends,
+    )
+
     own_lines = lines.filter(line => line.contains(" {guest.name} "))
     steps = own_lines.filter_map(line => scenario.parse_step(line.words().list()))
     PlainGuest { steps, headroom: guest.headroom, machine, rng }

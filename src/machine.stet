@@ -20,11 +20,7 @@ import ./targets { Contract }
 import ./trail { Trail }
 
 // What a guest's balloon driver can do. A guest with no driver has a `max_size` of 0.
-pub data Driver {
-  max_size: Pages = max_pages,
-  pages_per_tick: Pages = max_pages,
-  hands_back: Bool = false,  // Whether it's asked to give freed memory back to the host.
-}
+pub data Driver { max_size: Pages = max_pages, pages_per_tick: Pages = max_pages }
 
 // The most that the balloon can take in one tick.
 fn Driver.reach(self) -> Pages { min(@max_size, @pages_per_tick) }
@@ -38,6 +34,7 @@ const min_memory_to_start_over = 1 << 18
 pub type Machine {
   pub readonly contract: Contract,
   pub readonly driver: Driver,
+  pub readonly hands_back: Bool,  // Whether the run asks its driver to give freed memory back.
   footprint: Footprint,
   seed: u64,
   table: PageTable,
@@ -152,17 +149,12 @@ pub fn Machine.new(
   footprint: Footprint,
   samples: SampleSize,
   seed: u64,
+  hands_back: Bool = false,
 ) -> Machine {
   claim result.is_between_ticks()
 
-  Machine.with_detail(
-    first_detail(contract, driver, footprint),
-    contract,
-    driver,
-    footprint,
-    samples,
-    seed,
-  )
+  detail = first_detail(contract, driver, footprint)
+  Machine.with_detail(detail, contract, driver, footprint, samples, seed, hands_back)
 }
 
 fn Machine.with_detail(
@@ -172,6 +164,7 @@ fn Machine.with_detail(
   footprint: Footprint,
   samples: SampleSize,
   seed: u64,
+  hands_back: Bool,
 ) -> Machine {
   proved require allows(detail, contract, driver, footprint)
 
@@ -180,6 +173,7 @@ fn Machine.with_detail(
   Machine {
     contract,
     driver,
+    hands_back,
     footprint,
     seed,
     table: PageTable.new(footprint.page_count),
@@ -218,7 +212,9 @@ pub fn Machine.can_need_more_detail(self) -> Bool {
 
 // Returns the machine as it was when it was new.
 pub fn Machine.in_full_detail(self) -> Machine {
-  Machine.with_detail(:everything, @contract, @driver, @footprint, @sampler.size, @seed)
+  Machine.with_detail(
+    :everything, @contract, @driver, @footprint, @sampler.size, @seed, @hands_back,
+  )
 }
 
 pub fn Machine.target(self) -> Pages { @backing.target }
@@ -237,12 +233,12 @@ pub simd fn Machine.set_target(edit self, target: Pages) {
   claim @targets == old @targets + [target]
 
   // No freed frame is kept, however small or slow the balloon is.
-  claim if @driver.hands_back and @driver.max_size > 0 and @driver.pages_per_tick > 0 {
+  claim if @hands_back and @driver.max_size > 0 and @driver.pages_per_tick > 0 {
     @backing.backed == @kernel.in_use
   }
 
   // Otherwise the host only loses the frames that the balloon leaves no room for.
-  claim if not @driver.hands_back or @driver.max_size == 0 or @driver.pages_per_tick == 0 {
+  claim if not @hands_back or @driver.max_size == 0 or @driver.pages_per_tick == 0 {
     @backing.backed == min(old @backing.backed, @kernel.usable)
   }
 
@@ -280,7 +276,7 @@ fn Machine.balloon_growth(self, target: Pages) -> Int {
 // The host still backs the frames that were freed and not reused. A balloon that can grow at all
 // hands back every one of them.
 pub fn Machine.frames_to_hand_back(self) -> Pages {
-  if @driver.hands_back and @driver.reach() > 0 { @backing.backed - @kernel.in_use } else { 0 }
+  if @hands_back and @driver.reach() > 0 { @backing.backed - @kernel.in_use } else { 0 }
 }
 
 spec fn Machine.has_kept(self, page: Page, earlier: Machine) -> Bool {

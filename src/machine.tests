@@ -7,9 +7,10 @@ import ./trail { Range }
 const no_driver = Driver { max_size: 0 }
 
 // Returns a machine of 100 frames, all of which hold a page. Its workload has 200 pages.
-fn full_machine(driver: Driver) -> Machine {
+fn full_machine(driver: Driver, hands_back: Bool = false) -> Machine {
   contract = Contract { memory: 100, minimum: 1, limit: 100, shares: 1 }
-  var machine = Machine.new(contract, driver, Footprint { page_count: 200, has_frees: true }, 10, 1)
+  footprint = Footprint { page_count: 200, has_frees: true }
+  var machine = Machine.new(contract, driver, footprint, 10, 1, hands_back)
   machine.set_target(100)
   machine.touch_range(0, 100)
   machine
@@ -37,7 +38,7 @@ test "a balloon takes free memory for nothing, where the host would swap it" {
 }
 
 test "freed memory is handed back with no balloon or swapping, and can be used again" {
-  var machine = full_machine(Driver { max_size: 1, pages_per_tick: 1, hands_back: true })
+  var machine = full_machine(Driver { max_size: 1, pages_per_tick: 1 }, hands_back: true)
   for number in 0..40 { machine.free(Page(number)) }
   machine.set_target(100)
   expect (machine.kernel.balloon(), machine.backing.resident) == (0, 60)
@@ -111,17 +112,18 @@ fn expect_same_as_plain(memory: Pages, seed: u64, ticks: Int, hands_back: Bool =
     Driver { pages_per_tick: rng.below(1 + memory / 8) },
   ]
 
-  driver = Driver { ..drivers[rng.below(drivers.size)], hands_back }
+  driver = drivers[rng.below(drivers.size)]
   page_count = if rng.chance(0.5) { memory } else { 1 + rng.below(3 * memory) }
   has_frees = rng.chance(0.4) or hands_back
   samples = 1 + rng.below(min(2 * memory, 200))
-  var fast = Machine.new(contract, driver, Footprint { page_count, has_frees }, samples, seed)
+  footprint = Footprint { page_count, has_frees }
+  var fast = Machine.new(contract, driver, footprint, samples, seed, hands_back)
   if fast.backing.lineup.detail is :everything and rng.chance(0.5) {
-    fast = Machine.with_detail(:positions, contract, driver, fast.footprint, samples, seed)
+    fast = Machine.with_detail(:positions, contract, driver, footprint, samples, seed, hands_back)
   }
 
   fast.slots_per_watched = 1 << rng.below(5)  // Even a small guest then opens windows.
-  var slow = plain.Machine.new(contract, driver, page_count, samples, seed)
+  var slow = plain.Machine.new(contract, driver, page_count, samples, seed, hands_back)
   for _ in 0..ticks {
     target = if rng.chance(0.2) { contract.minimum } else { rng.between(contract.minimum, memory) }
     if fast.needs_more_detail(target) { return }  // simulation.tests starts over.

@@ -68,8 +68,9 @@ pub fn Simulation.new(take scenario: Scenario, policy: Policy) -> Simulation {
   claim every at, plan in old scenario.guests {
     result.guests[at].machine.contract == plan.contract
       and result.guests[at].headroom == plan.headroom
+      and result.guests[at].machine.hands_back == policy.lends
       and if policy.has_balloons {
-        result.guests[at].machine.driver == Driver { ..plan.driver, hands_back: policy.lends }
+        result.guests[at].machine.driver == plan.driver
       } else {
         result.guests[at].machine.driver.max_size == 0
       }
@@ -85,8 +86,9 @@ pub fn Simulation.new(take scenario: Scenario, policy: Policy) -> Simulation {
 // The workload has a generator of its own, so it touches the same pages under every policy.
 fn boot(take plan: scenario.Guest, index: Size, policy: Policy) -> Guest {
   claim result.index == index and result.headroom == old plan.headroom
+  claim result.machine.hands_back == policy.lends
   claim if policy.has_balloons {
-    result.machine.driver == Driver { ..old plan.driver, hands_back: policy.lends }
+    result.machine.driver == old plan.driver
   } else {
     result.machine.driver.max_size == 0
   }
@@ -97,13 +99,16 @@ fn boot(take plan: scenario.Guest, index: Size, policy: Policy) -> Guest {
 
   var seeds = random.stream(policy.seed, index)
   workload = Workload.new(take plan.steps, take plan.chunks, random.new(seeds.next()))
-  driver = if policy.has_balloons {
-    Driver { ..plan.driver, hands_back: policy.lends }
-  } else {
-    Driver { max_size: 0 }
-  }
+  driver = if policy.has_balloons { plan.driver } else { Driver { max_size: 0 } }
+  machine = Machine.new(
+    plan.contract,
+    driver,
+    workload.footprint,
+    policy.samples,
+    seeds.next(),
+    hands_back: policy.lends,
+  )
 
-  machine = Machine.new(plan.contract, driver, workload.footprint, policy.samples, seeds.next())
   Guest { index, name: plan.name, headroom: plan.headroom, machine, workload }
 }
 
@@ -116,6 +121,7 @@ pub fn Simulation.run_tick(edit self) {
   claim every at, guest in old @guests {
     @guests[at].machine.contract == guest.machine.contract
       and @guests[at].machine.driver == guest.machine.driver
+      and @guests[at].machine.hands_back == guest.machine.hands_back
       and @guests[at].headroom == guest.headroom
   }
 
@@ -256,6 +262,7 @@ spec fn Guest.has_run(self, earlier: Guest, target: Pages) -> Bool {
     and @headroom == earlier.headroom
     and @machine.contract == earlier.machine.contract
     and @machine.driver == earlier.machine.driver
+    and @machine.hands_back == earlier.machine.hands_back
     and @machine.sampler.size == earlier.machine.sampler.size
     and @machine.target() == target
     and @machine.targets == earlier.machine.targets + [target]
@@ -280,6 +287,7 @@ fn Guest.start_over(edit self) {
   proved require @machine.can_need_more_detail()
   claim @machine.backing.lineup.detail is :everything
   claim @machine.contract == old @machine.contract and @machine.driver == old @machine.driver
+  claim @machine.hands_back == old @machine.hands_back
   claim @machine.sampler.size == old @machine.sampler.size
 
   // The new machine is given the same targets as the old one, in the same order.

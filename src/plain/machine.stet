@@ -15,6 +15,7 @@ import ../targets { Contract }
 pub type Machine {
   pub readonly contract: Contract,
   pub readonly driver: Driver,
+  hands_back: Bool,  // Whether the run asks its driver to give freed memory back.
   pub readonly kernel: Kernel,
   pub readonly backing: Backing,
   pub readonly sampler: Sampler,
@@ -39,10 +40,12 @@ pub fn Machine.new(
   page_count: Pages,
   samples: SampleSize,
   seed: u64,
+  hands_back: Bool = false,
 ) -> Machine {
   Machine {
     contract,
     driver,
+    hands_back,
     kernel: Kernel.new(contract.memory, page_count),
     backing: Backing.new(contract.memory, contract.minimum, random.stream(seed, 0)),
     sampler: Sampler.new(contract.memory, samples, random.stream(seed, 1)),
@@ -62,7 +65,7 @@ pub fn Machine.set_target(edit self, target: Pages) {
 
   // A higher target applies at once, since the balloon may make the host read pages back.
   if target > @target() { @backing.set_target(target) }
-  if @driver.hands_back and @driver.max_size > 0 and @driver.pages_per_tick > 0 { @hand_back() }
+  if @hands_back and @driver.max_size > 0 and @driver.pages_per_tick > 0 { @hand_back() }
   wanted = min(@contract.memory - target, @driver.max_size)
   if wanted < @kernel.balloon() {
     @kernel.deflate(@kernel.balloon() - wanted)

@@ -92,9 +92,9 @@ fn Machine.checked_touch(edit self, page: Page) {
 }
 
 test "the rules hold after every step" (steps: List<Step>, size: Few, speed: Few, seed: u8) {
-  driver = Driver { max_size: size, pages_per_tick: speed, hands_back: each(false, true) }
+  driver = Driver { max_size: size, pages_per_tick: speed }
   contract = Contract { memory: 8, minimum: 3, limit: 8, shares: 1 }
-  var machine = Machine.new(contract, driver, 12, 4, seed)
+  var machine = Machine.new(contract, driver, 12, 4, seed, hands_back: each(false, true))
   machine.set_target(8)
   for step in steps {
     match step {
