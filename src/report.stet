@@ -2,7 +2,7 @@
 import unicode { Align }
 import ./lending { Grant }
 import ./pages { page_bytes }
-import ./simulation { Guest, Simulation }
+import ./simulation { Guest, Policy, Simulation }
 
 // The amounts of memory that a guest has at the end of a tick, in pages.
 type Amount = used | estimate | target | resident | balloon | host_swap
@@ -54,13 +54,20 @@ fn Loan.of(self, guest: Guest, grant: Grant) -> Int {
   }
 }
 
+// Only a run that lends reports its loans.
+fn reported_loans(policy: Policy) -> [Loan] {
+  if policy.lends { Loan.all } else { [] }
+}
+
 fn Count.total(self, run: Simulation) -> Int { run.guests.sum(guest => @of(guest)) }
 
 // Runs the simulation to its end, and prints a row of CSV for each guest in each tick. A guest's
 // name can't hold anything that would need quotes.
 pub fn timeline<E>(edit run: Simulation, print: fn([u8]) fails E) {
-  var columns = Amount.all.map(amount => amount.name) + Count.all.map(count => count.name)
-  if run.policy.lends { columns += Loan.all.map(loan => loan.name) }
+  loans = reported_loans(run.policy)
+  columns = Amount.all.map(amount => amount.name)
+    + Count.all.map(count => count.name)
+    + loans.map(loan => loan.name)
   print("tick,guest,{columns.join(",")}\n")
   var earlier = List.filled(run.guests.size, List.filled(Count.all.size, 0))
   while not run.is_finished() {
@@ -74,10 +81,7 @@ pub fn timeline<E>(edit run: Simulation, print: fn([u8]) fails E) {
         row.add(",{so_far - replace(edit earlier[index][Int(count)], so_far)}")
       }
 
-      if run.policy.lends {
-        for loan in Loan.all { row.add(",{loan.of(guest, run.grants[index])}") }
-      }
-
+      for loan in loans { row.add(",{loan.of(guest, run.grants[index])}") }
       print("{row}\n")
     }
   }
@@ -85,30 +89,30 @@ pub fn timeline<E>(edit run: Simulation, print: fn([u8]) fails E) {
 
 // Runs the simulation to its end, and describes the whole run.
 pub fn summary(edit run: Simulation) -> Text {
-  var sums = List.filled(run.guests.size, List.filled(Amount.all.size, 0))
-  var loans = List.filled(run.guests.size, List.filled(Loan.all.size, 0))
+  loans = reported_loans(run.policy)
+  var amount_sums = List.filled(run.guests.size, List.filled(Amount.all.size, 0))
+  var loan_sums = List.filled(run.guests.size, List.filled(loans.size, 0))
   while not run.is_finished() {
     run.run_tick()
     for index, guest in run.guests {
-      for amount in Amount.all { sums[index][Int(amount)] += amount.of(guest) }
-    }
-
-    for index, grant in run.grants {
-      for loan in Loan.all { loans[index][Int(loan)] += loan.of(run.guests[index], grant) }
+      for amount in Amount.all { amount_sums[index][Int(amount)] += amount.of(guest) }
+      for loan in loans {
+        loan_sums[index][Int(loan)] += loan.of(guest, run.grants[index])
+      }
     }
   }
 
-  lending_section: Text = if run.policy.lends {
-    "Lending, in MiB averaged over the ticks\n{lending_table(run, loans)}\n"
-  } else {
+  lending_section: Text = if loans.is_empty() {
     ""
+  } else {
+    "Lending, in MiB averaged over the ticks\n{lending_table(run, loan_sums)}\n"
   }
 
   """
     {overview(run)}
 
     Memory in MiB, averaged over the ticks
-    {memory_table(run, sums)}
+    {memory_table(run, amount_sums)}
     Paging, in pages
     {paging_table(run)}
     {lending_section}{costs(run)}

@@ -42,7 +42,7 @@ pub type Simulation {
   pub readonly guests: List<Guest>,
   pub readonly first_tick: Int,  // Only for reports, since the workloads count from 0.
   pub readonly ticks_done: Int = 0,
-  pub readonly grants: List<Grant> = [],  // Each guest's in the latest tick, if the policy lends.
+  pub readonly grants: List<Grant> = [],  // Each guest's in the latest tick.
 }
   claim @guests.sum(guest => guest.machine.contract.minimum) <= @host
   claim every at, guest in @guests { guest.index == at }
@@ -51,7 +51,7 @@ pub type Simulation {
   claim @guests.sum(guest => guest.machine.target()) <= @host
 
   // The targets that the guests were given are the ones that were granted.
-  claim if @policy.lends and @ticks_done > 0 {
+  claim if @ticks_done > 0 {
     @grants.size == @guests.size
       and every at, guest in @guests { guest.machine.target() == @grants[at].target }
   }
@@ -147,49 +147,44 @@ pub fn Simulation.run_tick(edit self) {
   claim every at, guest in @guests {
     limit = guest.machine.contract.limit
     guest.machine.backing.resident <= guest.machine.target() <= limit
-      and (not @policy.lends or max(@grants[at].due, @grants[at].need) <= limit)
+      and max(@grants[at].due, @grants[at].need) <= limit
   }
 
   // A guest's due is the target that it gets if the policy doesn't lend.
   claim every at, due in (old self).dues() {
-    due == if @policy.lends { @grants[at].due } else { @guests[at].machine.target() }
+    @grants[at].due == due and (@policy.lends or @guests[at].machine.target() == due)
   }
 
   // A target is never below both the due and the need, and a need leaves the guest its headroom.
-  claim if @policy.lends {
-    every at, guest in old @guests {
-      @guests[at].machine.target() >= min(@grants[at].due, @grants[at].need)
-        and @grants[at].need >= min(guest.held() + guest.headroom, guest.machine.contract.limit)
-    }
+  claim every at, guest in old @guests {
+    @guests[at].machine.target() >= min(@grants[at].due, @grants[at].need)
+      and @grants[at].need >= min(guest.held() + guest.headroom, guest.machine.contract.limit)
   }
 
   // So lending never takes a page that a guest has in the host's memory or swap.
-  claim if @policy.lends {
-    every at, guest in old @guests {
-      @guests[at].machine.target()
-        >= min(@grants[at].due, guest.machine.backing.resident + guest.machine.backing.swapped())
-    }
+  claim every at, guest in old @guests {
+    @guests[at].machine.target()
+      >= min(@grants[at].due, guest.machine.backing.resident + guest.machine.backing.swapped())
   }
 
   // A guest has at least its due in the first tick, and after it runs out or is recalled.
-  claim if @policy.lends {
-    every at, guest in old @guests {
-      if old @ticks_done == 0
-          or guest.held() >= guest.machine.target()
-          or (old @grants)[at].is_recalled(guest.held()) {
-        @guests[at].machine.target() >= @grants[at].due
-      }
+  claim every at, guest in old @guests {
+    if old @ticks_done == 0
+        or guest.held() >= guest.machine.target()
+        or (old @grants)[at].is_recalled(guest.held()) {
+      @guests[at].machine.target() >= @grants[at].due
     }
   }
 
-  grants = if @policy.lends { @next_grants() } else { [] }
-  new_targets = if @policy.lends { grants.map(grant => grant.target) } else { @dues() }
-  prove @host - new_targets.sum() < @guests.size
-    or every at, guest in @guests { new_targets[at] == guest.machine.contract.limit }
+  if @policy.lends {
+    @grants = @grants_with_loans()
+  } else {
+    grant_dues(@dues(), @guests, edit @grants)
+  }
+
   for edit guest in @guests { guest.workload.advance_to(@ticks_done) }
-  run_guests(edit @guests, new_targets)
-  prove @guests.sum(guest => guest.machine.target()) == new_targets.sum()
-  @grants = grants
+  run_guests(edit @guests, @grants)
+  prove @guests.sum(guest => guest.machine.target()) == @grants.sum(grant => grant.target)
   @ticks_done += 1
 }
 
@@ -198,7 +193,22 @@ fn Simulation.dues(self) -> List<Pages> {
   targets.divide(@host, credit.demands(@guests.map(guest => guest.machine.usage())), @policy.tax)
 }
 
-fn Simulation.next_grants(self) -> List<Grant> {
+// Without lending, each guest gets its due. None has anything to spare, so its need is its limit.
+// The list is reused, since a new one would slow down a run of many quiet ticks.
+fn grant_dues(dues: [Pages], guests: [Guest], edit grants: List<Grant>) {
+  proved require dues.size == guests.size
+  claim grants.size == dues.size and grants.sum(grant => grant.target) == dues.sum()
+  claim every at, due in dues {
+    grants[at] == Grant { due, need: guests[at].machine.contract.limit, target: due }
+  }
+
+  grants.clear()
+  for at, due in dues {
+    grants.push(Grant { due, need: guests[at].machine.contract.limit, target: due })
+  }
+}
+
+fn Simulation.grants_with_loans(self) -> List<Grant> {
   claim result.size == @guests.size
   claim every at, due in @dues() { result[at].due == due }
   claim every at, guest in @guests {
@@ -225,34 +235,34 @@ fn Guest.standing(self, ticks_done: Int) -> Standing {
 }
 
 // A guest never holds more than its target, so within a tick they don't affect each other.
-fn run_guests(edit guests: [Guest], wanted: [Pages]) {
-  proved require wanted.size == guests.size and every at, guest in guests { guest.index == at }
-  claim every at, guest in guests { guest.has_run((old guests)[at], wanted[at]) }
+fn run_guests(edit guests: [Guest], grants: [Grant]) {
+  proved require grants.size == guests.size and every at, guest in guests { guest.index == at }
+  claim every at, guest in guests { guest.has_run((old guests)[at], grants[at].target) }
 
-  efforts = guests.map(guest => guest.effort(wanted[guest.index]))
+  efforts = guests.map(guest => guest.effort(grants[guest.index].target))
   if not schedule.is_worth_sharing(efforts) {
-    for edit guest in guests { guest.run_tick(wanted[guest.index]) }
+    for edit guest in guests { guest.run_tick(grants[guest.index].target) }
   } else if guests.size <= schedule.few_jobs {
-    run_together(edit guests, wanted)
+    run_together(edit guests, grants)
   } else {
-    run_longest_first(edit guests, wanted, schedule.places(efforts))
+    run_longest_first(edit guests, grants, schedule.places(efforts))
   }
 }
 
-fn run_together(edit guests: [Guest], wanted: [Pages]) {
-  proved require wanted.size == guests.size
-  claim every at, guest in guests { guest.has_run((old guests)[at], wanted[at]) }
+fn run_together(edit guests: [Guest], grants: [Grant]) {
+  proved require grants.size == guests.size
+  claim every at, guest in guests { guest.has_run((old guests)[at], grants[at].target) }
 
   bounds = List.filled_by(guests.size + 1, at => at)
-  parallel.parts(edit guests, bounds, (at, edit part) => part[0].run_tick(wanted[at]))
+  parallel.parts(edit guests, bounds, (at, edit part) => part[0].run_tick(grants[at].target))
 }
 
-fn run_longest_first(edit guests: [Guest], wanted: [Pages], places: [Int]) {
-  proved require wanted.size == guests.size and every at, guest in guests { guest.index == at }
-  claim every at, guest in guests { guest.has_run((old guests)[at], wanted[at]) }
+fn run_longest_first(edit guests: [Guest], grants: [Grant], places: [Int]) {
+  proved require grants.size == guests.size and every at, guest in guests { guest.index == at }
+  claim every at, guest in guests { guest.has_run((old guests)[at], grants[at].target) }
 
   schedule.arrange(edit guests, guest => places[guest.index])
-  guests.parallel_each((_, edit guest) => guest.run_tick(wanted[guest.index]))
+  guests.parallel_each((_, edit guest) => guest.run_tick(grants[guest.index].target))
   schedule.arrange(edit guests, guest => guest.index)
 }
 
