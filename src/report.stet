@@ -131,44 +131,47 @@ fn overview(run: Simulation) -> Text {
 }
 
 fn memory_table(run: Simulation, sums: [List<Int>]) -> Text {
-  var headings: List<Text> = ["guest", "memory", "minimum"], rows = List<List<Text>>()
-  for amount in Amount.all { headings.push(amount.name) }
-  for index, guest in run.guests {
+  headings = ["memory", "minimum"] + Amount.all.map(amount => amount.name)
+  guest_table(run, headings, (index, guest) => {
     contract = guest.machine.contract
-    var row: List<Text> = [guest.name, mebibytes(contract.memory), mebibytes(contract.minimum)]
-    for sum in sums[index] { row.push(mebibytes(sum, run.ticks_done)) }
-    rows.push(row)
-  }
-
-  aligned(headings, rows)
+    averages = sums[index].map(sum => mebibytes(sum, run.ticks_done))
+    [mebibytes(contract.memory), mebibytes(contract.minimum)] + averages
+  })
 }
 
 fn paging_table(run: Simulation) -> Text {
-  var headings: List<Text> = ["guest"], totals: List<Text> = ["(all)"]
-  var rows: List<List<Text>> = run.guests.map(guest => [guest.name])
-  for count in Count.all {
-    headings.push(count.name)
-    for index, guest in run.guests { rows[index].push(count.of(guest).with_commas()) }
-    totals.push(count.total(run).with_commas())
-  }
-
-  rows.push(totals)
-  aligned(headings, rows)
+  guest_table(
+    run,
+    Count.all.map(count => count.name),
+    (_, guest) => Count.all.map(count => count.of(guest).with_commas()),
+    totals: Count.all.map(count => count.total(run).with_commas()),
+  )
 }
 
 fn lending_table(run: Simulation, sums: [List<Int>]) -> Text {
-  var headings: List<Text> = ["guest", "headroom"]
-  var rows: List<List<Text>> = run.guests.map(guest => [guest.name, mebibytes(guest.headroom)])
-  for loan in Loan.all {
-    headings.push(loan.name)
-    for index, edit row in rows {
+  headings = ["headroom"] + Loan.all.map(loan => loan.name)
+  guest_table(run, headings, (index, guest) => {
+    [mebibytes(guest.headroom)] + Loan.all.map(loan => {
       sum = sums[index][Int(loan)]
-      row.push(if loan is :recalls { sum.with_commas() } else { mebibytes(sum, run.ticks_done) })
-    }
-  }
-
-  aligned(headings, rows)
+      if loan is :recalls { sum.with_commas() } else { mebibytes(sum, run.ticks_done) }
+    })
+  })
 }
+
+// Lines up a row for each guest, with its name and then its `cells`, and one for any totals.
+fn guest_table(
+  run: Simulation,
+  headings: [Str],
+  cells: fn(Int, Guest) -> List<Text>,
+  totals: [Text] = [],
+) -> Text {
+  var rows: List<List<Text>> = [labeled("guest", headings.map(name => name.replace("_", " ")))]
+  for index, guest in run.guests { rows.push(labeled(guest.name, cells(index, guest))) }
+  if not totals.is_empty() { rows.push(labeled("(all)", totals)) }
+  unicode.format_table(rows, [Align.left] + headings.map(_ => Align.right))
+}
+
+fn labeled(label: Text, cells: [Text]) -> List<Text> { [label] + cells }
 
 // A page that's swapped twice wastes the host's write and the read that undoes it.
 fn costs(run: Simulation) -> Text {
@@ -181,12 +184,6 @@ fn costs(run: Simulation) -> Text {
     Pages needlessly swapped twice: {twice.with_commas()}, which wasted {percent(2 * twice, transfers)} of that traffic
     Touches that trapped for sampling: {traps}
     """
-}
-
-fn aligned(headings: [Text], take rows: List<List<Text>>) -> Text {
-  rows.insert(0, headings.map(heading => heading.replace("_", " ")))
-  alignments = List.filled_by(headings.size, at => if at == 0 { Align.left } else { Align.right })
-  unicode.format_table(rows, alignments)
 }
 
 fn mebibytes(page_count: Int, ticks: Int = 1) -> Text {
