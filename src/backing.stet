@@ -400,8 +400,9 @@ pub inline fn Backing.discard(edit self, frame: Page, edit table: PageTable) {
   @swap = proof_only(@swap.after_dropping(frame))
   if @lineup.detail is :everything { @lineup.take_out(position, @backed) }
 
-  // The balloon can't tell which frames are resident, so it may cut into the minimum when the host
-  // has already swapped the guest down to it. The guest then gets a swapped frame back.
+  // The guest can't tell which frames are resident, so one that it hands back or gives to its
+  // balloon may cut into the minimum, if the host has already swapped it down to that. The guest
+  // then gets a swapped frame back.
   if @resident < @minimum and @resident < @backed {
     prove @lineup.detail is :everything  // Otherwise the machine would have started over.
     prove @lineup.lists(@in_memory, @swap.pages, @resident, @backed)

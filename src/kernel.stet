@@ -3,8 +3,8 @@
 //
 // The frames stand in a row of slots, which has three runs: those in use, the free ones from
 // `in_use`, and the balloon from `usable`. The clock's hand goes round the first. A frame has no
-// number, and goes by the name of the page that it holds, or held last. It loses that name before
-// the balloon takes it.
+// number, and goes by the name of the page that it holds, or held last. It loses that name when
+// it's handed back, or before the balloon takes it.
 import cpu/simd
 import cpu/simd512
 import ./page_table { Entry, PageTable, Place, max_watched }
@@ -34,7 +34,8 @@ pub type Kernel {
   victims_taken: Size = 0,
   pub readonly swap_outs: Int = 0,
 
-  // The names of the first slots' frames. The rest were never used, or have been in the balloon.
+  // The names of the first slots' frames. The rest haven't held a page since the guest began, or
+  // since they were handed back or taken by the balloon.
   pub readonly named: ProofOnly<Roster> = proof_only(Roster.of([])),
   pub readonly swap: ProofOnly<Swap> = proof_only(Swap.empty()),
 }

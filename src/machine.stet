@@ -259,7 +259,7 @@ pub simd fn Machine.set_target(edit self, target: Pages) {
   // Nothing is swapped out of a guest that holds less than its target.
   claim if old @backing.resident < target { @backing.swap_outs == old @backing.swap_outs }
 
-  // A higher target applies at once, since the balloon may make the host read pages back.
+  // A higher target applies at once, since giving up frames may make the host read pages back.
   if target > @target() { @backing.set_target(target, edit @table) }
   @hand_back()
   growth = @balloon_growth(target)
@@ -297,7 +297,14 @@ inline fn Machine.hand_back(edit self) {
   // A page that's in use stays where it is, unless the host reads it back to keep the minimum.
   claim every page: Page { @has_kept(page, old self) }
 
-  count = @frames_to_hand_back()
+  @drop_freed_frames(@frames_to_hand_back())
+}
+
+// The host drops the last `count` of the freed frames that it still backs.
+inline fn Machine.drop_freed_frames(edit self, count: Pages) {
+  proved require @is_settled() and @backing.can_discard(count)
+  proved require count <= @backing.backed - @kernel.in_use
+
   for done in 0..count {
     invariant @is_settled() and @backing.can_discard(count - done)
     invariant @backing.backed == old @backing.backed - done
@@ -310,11 +317,18 @@ inline fn Machine.hand_back(edit self) {
   }
 }
 
-// The balloon takes the frames that were never used, then those that were freed, and then evicts.
+// Whether the driver and the guest's minimum let the balloon take this many more frames.
+spec fn Machine.can_grow_balloon(self, count: Pages) -> Bool {
+  @kernel.usable - count >= @contract.minimum
+    and count <= @driver.reach()
+    and @kernel.balloon() + count <= @driver.max_size
+}
+
+// The balloon takes the free frames, beginning with those that the host doesn't back, and only then
+// makes the guest evict.
 inline fn Machine.inflate(edit self, count: Pages) {
   proved require @is_settled()
-  proved require @kernel.usable - count >= @contract.minimum
-  proved require count <= @driver.reach() and @kernel.balloon() + count <= @driver.max_size
+  proved require @can_grow_balloon(count)
   proved require @backing.can_discard(count - (@kernel.usable - @backing.backed))
   claim @is_settled() and @kernel.usable == old @kernel.usable - count
   claim @backing.backed == min(old @backing.backed, @kernel.usable)
@@ -327,29 +341,23 @@ inline fn Machine.inflate(edit self, count: Pages) {
   claim @backing.resident <= old @backing.resident
   claim if old @backing.resident < @target() { @backing.swap_outs == old @backing.swap_outs }
 
+  free = min(count, @kernel.usable - @kernel.in_use)
+  unbacked = min(free, @kernel.usable - @backing.backed)
+  @drop_freed_frames(free - unbacked)
+  @give_to_balloon(free)
+  @evict_for_balloon(count - free)
+}
+
+// The guest has no free frames left, so it writes `count` pages to its swap and gives up theirs.
+inline fn Machine.evict_for_balloon(edit self, count: Pages) {
+  proved require @is_settled() and @can_grow_balloon(count) and @backing.can_discard(count)
+  proved require count == 0 or @kernel.is_full()
+
   goal = @kernel.usable - count
-  @give_to_balloon(min(count, @kernel.usable - @backing.backed))
-  while @kernel.usable > goal and not @kernel.is_full() {
-    invariant @is_settled() and @backing.can_discard(@kernel.usable - goal)
-    invariant goal <= @kernel.usable <= goal + count
-    invariant @kernel.usable == goal or @kernel.usable == @backing.backed
-    invariant @backing.backed == min(old @backing.backed, @kernel.usable)
-    invariant @kernel.in_use == min(old @kernel.in_use, @kernel.usable)
-    invariant @backing.resident <= old @backing.resident
-    invariant if old @backing.resident < @target() { @backing.swap_outs == old @backing.swap_outs }
-    invariant if old @backing.swapped() == 0 { @backing.swapped() == 0 }
-    invariant if old @backing.swapped() == 0 or (old self).has_reached_target() {
-      @backing.swap_outs == old @backing.swap_outs
-    }
-
-    @backing.discard(@kernel.take_last_name(@kernel.usable - 1), edit @table)
-    @give_to_balloon(1)
-  }
-
   while @kernel.usable > goal {
     invariant @is_settled() and @backing.can_discard(@kernel.usable - goal)
     invariant goal <= @kernel.usable <= goal + count
-    invariant @kernel.usable == goal or @kernel.usable == @backing.backed
+    invariant @kernel.usable == goal or @kernel.is_full()
     invariant @backing.backed == min(old @backing.backed, @kernel.usable)
     invariant @kernel.in_use == min(old @kernel.in_use, @kernel.usable)
     invariant @backing.resident <= old @backing.resident
@@ -371,8 +379,7 @@ inline fn Machine.inflate(edit self, count: Pages) {
 // machine's claims first, and so that the host has already dropped those frames.
 inline fn Machine.give_to_balloon(edit self, count: Pages) {
   proved require count <= @kernel.usable - @backing.backed and not @kernel.is_watching()
-  proved require @kernel.usable - count >= @contract.minimum
-  proved require count <= @driver.reach() and @kernel.balloon() + count <= @driver.max_size
+  proved require @can_grow_balloon(count)
 
   @kernel.inflate(count)
 }

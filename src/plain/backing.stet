@@ -83,8 +83,9 @@ pub fn Backing.discard(edit self, frame: Frame) {
   @backed -= 1
   @lineup.move(frame, @backed)
 
-  // The balloon can't tell which frames are resident, so it may cut into the minimum when the host
-  // has already swapped the guest down to it. The guest then gets a swapped frame back.
+  // The guest can't tell which frames are resident, so one that it hands back or gives to its
+  // balloon may cut into the minimum, if the host has already swapped it down to that. The guest
+  // then gets a swapped frame back.
   if @resident < @minimum and @resident < @backed {
     @resident += 1
     @faults += 1

@@ -58,12 +58,13 @@ pub fn Machine.usage(self) -> Usage {
   Usage { contract: @contract, estimate: @sampler.estimate, credit: @sampler.credit }
 }
 
-// Moves the balloon as far toward the target as its driver allows. The host swaps out the rest.
+// Hands back freed memory, and moves the balloon toward the target, as far as the driver does
+// either. The host swaps out the rest.
 pub fn Machine.set_target(edit self, target: Pages) {
   require @contract.minimum <= target <= @contract.limit
   claim @target() == target and @kernel.usable >= target
 
-  // A higher target applies at once, since the balloon may make the host read pages back.
+  // A higher target applies at once, since giving up frames may make the host read pages back.
   if target > @target() { @backing.set_target(target) }
   if @hands_back and @driver.max_size > 0 and @driver.pages_per_tick > 0 { @hand_back() }
   wanted = min(@contract.memory - target, @driver.max_size)
