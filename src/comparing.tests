@@ -6,10 +6,11 @@ import ./machine { Machine }
 import ./pages { Page, Pages }
 import ./plain/lending as plain_lending
 import ./plain/machine as plain
+import ./range { Range }
 import ./scenario { Scenario }
 import ./simulation { Policy, Simulation, usual }
 import ./targets
-import ./workload { Span, Step }
+import ./workload { Step }
 
 // These two list all that a report or a target can depend on.
 pub fn figures(machine: Machine) -> List<Int> {
@@ -57,7 +58,7 @@ fn PlainGuest.run_tick(edit self, tick: Int, target: Pages) -> Int {
   @machine.set_target(target)
   @machine.begin_tick()
   for step in @steps.filter(step => step.ticks.from <= tick < step.ticks.to) {
-    Span { from, to } = step.pages
+    Range { from, to } = step.pages
     pages = if step.action is :random(count) {
       List.filled_by(count, _ => from + @rng.below(to - from))
     } else {
@@ -111,9 +112,9 @@ fn PlainRun.new(plan: Scenario, lines: [Text], page_count: Pages, policy: Policy
   PlainRun { host: plan.host, policy, guests }
 }
 
-fn PlainRun.ticks(self) -> Span {
+fn PlainRun.ticks(self) -> Range {
   named = @guests.flat_map(guest => guest.steps.map(step => step.ticks))
-  Span {
+  Range {
     from: named.map(ticks => ticks.from).min() else panic("there are no lines"),
     to: named.map(ticks => ticks.to).max() else panic("there are no lines"),
   }

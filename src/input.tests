@@ -1,5 +1,6 @@
 import system { FakeDisk }
-import ./workload { Span, Step }
+import ./range { Range }
+import ./workload { Step }
 
 with Fs, Disk, FileInfo, FileControl = FakeDisk.new()
 
@@ -31,7 +32,7 @@ fn single_steps(guest: scenario.Guest) -> List<Step> {
   guest.steps.flat_map(step => {
     :replay(excerpt) = step.action else return [step]
     guest.chunks[excerpt.chunk].list()[excerpt.start..][..excerpt.size].map(page => {
-      Step { ticks: step.ticks, action: :touch, pages: Span { from: page, to: page + 1 } }
+      Step { ticks: step.ticks, action: :touch, pages: Range { from: page, to: page + 1 } }
     })
   })
 }

@@ -14,6 +14,7 @@ import ./kernel { Kernel }
 import ./lineup { Detail, Lineup }
 import ./page_table { Entry, PageTable, Place, group_size, max_watched }
 import ./pages { Page, Pages, lookahead, max_pages }
+import ./range { Range }
 import ./roster
 import ./sampler { SampleSize, Sampler }
 import ./targets { Contract }
@@ -405,13 +406,13 @@ pub fn Machine.end_tick(edit self, trail: Trail) {
   })
 
   @used = @table.clear_touched_pages(trail.pages)
-  for range in trail.ranges { @used += @table.clear_touched_range(range.from, range.to) }
+  for range in trail.ranges { @used += @table.clear_touched_range(range) }
 }
 
 // Other guests have pushed the page table out of the cache since the last tick. If the touches will
 // reach most of a range's entries, it's quicker to fetch them in order than as they come up.
-pub fn Machine.prepare_for(self, touches: Int, from: Pages, to: Pages) {
-  if touches / 4 > (to - from) / page_table.entries_per_line { @table.prefetch_range(from, to) }
+pub fn Machine.prepare_for(self, touches: Int, range: Range) {
+  if touches / 4 > range.size() / page_table.entries_per_line { @table.prefetch_range(range) }
 }
 
 // With several pages pending, only watched ones may be swapped out for them.

@@ -2,7 +2,6 @@ import bitset { BitSet }
 import random
 import ./comparing { figures, plain_figures }
 import ./plain/machine as plain
-import ./trail { Range }
 
 const no_driver = Driver { max_size: 0 }
 

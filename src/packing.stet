@@ -2,8 +2,9 @@
 // a page table only about as large as the memory that it covers. No result depends on a page's
 // number, as long as each range stays in one piece.
 import ./pages { lookahead, max_pages }
+import ./range { Range }
 import ./trace { Chunk }
-import ./workload { Span, Step }
+import ./workload { Step }
 
 pub data TooManyPages {}
 
@@ -13,7 +14,7 @@ const max_pages_per_touch = 2
 
 // Renumbers the pages from 0, and gives each `:replay` step a range that covers its pages.
 pub fn pack(edit steps: [Step], edit chunks: [Chunk]) {
-  var ranges = List<Span>()
+  var ranges = List<Range>()
   for step in steps {
     if step.action is not :replay(_) { ranges.push(step.pages) }
   }
@@ -32,31 +33,31 @@ pub fn pack(edit steps: [Step], edit chunks: [Chunk]) {
   if layout.size > max_pages { fail TooManyPages {} }
   size = layout.size + number_singly(edit chunks, layout)
   if size > max_pages { fail TooManyPages {} }
-  if size > 0 { layout.renumber(edit steps, Span { from: 0, to: size }) }
+  if size > 0 { layout.renumber(edit steps, Range { from: 0, to: size }) }
 }
 
-fn dense_range(chunks: [Chunk]) -> Span? {
+fn dense_range(chunks: [Chunk]) -> Range? {
   from = (try chunks.min_by(chunk => chunk.lowest)).lowest
   to = (try chunks.max_by(Chunk.highest)).highest() + 1
   if to - from > max_pages_per_touch * chunks.sum(chunk => chunk.size) { return none }
-  Span { from, to }
+  Range { from, to }
 }
 
 // The ranges' pages, numbered in order.
 data Layout { stretches: List<Stretch> = [], size: Int = 0 }
 
-data Stretch { from: Int, to: Int, first_number: Int }
+data Stretch { pages: Range, first_number: Int }
 
-fn Layout.of(take ranges: List<Span>) -> Layout {
+fn Layout.of(take ranges: List<Range>) -> Layout {
   ranges.sort_by_int(range => range.from)
   var layout = Layout {}
   for range in ranges {
-    if edit layout.stretches.last() is some(last) and range.from <= last.to {
-      layout.size += max(range.to - last.to, 0)
-      last.to = max(last.to, range.to)
+    if edit layout.stretches.last() is some(last) and range.from <= last.pages.to {
+      layout.size += max(range.to - last.pages.to, 0)
+      last.pages = last.pages.joined(range)
     } else {
-      layout.stretches.push(Stretch { from: range.from, to: range.to, first_number: layout.size })
-      layout.size += range.to - range.from
+      layout.stretches.push(Stretch { pages: range, first_number: layout.size })
+      layout.size += range.size()
     }
   }
 
@@ -64,16 +65,16 @@ fn Layout.of(take ranges: List<Span>) -> Layout {
 }
 
 inline fn Layout.number_of(self, page: Int) -> Int? {
-  stretch = try @stretches.get(@stretches.partition_point(stretch => stretch.to <= page))
-  if page < stretch.from { none } else { stretch.first_number + (page - stretch.from) }
+  stretch = try @stretches.get(@stretches.partition_point(stretch => stretch.pages.to <= page))
+  if page < stretch.pages.from { none } else { stretch.first_number + (page - stretch.pages.from) }
 }
 
-fn Layout.packed(self, range: Span) -> Span {
+fn Layout.packed(self, range: Range) -> Range {
   from = @number_of(range.from) else panic("the layout was made from this range")
-  Span { from, to: from + (range.to - range.from) }
+  Range { from, to: from + range.size() }
 }
 
-fn Layout.renumber(self, edit steps: [Step], traced: Span) {
+fn Layout.renumber(self, edit steps: [Step], traced: Range) {
   for edit step in steps {
     step.pages = if step.action is :replay(_) { traced } else { @packed(step.pages) }
   }

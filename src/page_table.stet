@@ -6,6 +6,7 @@ part proofs/page_table
 
 import masks
 import ./pages { Page, Pages }
+import ./range { Range }
 
 const entry_bits = 4
 const entries_per_word = 8
@@ -220,8 +221,8 @@ pub inline fn PageTable.watch(edit self, page: Page) -> Entry {
   @update(page, _ => while_watched)
 }
 
-pub fn PageTable.prefetch_range(self, from: Pages, to: Pages) {
-  for page in from..to by entries_per_line { @prefetch(Page(page)) }
+pub fn PageTable.prefetch_range(self, range: Range) {
+  for page in range.from..range.to by entries_per_line { @prefetch(Page(page)) }
 }
 
 pub const max_watched = 256
@@ -513,11 +514,11 @@ pub inline fn PageTable.mark_hits(edit self, group: [Page], lookup: Lookup) {
 
 // These two forget which pages were touched, and return how many. They work in whole words, so
 // they may cover some neighbors as well.
-pub simd fn PageTable.clear_touched_range(edit self, from: Pages, to: Pages) -> Int {
+pub simd fn PageTable.clear_touched_range(edit self, range: Range) -> Int {
   claim @has_places_of(old self)
 
   var count: u32 = 0
-  for edit word in @words[from / entries_per_word..to.ceil_div(entries_per_word)] {
+  for edit word in @words[range.from / entries_per_word..range.to.ceil_div(entries_per_word)] {
     count += clear_touched(edit word)
   }
 

@@ -4,9 +4,10 @@ import ./machine { Driver }
 import ./packing
 import ./pages { Pages, max_pages, page_bytes }
 import ./piece { Piece }
+import ./range { Range }
 import ./targets { Contract, Shares }
 import ./trace { Chunk }
-import ./workload { Action, Excerpt, Span, Step }
+import ./workload { Action, Excerpt, Step }
 
 const default_shares = 1000
 
@@ -93,9 +94,9 @@ fn Draft.add_item(edit self, content: piece.Content, named: [piece.Guest], edit 
       excerpt = Excerpt { chunk: guest.chunks.size, start: replayed[index], size: count }
       chunk = named[index].chunk
       guest.steps.push(Step {
-        ticks: Span { from: tick, to: tick + 1 },
+        ticks: Range { from: tick, to: tick + 1 },
         action: :replay(excerpt),
-        pages: Span { from: chunk.lowest, to: chunk.highest() + 1 },
+        pages: Range { from: chunk.lowest, to: chunk.highest() + 1 },
       })
 
       replayed[index] += count
@@ -159,7 +160,7 @@ fn Guest.count_ticks_from(edit self, first_tick: Int) {
   }
 
   for edit step in @steps {
-    step.ticks = Span { from: step.ticks.from - first_tick, to: step.ticks.to - first_tick }
+    step.ticks = Range { from: step.ticks.from - first_tick, to: step.ticks.to - first_tick }
   }
 }
 
@@ -189,9 +190,9 @@ pub fn parse_step(words: [Str]) -> Step? {
   [ticks, _, _, pages, ..] = words else return none
   if not ticks[0].is_digit() { return none }
   Step {
-    ticks: parse_span(ticks, parse_number),
+    ticks: parse_range(ticks, parse_number),
     action: parse_action(words[2..]),
-    pages: parse_span(pages, parse_pages),
+    pages: parse_range(pages, parse_pages),
   }
 }
 
@@ -244,7 +245,7 @@ fn parse_action(words: [Str]) -> Action {
 }
 
 // Reads `FROM..TO`, or a single tick or page.
-fn parse_span(word: Str, parse_end: fn(Str) -> Int fails Invalid) -> Span {
+fn parse_range(word: Str, parse_end: fn(Str) -> Int fails Invalid) -> Range {
   (first, last) = word.cut_text("..")
   from = parse_end(first)
   to = if last is some(end) {
@@ -254,7 +255,7 @@ fn parse_span(word: Str, parse_end: fn(Str) -> Int fails Invalid) -> Span {
   }
 
   if to <= from { fail invalid("the range `{word}` is empty") }
-  Span { from, to }
+  Range { from, to }
 }
 
 table Unit | suffix: Str | bytes: Int {

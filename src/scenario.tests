@@ -30,7 +30,7 @@ test "it reads every part of the format" {
 }
 
 fn step(start: Int, end: Int, action: Action, from: Int, to: Int) -> Step {
-  Step { ticks: Span { from: start, to: end }, action, pages: Span { from, to } }
+  Step { ticks: Range { from: start, to: end }, action, pages: Range { from, to } }
 }
 
 fn headroom_of(settings: Str) -> Headroom {

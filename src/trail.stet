@@ -2,15 +2,11 @@
 //
 // Touches that lie close together are found by sweeping their range, and the others are listed. So
 // the work goes by how many touches there were, however far apart they lie.
-import ./pages { Page, Pages }
+import ./pages { Page }
+import ./range { Range }
 
 // Sweeping this many pages takes about as long as listing one touch and finding it again.
 const pages_per_listed_touch = 128
-
-// The pages from `from` up to `to`.
-pub data Range { from: Pages, to: Pages }
-
-fn Range.size(self) -> Int { @to - @from }
 
 pub type Trail {
   pub readonly ranges: List<Range> = [],  // They may overlap each other, and the listed pages.
@@ -25,14 +21,13 @@ pub fn Trail.new() -> Trail { Trail {} }
 // Notes that there will be this many touches within a range. Returns true if the caller has to
 // `list` them too.
 pub fn Trail.add(edit self, touches: Int, range: Range) -> Bool {
-  require touches >= 0, range.from < range.to
+  require touches >= 0
 
   // The work goes by the number of touches, and not by where they are.
   claim @cost <= old @cost + touches * pages_per_listed_touch
 
   if touches == 0 { return false }
-  before = @extent else range
-  extent = Range { from: min(before.from, range.from), to: max(before.to, range.to) }
+  extent = range.joined(@extent else range)
   @extent = extent
   is_sparse = touches < range.size().ceil_div(pages_per_listed_touch)
   @cost += if is_sparse { touches * pages_per_listed_touch } else { range.size() }

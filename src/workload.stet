@@ -3,16 +3,12 @@ import random
 import ./draws
 import ./machine { Footprint, Machine }
 import ./pages { Page, Pages }
+import ./range { Range }
 import ./trace { Chunk }
-import ./trail { Range, Trail }
+import ./trail { Trail }
 
 // A miss takes about as long as this many hits.
 pub const effort_of_miss = 8.0
-
-// A range of ticks or pages, which leaves out `to`.
-pub data Span { from: Int, to: Int } where 0 <= from < to
-
-pub fn Span.size(self) -> Int { @to - @from }
 
 // Some of the pages in one of the workload's chunks.
 pub data Excerpt { chunk: Size, start: Size, size: Size }
@@ -24,7 +20,7 @@ pub type Action =
   | free
 
 // A step is taken once in each of its ticks.
-pub data Step { ticks: Span, action: Action, pages: Span }
+pub data Step { ticks: Range, action: Action, pages: Range }
 
 pub type Workload {
   steps: List<Step>,
@@ -118,22 +114,21 @@ simd fn take_step(
     machine.backing.swap_outs == old machine.backing.swap_outs
   }
 
-  Span { from, to } = step.pages
-  range = Range { from, to }
+  range = step.pages
   match step.action {
     :touch => touch_in_batches(
-      step.pages.size(),
+      range.size(),
       range,
       edit trail,
       edit machine,
       (done, edit batch) => {
-        for at in 0..batch.size { batch[at] = Page(from + done + at) }
+        for at in 0..batch.size { batch[at] = Page(range.from + done + at) }
       },
     )
     :random(count) => {
-      machine.prepare_for(count, from, to)
+      machine.prepare_for(count, range)
       touch_in_batches(count, range, edit trail, edit machine, (_, edit batch) => {
-        draws.fill(edit batch, from, to - from, edit rng, number => Page(number))
+        draws.fill(edit batch, range.from, range.size(), edit rng, number => Page(number))
       })
     }
     :replay(excerpt) => touch_in_batches(
@@ -145,7 +140,7 @@ simd fn take_step(
         chunks[excerpt.chunk].read(excerpt.start + done, edit batch, number => Page(number))
       },
     )
-    :free => for number in from..to { machine.free(Page(number)) }
+    :free => for number in range.from..range.to { machine.free(Page(number)) }
   }
 }
 

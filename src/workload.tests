@@ -12,9 +12,9 @@ fn machine_of(memory: Pages, footprint: Footprint) -> Machine {
 
 test "random touches stay in their range, and reach all of it" {
   step = Step {
-    ticks: Span { from: 0, to: 1 },
+    ticks: Range { from: 0, to: 1 },
     action: :random(2 * draws.block_size + 1),
-    pages: Span { from: 5, to: 15 },
+    pages: Range { from: 5, to: 15 },
   }
 
   var workload = Workload.new([step], [], random.new(1))
@@ -30,9 +30,9 @@ data SmallStep { tick: Few, more_ticks: Few, page: Few, more_pages: Few, is_free
 
 fn SmallStep.step(self) -> Step {
   Step {
-    ticks: Span { from: @tick, to: @tick + 1 + @more_ticks },
+    ticks: Range { from: @tick, to: @tick + 1 + @more_ticks },
     action: if @is_free { :free } else { :touch },
-    pages: Span { from: 3 * @page, to: 3 * @page + 1 + @more_pages },
+    pages: Range { from: 3 * @page, to: 3 * @page + 1 + @more_pages },
   }
 }
 
@@ -70,9 +70,9 @@ data WideStep { tick: Few, more_ticks: Few, page: Few, width: Few, touches: u8 }
 
 fn WideStep.step(self) -> Step {
   Step {
-    ticks: Span { from: @tick, to: @tick + 1 + @more_ticks },
+    ticks: Range { from: @tick, to: @tick + 1 + @more_ticks },
     action: :random(Int(@touches) % 40),
-    pages: Span { from: 1001 * @page, to: 1001 * @page + (1 << (3 * @width)) },
+    pages: Range { from: 1001 * @page, to: 1001 * @page + (1 << (3 * @width)) },
   }
 }
 
