@@ -147,7 +147,7 @@ fn expect_same_as_plain(memory: Pages, seed: u64, ticks: Int, hands_back: Bool =
         }
       } else {
         fast.touch_all(pages)
-        if trail.add(pages.size, Range { from, to: from + count }) { trail.list(pages) }
+        if trail.add(pages.size, Range { from, to: from + count }) is :by_list { trail.list(pages) }
         for page in pages {
           slow.touch(page)
           touched.add(Int(page))

@@ -8,6 +8,9 @@ import ./range { Range }
 // Sweeping this many pages takes about as long as listing one touch and finding it again.
 const pages_per_listed_touch = 128
 
+// How some touches will be found. Those that go by the list have to be passed to `Trail.list`.
+pub type Search = by_sweep | by_list
+
 pub type Trail {
   pub readonly ranges: List<Range> = [],  // They may overlap each other, and the listed pages.
   pub readonly pages: List<Page> = [],
@@ -18,15 +21,14 @@ pub type Trail {
 
 pub fn Trail.new() -> Trail { Trail {} }
 
-// Notes that there will be this many touches within a range. Returns true if the caller has to
-// `list` them too.
-pub fn Trail.add(edit self, touches: Int, range: Range) -> Bool {
+// Notes that there will be this many touches within a range, and says how they will be found.
+pub fn Trail.add(edit self, touches: Int, range: Range) -> Search {
   require touches >= 0
 
   // The work goes by the number of touches, and not by where they are.
   claim @cost <= old @cost + touches * pages_per_listed_touch
 
-  if touches == 0 { return false }
+  if touches == 0 { return :by_sweep }
   extent = range.joined(@extent else range)
   @extent = extent
   is_sparse = touches < range.size().ceil_div(pages_per_listed_touch)
@@ -37,11 +39,12 @@ pub fn Trail.add(edit self, touches: Int, range: Range) -> Bool {
     @clear()
     (@extent, @cost) = (extent, extent.size())
     @ranges.push(extent)
-    return false
+    return :by_sweep
   }
 
-  if not is_sparse { @ranges.push(range) }
-  is_sparse
+  if is_sparse { return :by_list }
+  @ranges.push(range)
+  :by_sweep
 }
 
 pub fn Trail.list(edit self, batch: [Page]) { @pages.extend(batch) }

@@ -158,13 +158,13 @@ fn touch_in_batches(
     machine.backing.swap_outs == old machine.backing.swap_outs
   }
 
-  must_list = trail.add(count, range)
+  search = trail.add(count, range)
   var batch = List.filled(min(count, draws.block_size), Page(0)), done = 0
   while done < count {
     size = min(count - done, batch.size)
     fill(done, edit batch[..size])
     machine.touch_all(batch[..size])
-    if must_list { trail.list(batch[..size]) }
+    if search is :by_list { trail.list(batch[..size]) }
     done += size
   }
 }
