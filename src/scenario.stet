@@ -111,7 +111,17 @@ fn Draft.add_item(edit self, content: piece.Content, named: [piece.Guest], edit 
 
 fn undeclared(name: Str) -> Invalid { invalid("no guest named `{name}` is declared above") }
 
+// The order of these steps decides which refusal a scenario with several mistakes gets.
 pub fn Draft.finish(take self) -> Scenario {
+  var (host, guests) = @into_host_and_guests()
+  pack_pages(edit guests)
+  first_tick = renumber_ticks(edit guests)
+  check_minimums(guests, host)
+  Scenario { host, guests, first_tick }
+}
+
+// Refuses a draft that has a bad line, or lacks one that every scenario needs.
+fn Draft.into_host_and_guests(take self) -> (Pages, List<Guest>) {
   if not @is_utf8 { fail invalid("the scenario isn't UTF-8 text") }
   if @mistake is some(mistake) { fail mistake }
   host = @host else fail invalid("there's no `host` line")
@@ -119,11 +129,30 @@ pub fn Draft.finish(take self) -> Scenario {
   for _, guest in take @guests { guests.push(guest) }
   if guests.is_empty() { fail invalid("there's no `guest` line") }
   if guests.all(guest => guest.steps.is_empty()) { fail invalid("no guest has a workload") }
+  (host, guests)
+}
+
+fn pack_pages(edit guests: [Guest]) {
   guests.parallel_each((_, edit guest) => {
     packing.pack(edit guest.steps, edit guest.chunks) catch _ {
       fail invalid("the workload of `{guest.name}` is too large: it has to cover less than 16T")
     }
   })
+}
+
+fn check_minimums(guests: [Guest], host: Pages) {
+  claim succeeds == (guests.sum(guest => guest.contract.minimum) <= host)
+
+  guaranteed = guests.sum(guest => guest.contract.minimum)
+  if guaranteed > host {
+    noun = if guaranteed == 1 { "page" } else { "pages" }
+    fail invalid("the minimums add up to {guaranteed} {noun}, but the host has only {host}")
+  }
+}
+
+// Counts every step's ticks from the lowest one, and returns the number that it had.
+fn renumber_ticks(edit guests: [Guest]) -> Int {
+  claim guests.any(guest => guest.begins_step_at(0))
 
   first_tick = lowest_tick(guests)
   spec earliest = guests.find_where(guest => guest.begins_step_at(first_tick)) else 0
@@ -133,13 +162,7 @@ pub fn Draft.finish(take self) -> Scenario {
     guest.count_ticks_from(first_tick)
   }
 
-  guaranteed = guests.sum(guest => guest.contract.minimum)
-  if guaranteed > host {
-    noun = if guaranteed == 1 { "page" } else { "pages" }
-    fail invalid("the minimums add up to {guaranteed} {noun}, but the host has only {host}")
-  }
-
-  Scenario { host, guests, first_tick }
+  first_tick
 }
 
 fn lowest_tick(guests: [Guest]) -> Int {
