@@ -301,18 +301,24 @@ inline fn Machine.hand_back(edit self) {
   @drop_freed_frames(@frames_to_hand_back())
 }
 
+// Whether the host has dropped this many freed frames, at no cost to any page that's in use.
+spec fn Machine.has_dropped_freed(self, count: Int, earlier: Machine) -> Bool {
+  @is_settled()
+    and @backing.backed == earlier.backing.backed - count
+    and @backing.swap_outs == earlier.backing.swap_outs
+    and @backing.swapped() <= earlier.backing.swapped()
+    and 0 <= earlier.backing.resident - @backing.resident <= count
+    and every page: Page { @has_kept(page, earlier) }
+}
+
 // The host drops the last `count` of the freed frames that it still backs.
 inline fn Machine.drop_freed_frames(edit self, count: Pages) {
   proved require @is_settled() and @backing.can_discard(count)
   proved require count <= @backing.backed - @kernel.in_use
+  claim @has_dropped_freed(count, old self)
 
   for done in 0..count {
-    invariant @is_settled() and @backing.can_discard(count - done)
-    invariant @backing.backed == old @backing.backed - done
-    invariant @backing.swap_outs == old @backing.swap_outs
-    invariant @backing.swapped() <= old @backing.swapped()
-    invariant 0 <= old @backing.resident - @backing.resident <= done
-    invariant every page: Page { @has_kept(page, old self) }
+    invariant @has_dropped_freed(done, old self) and @backing.can_discard(count - done)
 
     @backing.discard(@kernel.take_last_name(@backing.backed - 1), edit @table)
   }
@@ -325,22 +331,27 @@ spec fn Machine.can_grow_balloon(self, count: Pages) -> Bool {
     and @kernel.balloon() + count <= @driver.max_size
 }
 
+// Whether both layers have lost just the frames that a larger balloon leaves no room for. The host
+// may only have swapped to read a frame back for a guest that had all of its target resident.
+spec fn Machine.has_inflated(self, earlier: Machine) -> Bool {
+  may_swap = earlier.backing.swapped() > 0
+    and not earlier.has_reached_target()
+    and earlier.backing.resident >= earlier.target()
+  @is_settled()
+    and @backing.backed == min(earlier.backing.backed, @kernel.usable)
+    and @kernel.in_use == min(earlier.kernel.in_use, @kernel.usable)
+    and @backing.resident <= earlier.backing.resident
+    and (earlier.backing.swapped() > 0 or @backing.swapped() == 0)
+    and (may_swap or @backing.swap_outs == earlier.backing.swap_outs)
+}
+
 // The balloon takes the free frames, beginning with those that the host doesn't back, and only then
 // makes the guest evict.
 inline fn Machine.inflate(edit self, count: Pages) {
   proved require @is_settled()
   proved require @can_grow_balloon(count)
   proved require @backing.can_discard(count - (@kernel.usable - @backing.backed))
-  claim @is_settled() and @kernel.usable == old @kernel.usable - count
-  claim @backing.backed == min(old @backing.backed, @kernel.usable)
-  claim @kernel.in_use == min(old @kernel.in_use, @kernel.usable)
-  claim if old @backing.swapped() == 0 { @backing.swapped() == 0 }
-  claim if old @backing.swapped() == 0 or (old self).has_reached_target() {
-    @backing.swap_outs == old @backing.swap_outs
-  }
-
-  claim @backing.resident <= old @backing.resident
-  claim if old @backing.resident < @target() { @backing.swap_outs == old @backing.swap_outs }
+  claim @has_inflated(old self) and @kernel.usable == old @kernel.usable - count
 
   free = min(count, @kernel.usable - @kernel.in_use)
   unbacked = min(free, @kernel.usable - @backing.backed)
@@ -353,20 +364,13 @@ inline fn Machine.inflate(edit self, count: Pages) {
 inline fn Machine.evict_for_balloon(edit self, count: Pages) {
   proved require @is_settled() and @can_grow_balloon(count) and @backing.can_discard(count)
   proved require count == 0 or @kernel.is_full()
+  claim @has_inflated(old self) and @kernel.usable == old @kernel.usable - count
 
   goal = @kernel.usable - count
   while @kernel.usable > goal {
-    invariant @is_settled() and @backing.can_discard(@kernel.usable - goal)
+    invariant @has_inflated(old self) and @backing.can_discard(@kernel.usable - goal)
     invariant goal <= @kernel.usable <= goal + count
     invariant @kernel.usable == goal or @kernel.is_full()
-    invariant @backing.backed == min(old @backing.backed, @kernel.usable)
-    invariant @kernel.in_use == min(old @kernel.in_use, @kernel.usable)
-    invariant @backing.resident <= old @backing.resident
-    invariant if old @backing.resident < @target() { @backing.swap_outs == old @backing.swap_outs }
-    invariant if old @backing.swapped() == 0 { @backing.swapped() == 0 }
-    invariant if old @backing.swapped() == 0 or (old self).has_reached_target() {
-      @backing.swap_outs == old @backing.swap_outs
-    }
 
     var buffer = [Page(0); max_watched]
     edit evicted = buffer[..min(@kernel.usable - goal, buffer.size)]
