@@ -262,9 +262,11 @@ pub simd fn Machine.set_target(edit self, target: Pages) {
 
   // A higher target applies at once, since giving up frames may make the host read pages back.
   if target > @target() { @backing.set_target(target, edit @table) }
-  @hand_back()
+
+  // Even with nothing to do, handing back and inflating would each cost a miss in the cache.
+  if @kernel.in_use < @backing.backed { @hand_back() }
   growth = @balloon_growth(target)
-  if growth < 0 { @kernel.deflate(-growth) } else { @inflate(growth) }
+  if growth < 0 { @kernel.deflate(-growth) } else if growth > 0 { @inflate(growth) }
   @backing.set_target(target, edit @table)
   @targets = proof_only(@targets + [target])
 }
