@@ -17,8 +17,6 @@
 - A guest's name has only ASCII letters, digits, `-`, `_` and `.`, and is declared before its workload. A scenario with no workload at all is refused.
 - A headroom of 0 is refused even without `--lend`. One that exceeds the guest's memory is reported as it was given.
 - With the same seed, a workload touches the same pages whatever the other options are.
-- An estimate rises at once, and falls by a quarter of the gap in each tick.
-- If all of a guest's samples were used, it may be starved, so it's credited with twice what the balloon leaves it, up to its memory. Credit is let off the tax, and falls as an estimate does.
 - A balloon takes the guest's free pages first, and then those that the guest's clock evicts. It deflates at once, whatever its `speed`.
 - The host can't see that a guest has freed a page, and keeps it until the balloon takes it or the guest hands it back.
 - If the host drops a resident page of a guest that it has already swapped down to its minimum, it reads another back to make up for it. That counts as a host fault.

@@ -1,15 +1,21 @@
 # balloon
 
-Replays virtual machines that have been promised more memory than their host has. In each tick it:
+`balloon` is a simulator for a team that has promised its virtual machines, or **guests**, more memory than their **host** has. You describe the host, the guests and their workloads in a text file, called a **scenario**. The command replays it, shifts memory from idle guests to busy ones, and reports how much swapping that costs. It doesn't touch any real virtual machine.
 
-1. **sets a target** for each guest, from its shares, its minimum, its limit and a tax on its idle memory,
-2. **inflates or deflates the guest's balloon,** so that the guest itself chooses what to give up,
-3. **swaps at the host,** at random, whatever the balloon couldn't reclaim, and
-4. **samples** a few of the guest's pages while its workload runs, to estimate how much it uses.
+A host has two ways to take memory back. One is a **balloon**, which is a driver inside the guest that takes some of the guest's memory and gives it to the host. The guest then chooses what to give up, and writes pages to its own swap if it has none free. The other is for the host to write the guest's pages to the host's swap. It chooses those at random, since it can't tell what they hold.
 
-It reports each layer's faults, and the pages that were *swapped twice*: the host swapped them, and then had to read them back only for the guest to write them to its own swap.
+Neither layer knows what the other has swapped. So a page can be **swapped twice**: the host swaps it, and then has to read it back only for the guest to write it to its own swap. The report shows that waste.
+
+Time passes in steps called **ticks**, and a tick stands for whatever interval you would rebalance at. In each one, the command does four things for every guest:
+
+1. It sets a **target**, which is the most host memory that the guest may have in that tick. Idle memory is taxed, so an idle guest gets less.
+2. It inflates or deflates the guest's balloon, to bring the guest to that target.
+3. It has the host swap whatever the balloon couldn't reclaim.
+4. It runs the guest's workload, and **samples** a few of its pages to estimate how much memory it uses.
 
 ## Running it
+
+Build the command at the top of this project, and give it a scenario. This one has four guests, which have been promised 2 GiB of a host that has 1.25 GiB:
 
     stet build -o balloon
     ./balloon examples/office.txt
@@ -38,7 +44,11 @@ Pages needlessly swapped twice: 35,194, which wasted 5.78% of that traffic
 Touches that trapped for sampling: 0.03%
 ```
 
-Then see what the balloons and the tax are worth, or watch each tick:
+The first table shows where the memory went. `memory` is what a guest was promised, and `minimum` is what it's guaranteed. `used` is the different pages that its workload really touched in a tick, and `estimate` is what sampling made of that. `resident` is the host memory that it has, `balloon` is what its balloon has taken, and `host swap` is what the host has swapped.
+
+The second table shows what that cost. A touch is one use of a page, and it's a trap if it's the tick's first use of a sampled one. A layer's `faults` are the pages that it read back from its swap, and its `writes` are those that it put there. Here only `batch` and `legacy` have pages swapped twice, because one has a slow balloon and the other has none.
+
+These commands show what the balloons and the tax are worth, and what happens in each tick:
 
     ./balloon examples/office.txt --no-balloons
     ./balloon examples/office.txt --tax 0
@@ -53,16 +63,66 @@ Then see what the balloons and the tax are worth, or watch each tick:
 | `--lend` | | Lends the memory that a guest doesn't hold to the others, and has guests hand back what they free. See [Lending](#lending). |
 | `--timeline` | | Prints a row of CSV for each guest in each tick, in pages, in place of the summary. |
 
-With no file it reads standard input. It exits with 1 for an invalid scenario, 2 for a wrong option or unreadable input, and 3 if output was lost. A closed pipe ends it quietly with 141, and memory that can't be allocated with 102.
+With no file, the command reads standard input. It exits with 1 for an invalid scenario, 2 for a wrong option or unreadable input, and 3 if output was lost. A closed pipe ends it quietly with 141, and memory that can't be allocated with 102.
 
-In the output, `used` is the different pages that the workload really touched in a tick, and `estimate` is what sampling made of that, which can't see more than the balloon leaves the guest. `resident` is the host memory that the guest holds. A layer's `faults` are the pages that it read back from its swap, and its `writes` are those that it put there.
+## Writing a scenario
 
-The balancer only knows what it sampled, which has two drawbacks for twins, or guests with the same memory, minimum and shares, whatever their limits:
+A scenario has a `host` line, a `guest` line for each guest, and lines that say which pages a guest touches or frees in which ticks. You can save this one as mine.txt, and run it with `./balloon mine.txt`:
+
+```text
+host 1G                             # A comment runs to the end of its line.
+guest web memory=768M minimum=128M shares=2000
+guest old memory=768M balloon=256M speed=16M
+
+0      old touch  0..768M           # In tick 0, touch each of these pages, in order.
+0..30  web random 0..700M 200000    # In ticks 0 to 29, touch 200,000 of these at random.
+20     old free   512M..768M        # The guest no longer needs these.
+21     old touch  4711              # One page, as in a recorded trace.
+```
+
+A size or an address is a number of 4 KiB pages, or of bytes if it ends in `K`, `M`, `G` or `T`. A range leaves out its end. Addresses are the guest's virtual ones, so a workload may be larger than the guest's memory. A guest's lines run in the file's order within a tick.
+
+A `guest` line can have these settings:
+
+| A guest's setting | Default | Meaning |
+|-|-|-|
+| `memory` | required | What it was promised, and believes that it has. |
+| `minimum` | 1 page | What it's guaranteed. The minimums have to fit in the host. |
+| `limit` | no limit | The most host memory that it may be given. It can't be below `minimum`, and changes nothing at or above `memory`. |
+| `shares` | 1000 | Its weight against the others, from 1 to 1000000. |
+| `balloon` | no limit | The most that its balloon can hold. 0 means that it has no driver. |
+| `speed` | no limit | The most that its balloon can grow in a tick. |
+| `headroom` | a 32nd of `memory`, rounded up to a page | The room to grow that it keeps when it [lends](#lending). It's at least a page, may exceed `memory`, and has no effect without `--lend`. |
+
+The host, each guest and the pages that each workload covers have to be below 16T.
+
+The run lasts from the lowest tick that any line names to the highest, so ticks can be Unix times, or come from the middle of a longer recording. Every guest begins at that first tick, empty and counted as fully busy until it's sampled, even if its own lines come later or it has none. The summary counts and averages only the run's ticks, and the timeline gives them the scenario's own numbers.
+
+Empty ticks between the first and the last still run and count, since idle time is real. A run's time grows with that span, so ticks shouldn't be finer than the interval that you would rebalance at. To get idle ticks before the work starts, name the tick to start from in a line that does nothing:
+
+```text
+0 a random 0 0                      # No touches, so ticks 0 to 2 are idle.
+3 a touch  0..4
+```
+
+## How targets are set
+
+A guest's **estimate** is how much memory its samples show it using. Only pages outside the balloon are sampled, so the samples can't show more than the balloon leaves the guest. The estimate rises at once, and falls by a quarter of the gap in each tick.
+
+Its **credit** is the amount of its memory that's let off the tax. Credit follows the samples just as the estimate does, with one exception. If every sampled page was used, the guest may be starved, so it's credited with twice what the balloon leaves it, up to its memory.
+
+Each guest gets a budget in proportion to its shares, and its target is the pages that this buys, but at least its minimum and at most its limit. The pages beyond its credit count as idle, and cost more, as `--tax` says. The budgets are raised together, as far as the host's memory allows. A target is a hard cap within its tick, so what a guest leaves empty inside it goes to nobody else.
+
+What a `limit` keeps from a guest goes to the others by the usual rules, and stays unassigned if none can take it. The guest still believes that it has all of its `memory`, so its balloon and the host's swapping bring it to its target as usual. Its estimate, its credit, its default headroom and the summary's promised total still go by `memory`.
+
+Guests with the same memory, minimum and shares are **twins**, whatever their limits. A guest never gets more credit than a twin whose estimate is at least as high, which keeps the idler one from getting ahead. The balancer only knows what it sampled, so that has two drawbacks:
 
 - **The idler is the one with the lower estimate, and that can be the one that's really busier:** by the sampling error, for some ticks after their use changes, or while its balloon leaves it too little to show what it would use.
 - **A guest that wakes may be slowed by its twins,** since its target can't pass that of one whose estimate is higher, unless that one is at its limit. Among 30 twins, one took 7 ticks to get its memory back, or 27 at a tax of 99%.
 
 ## Lending
+
+With `--lend`, memory that a guest would leave empty inside its target is lent to the others.
 
 In examples/lending.txt, three guests of 1G share a host of 1G. One keeps using 900M, and the others 16M each. That all fits, yet the busy guest takes 18,198,600 faults, while 368 MiB lies empty inside the others' targets. With `--lend` it takes 552,002:
 
@@ -113,45 +173,9 @@ Lending has two drawbacks:
 - **A lender that wakes pages for one tick before it gets its memory back, which can cost more than the loan saved.** Its target is still a hard cap within the tick. In examples/waking.txt, `--lend` raises the pages read from or written to swap from 415,828 to 1,768,134. With `headroom=400M` for the guest that wakes, they're 359,898.
 - **A guest can't lend what an idler twin needs,** since the idler mustn't get the larger target. So a twin that filled its memory and went idle without freeing it keeps its busier twins from lending that much, however little they hold.
 
-## Scenarios
-
-```text
-host 1G                             # A comment runs to the end of its line.
-guest web memory=768M minimum=128M shares=2000
-guest old memory=768M balloon=256M speed=16M
-
-0      old touch  0..768M           # In tick 0, touch each of these pages, in order.
-0..30  web random 0..700M 200000    # In ticks 0 to 29, touch 200,000 of these at random.
-20     old free   512M..768M        # The guest no longer needs these.
-21     old touch  4711              # One page, as in a recorded trace.
-```
-
-A size or an address is a number of 4 KiB pages, or of bytes if it ends in `K`, `M`, `G` or `T`. A range leaves out its end. Addresses are the guest's virtual ones, so a workload may be larger than the guest's memory. A guest's lines run in the file's order within a tick.
-
-The run lasts from the lowest tick that any line names to the highest, so ticks can be Unix times, or come from the middle of a longer recording. Every guest begins at that first tick, empty and counted as fully busy until it's sampled, even if its own lines come later or it has none. The summary counts and averages only the run's ticks, and the timeline gives them the scenario's own numbers.
-
-Empty ticks between the first and the last still run and count, since idle time is real. A run's time grows with that span, so ticks shouldn't be finer than the interval between the balancer's decisions. To get idle ticks before the work starts, name the tick to start from in a line that does nothing:
-
-```text
-0 a random 0 0                      # No touches, so ticks 0 to 2 are idle.
-3 a touch  0..4
-```
-
-| A guest's setting | Default | Meaning |
-|-|-|-|
-| `memory` | required | What it was promised, and believes that it has. |
-| `minimum` | 1 page | What it's guaranteed. The minimums have to fit in the host. |
-| `limit` | no limit | The most host memory that it may be given. It can't be below `minimum`, and changes nothing at or above `memory`. |
-| `shares` | 1000 | Its weight against the others, from 1 to 1000000. |
-| `balloon` | no limit | The most that its balloon can hold. 0 means that it has no driver. |
-| `speed` | no limit | The most that its balloon can grow in a tick. |
-| `headroom` | a 32nd of `memory`, rounded up to a page | The room to grow that it keeps when it lends. It's at least a page, may exceed `memory`, and has no effect without `--lend`. |
-
-What a `limit` keeps from a guest goes to the others by the usual rules, and stays unassigned if none can take it. The guest still believes that it has all of its `memory`, so its balloon and the host's swapping bring it to its target as usual. Its estimate, its credit, its default headroom and the summary's promised total still go by `memory`.
-
-The host, each guest and the pages that each workload covers have to be below 16T.
-
 ## Speed and memory
+
+A large host takes a few seconds to simulate:
 
 | On four cores with AVX-512 | Time | Memory |
 |-|-|-|
@@ -200,7 +224,7 @@ The figures are for peak resident memory on four cores, where a large run typica
 
 ## What's proved
 
-These are proved of the simulator that the command runs, with or without `--lend`. A guest's limit here is its memory, if it has no lower one.
+`stet prove` proves the following of the simulator that the command runs, for every scenario, with or without `--lend`. A guest's limit here is its memory, if it has no lower one.
 
 Targets:
 
@@ -240,15 +264,17 @@ src/plain has a plain machine, which is easier to read, and which only the tests
 
 ## What's only tested
 
-- That the simulator gives the plain machine's results, on generated guests and on whole runs. So which page a layer chooses to swap, and which sampled frames trap, is only tested.
-- That a guest's own touches only make the host swap once all of its target is resident.
-- That starting a guest over changes no result. The simulator keeps fewer details of some large guests, and repeats such a guest's ticks if it turns out to need the rest. It's proved to do that in time, and with the same targets.
-- That a starved guest's credit gets it its memory back.
-- How shares and the tax divide the host, the guest's page replacement, and that a workload's lines make the right touches and frees in the right order, each against a plain model.
-- That lending gives a borrower the memory that the others don't need. The exact needs and the targets that they lead to are compared with a plain model, and what's reported as lent, borrowed and recalled with examples.
-- The order in which freed memory is handed back, and so which pages are read back for it, against the plain machine.
-- That a run takes about as long wherever its pages lie, by timing the built program. The figures for memory are only measured.
-- Which of the others get what a limit keeps from a guest, against a plain model, and that a limit at or above its memory changes nothing.
-- That a run has just the ticks that its lines span, and that adding the same number to every tick changes only the timeline's `tick` column. Finding the lowest tick among the lines that were read, and counting their ticks from it, is proved.
-- That the estimates follow real use, and the `used` that they're compared with.
-- Reading the options and the scenario, including each guest's minimum and limit, renumbering the scenario's pages, and printing reports.
+`stet test --scripts` checks the following on examples and on generated inputs. None of it is proved, except where it says so.
+
+- The simulator gives the plain machine's results, on generated guests and on whole runs. That's the only check of which page a layer chooses to swap, and which sampled frames trap.
+- A guest's own touches only make the host swap once all of its target is resident.
+- Starting a guest over changes no result. The simulator keeps fewer details of some large guests, and repeats such a guest's ticks if it turns out to need the rest. It's proved to do that in time, and with the same targets.
+- A starved guest's credit gets it its memory back.
+- Plain models agree with how shares and the tax divide the host, with the guest's page replacement, and with the touches and frees that a workload's lines make, and their order.
+- Lending gives a borrower the memory that the others don't need. The exact needs and the targets that they lead to are compared with a plain model, and what's reported as lent, borrowed and recalled with examples.
+- Freed memory is handed back in the plain machine's order, so the same pages are read back for it.
+- A run takes about as long wherever its pages lie, which is checked by timing the built program. The figures for memory are only measured.
+- What a limit keeps from a guest goes to the same others as in a plain model, and a limit at or above its memory changes nothing.
+- A run has just the ticks that its lines span, and adding the same number to every tick changes only the timeline's `tick` column. Finding the lowest tick among the lines that were read, and counting their ticks from it, is proved.
+- The estimates follow real use, and the `used` that they're compared with is counted correctly.
+- The options and the scenario are read correctly, including each guest's minimum and limit. Renumbering the scenario's pages changes no result, and the reports print the right figures.
