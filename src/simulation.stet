@@ -182,6 +182,15 @@ pub fn Simulation.run_tick(edit self) {
     grant_dues(@dues(), @guests, edit @grants)
   }
 
+  // Twins' grants are in order. Saying so before the guests run keeps the proof quick.
+  prove every i, idler in @guests {
+    every j, busier in @guests {
+      if idler.machine.usage().is_idler_twin_of(busier.machine.usage()) {
+        min(@grants[i].target, busier.machine.contract.limit) <= @grants[j].target
+      }
+    }
+  }
+
   for edit guest in @guests { guest.workload.advance_to(@ticks_done) }
   run_guests(edit @guests, @grants)
   prove @guests.sum(guest => guest.machine.target()) == @grants.sum(grant => grant.target)
