@@ -81,6 +81,8 @@ pub fn divide(host: Pages, demands: [Demand], tax: Tax) -> List<Pages> {
     or every i, demand in demands { result[i] == demand.ceiling }
 
   level = highest_level(host, demands, tax)
+
+  // The next level doesn't fit, and adds at most a page to each target, so little is left over.
   proof if level < top_level { next_level_adds_a_page_each(demands, level, tax) }
   demands.map(demand => demand.target_at(level, tax))
 }
