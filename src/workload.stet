@@ -140,7 +140,8 @@ simd fn take_step(
         chunks[excerpt.chunk].read(excerpt.start + done, edit batch, number => Page(number))
       },
     )
-    :free => for number in range.from..range.to { machine.free(Page(number)) }
+    // Converting the ends saves checking each page's number.
+    :free => for number in u32(range.from)..u32(range.to) { machine.free(Page(number)) }
   }
 }
 
